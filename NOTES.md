@@ -1,0 +1,14 @@
+# Notes
+
+## Open questions
+- **Should a piece be spared if hiding it doesn't help?** The spec says that pieces are hidden in order of priority, so the order is strict. A window that's too narrow loses a low-priority banner or overlay before the side rail that's in the way.
+- **Should one priority settle everything?** The spec gives a piece only one, so a higher priority is nearer the window's edge, wins corners and is hidden later.
+- **Should a child that sticks out of its parent pad for what the parent is clear of?** It doesn't, since a list's rows would then pad for the keyboard again. A popover that escapes its parent has to be nested in the layout itself.
+
+## Rules that must always hold
+1. Pieces that reserve room never overlap one another or the content area, and never leave the window.
+2. What I draw inside a box's padding is never under an obstruction, unless I chose to ignore it.
+3. An obstruction that a parent has cleared is never padded for again by its child.
+4. Optional pieces are hidden lowest priority first, and a required piece is never hidden.
+5. No piece goes missing: each is either placed or named as hidden.
+6. Nothing is hidden while there's room for it, and I'm told if hiding wasn't enough.
