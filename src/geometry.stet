@@ -1,0 +1,112 @@
+// Rectangles in whole pixels. The origin is the window's top left corner, and y grows downward.
+
+must not panic
+
+// Window systems keep their coordinates in 32 bits.
+const max_length = 0x7fff_ffff
+
+pub type Length = Int where 0 <= it <= max_length
+pub type Coordinate = Int where -max_length <= it <= max_length
+
+pub type Edge = top | bottom | left | right
+
+// How far in from each of a box's sides its contents have to stay.
+pub data Insets { left: Int = 0, top: Int = 0, right: Int = 0, bottom: Int = 0 }
+
+// Holds the pixels from left and top up to, but not including, right and bottom.
+pub data Rect { left: Coordinate, top: Coordinate, right: Coordinate, bottom: Coordinate }
+  where left <= right and top <= bottom
+
+pub fn Rect.new(left: Coordinate, top: Coordinate, right: Coordinate, bottom: Coordinate) -> Rect {
+  require left <= right and top <= bottom
+
+  Rect { left, top, right, bottom }
+}
+
+pub fn Rect.width(self) -> Int { @right - @left }
+pub fn Rect.height(self) -> Int { @bottom - @top }
+pub fn Rect.is_empty(self) -> Bool { @left == @right or @top == @bottom }
+
+pub fn Rect.has_pixel(self, x: Int, y: Int) -> Bool { @left <= x < @right and @top <= y < @bottom }
+
+pub fn Rect.contains(self, inner: Rect) -> Bool {
+  @left <= inner.left and inner.right <= @right and @top <= inner.top and inner.bottom <= @bottom
+}
+
+// Whether the two share a pixel. Rectangles that only touch don't, and an empty one never does.
+pub fn Rect.overlaps(self, other: Rect) -> Bool {
+  max(@left, other.left) < min(@right, other.right)
+    and max(@top, other.top) < min(@bottom, other.bottom)
+}
+
+// The part that's within `bounds`. If there's none, it's an empty rectangle on their border.
+pub fn Rect.clipped_to(self, bounds: Rect) -> Rect {
+  claim bounds.contains(result)
+  claim result.is_empty() or @contains(result)
+
+  Rect {
+    left: @left.clamp(bounds.left, bounds.right),
+    top: @top.clamp(bounds.top, bounds.bottom),
+    right: @right.clamp(bounds.left, bounds.right),
+    bottom: @bottom.clamp(bounds.top, bounds.bottom),
+  }
+}
+
+// The distance from `edge` to the opposite side.
+internal fn Rect.depth(self, edge: Edge) -> Int {
+  match edge {
+    :top | :bottom => @height()
+    :left | :right => @width()
+  }
+}
+
+// How far `other` reaches into this rectangle, measured from `edge`.
+internal fn Rect.reach_of(self, other: Rect, edge: Edge) -> Size {
+  if not @overlaps(other) { return 0 }
+  match edge {
+    :top => other.bottom - @top
+    :bottom => @bottom - other.top
+    :left => other.right - @left
+    :right => @right - other.left
+  }
+}
+
+internal data Split { strip: Rect, rest: Rect }
+
+// Cuts a strip off one side. A strip that would be deeper than the rectangle takes all of it.
+internal fn Rect.split(self, edge: Edge, depth: Size) -> Split {
+  claim @contains(result.strip) and @contains(result.rest)
+  claim not result.strip.overlaps(result.rest)
+  claim result.strip.depth(edge) == min(depth, @depth(edge))
+
+  taken = min(depth, @depth(edge))
+  match edge {
+    :top => Split {
+      strip: Rect { ..self, bottom: @top + taken },
+      rest: Rect { ..self, top: @top + taken },
+    }
+    :bottom => Split {
+      strip: Rect { ..self, top: @bottom - taken },
+      rest: Rect { ..self, bottom: @bottom - taken },
+    }
+    :left => Split {
+      strip: Rect { ..self, right: @left + taken },
+      rest: Rect { ..self, left: @left + taken },
+    }
+    :right => Split {
+      strip: Rect { ..self, left: @right - taken },
+      rest: Rect { ..self, right: @right - taken },
+    }
+  }
+}
+
+// The package's other claims are worded with `overlaps`, so this ties it to pixels.
+pub proof fn overlapping_is_sharing_a_pixel(a: Rect, b: Rect, x: Coordinate, y: Coordinate) {
+  spec first_x = max(a.left, b.left)
+  spec first_y = max(a.top, b.top)
+
+  claim if a.has_pixel(x, y) and b.has_pixel(x, y) { a.overlaps(b) }
+  claim if a.overlaps(b) {
+    a.has_pixel(first_x, first_y) and b.has_pixel(first_x, first_y)
+  }
+}
