@@ -4,9 +4,17 @@
 pub module
 
 import ./src/geometry
+import ./src/window
 
 pub type Length = geometry.Length
 pub type Coordinate = geometry.Coordinate
 pub type Edge = geometry.Edge
 pub type Insets = geometry.Insets
 pub type Rect = geometry.Rect
+
+pub type Window = window.Window
+pub type Notch = window.Notch
+pub type Span = window.Span
+pub type Radii = window.Radii
+pub type Kind = window.Kind
+pub type Obstruction = window.Obstruction

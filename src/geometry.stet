@@ -1,6 +1,6 @@
 // Rectangles in whole pixels. The origin is the window's top left corner, and y grows downward.
 
-must not panic
+must only panic explicitly
 
 // Window systems keep their coordinates in 32 bits.
 const max_length = 0x7fff_ffff
