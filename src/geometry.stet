@@ -100,6 +100,27 @@ internal fn Rect.split(self, edge: Edge, depth: Size) -> Split {
   }
 }
 
+internal spec fn Rect.side(self, edge: Edge) -> Int {
+  match edge {
+    :top => @top
+    :bottom => @bottom
+    :left => @left
+    :right => @right
+  }
+}
+
+// Whether `other` lies against the outside of one side, along some of its length.
+internal spec fn Rect.is_against(self, other: Rect, edge: Edge) -> Bool {
+  shares_columns = max(@left, other.left) < min(@right, other.right)
+  shares_rows = max(@top, other.top) < min(@bottom, other.bottom)
+  not other.is_empty() and match edge {
+    :top => shares_columns and other.bottom == @top
+    :bottom => shares_columns and other.top == @bottom
+    :left => shares_rows and other.right == @left
+    :right => shares_rows and other.left == @right
+  }
+}
+
 // The package's other claims are worded with `overlaps`, so this ties it to pixels.
 pub proof fn overlapping_is_sharing_a_pixel(a: Rect, b: Rect, x: Coordinate, y: Coordinate) {
   spec first_x = max(a.left, b.left)

@@ -1,0 +1,103 @@
+// Finds the part of a box that's clear of some obstructions.
+
+must only panic explicitly
+
+import ./geometry { Edge, Rect }
+import ./window { Obstruction }
+
+pub spec fn is_clear(rect: Rect, obstructions: [Obstruction]) -> Bool {
+  every obstruction in obstructions { not rect.overlaps(obstruction.rect) }
+}
+
+// Whether one side of `clear` is as far out as it can go: at the box's side, or against an
+// obstruction.
+pub spec fn is_tight(clear: Rect, edge: Edge, box: Rect, obstructions: [Obstruction]) -> Bool {
+  clear.side(edge) == box.side(edge)
+    or any obstruction in obstructions { clear.is_against(obstruction.rect, edge) }
+}
+
+// Each obstruction is cleared from its own edge, as people expect, even if another side would lose
+// less room. The result is empty if nothing is left of the box.
+pub fn clear_part(box: Rect, obstructions: [Obstruction]) -> Rect {
+  claim box.contains(result) and is_clear(result, obstructions)
+  claim if is_clear(box, obstructions) { result == box }
+  claim result.is_empty() or every edge: Edge { is_tight(result, edge, box, obstructions) }
+
+  var clear = step_around(pad_from_own_edges(box, obstructions), obstructions)
+  if clear.is_empty() { return clear }
+
+  // One side's padding can make another's needless, as when a banner hides a rounded corner.
+  clear = widen(clear, :left, box, obstructions)
+  clear = widen(clear, :right, box, obstructions)
+  clear = widen(clear, :top, box, obstructions)
+  widen(clear, :bottom, box, obstructions)
+}
+
+// Passes over any obstruction whose padding would use up the box.
+fn pad_from_own_edges(box: Rect, obstructions: [Obstruction]) -> Rect {
+  claim box.contains(result)
+  claim if is_clear(box, obstructions) { result == box }
+
+  var clear = box
+  for obstruction in obstructions {
+    rest = past(clear, obstruction, obstruction.edge)
+    if not rest.is_empty() { clear = rest }
+  }
+
+  clear
+}
+
+// Clears each obstruction from the side that leaves the most room. That's how a thin scroll bar is
+// shortened at a rounded corner, and how a status bar's contents get beside the notch.
+fn step_around(box: Rect, obstructions: [Obstruction]) -> Rect {
+  claim box.contains(result) and is_clear(result, obstructions)
+  claim if is_clear(box, obstructions) { result == box }
+
+  var clear = box
+  for obstruction in obstructions {
+    if clear.overlaps(obstruction.rect) { clear = largest_part_beside(clear, obstruction) }
+  }
+
+  clear
+}
+
+fn largest_part_beside(box: Rect, obstruction: Obstruction) -> Rect {
+  claim box.contains(result) and not result.overlaps(obstruction.rect)
+
+  var largest = past(box, obstruction, obstruction.edge)
+
+  // In this order, a tie keeps the upper or the left part.
+  for edge in [Edge.bottom, :right, :top, :left] {
+    part = past(box, obstruction, edge)
+    if pixel_count(part) > pixel_count(largest) { largest = part }
+  }
+
+  largest
+}
+
+// Moves one side of `clear` back out, until it meets an obstruction or the side of the box.
+fn widen(clear: Rect, edge: Edge, box: Rect, obstructions: [Obstruction]) -> Rect {
+  require box.contains(clear)
+  proved require is_clear(clear, obstructions) and not clear.is_empty()
+
+  claim box.contains(result) and result.contains(clear) and is_clear(result, obstructions)
+  claim is_tight(result, edge, box, obstructions)
+  claim every other: Edge { other == edge or result.side(other) == clear.side(other) }
+
+  var wider = match edge {
+    :top => Rect { ..clear, top: box.top }
+    :bottom => Rect { ..clear, bottom: box.bottom }
+    :left => Rect { ..clear, left: box.left }
+    :right => Rect { ..clear, right: box.right }
+  }
+
+  for obstruction in obstructions { wider = past(wider, obstruction, edge) }
+  wider
+}
+
+// What's left of the box once the side at `edge` has moved in past the obstruction.
+fn past(box: Rect, obstruction: Obstruction, edge: Edge) -> Rect {
+  box.split(edge, box.reach_of(obstruction.rect, edge)).rest
+}
+
+fn pixel_count(rect: Rect) -> i128 { i128(rect.width()) * rect.height() }
