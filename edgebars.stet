@@ -3,6 +3,7 @@
 
 pub module
 
+import ./src/area
 import ./src/geometry
 import ./src/window
 
@@ -18,3 +19,6 @@ pub type Span = window.Span
 pub type Radii = window.Radii
 pub type Kind = window.Kind
 pub type Obstruction = window.Obstruction
+
+pub type Area = area.Area
+pub type Ignored = area.Ignored

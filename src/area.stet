@@ -1,0 +1,80 @@
+// A box and its padding. It hands down to its children only the obstructions that it didn't clear.
+
+must only panic explicitly
+
+import ./clearing { clear_part, is_clear, is_tight }
+import ./geometry { Edge, Insets, Rect }
+import ./window { Kind, Obstruction }
+
+// The obstructions that a box runs under, and leaves for its children to clear: those of any of
+// these kinds, and those on any of these edges.
+pub data Ignored { kinds: List<Kind> = [], edges: List<Edge> = [] }
+
+pub fn Ignored.has(self, obstruction: Obstruction) -> Bool {
+  @kinds.has(obstruction.kind) or @edges.has(obstruction.edge)
+}
+
+pub type Area {
+  // The whole box, for its background.
+  pub readonly frame: Rect,
+  // What's inside its padding. It's empty if no room was found.
+  pub readonly clear: Rect,
+  // What its children may still have to pad for.
+  pub readonly uncleared: List<Obstruction>,
+}
+  claim @frame.contains(@clear)
+
+internal fn Area.new(frame: Rect, obstructions: [Obstruction], ignored: Ignored) -> Area {
+  spec avoided = obstructions.filter(obstruction => not ignored.has(obstruction))
+
+  claim result.frame == frame and result.clear == clear_part(frame, avoided)
+  claim result.uncleared == obstructions.filter(obstruction => ignored.has(obstruction))
+
+  Area {
+    frame,
+    clear: clear_part(frame, obstructions.filter(obstruction => not ignored.has(obstruction))),
+    uncleared: obstructions.filter(obstruction => ignored.has(obstruction)),
+  }
+}
+
+pub fn Area.padding(self) -> Insets {
+  claim result.left >= 0 and @frame.left + result.left == @clear.left
+  claim result.top >= 0 and @frame.top + result.top == @clear.top
+  claim result.right >= 0 and @frame.right - result.right == @clear.right
+  claim result.bottom >= 0 and @frame.bottom - result.bottom == @clear.bottom
+
+  Insets {
+    left: @clear.left - @frame.left,
+    top: @clear.top - @frame.top,
+    right: @frame.right - @clear.right,
+    bottom: @frame.bottom - @clear.bottom,
+  }
+}
+
+// Places a child, whose frame is in the window's coordinates. It isn't padded for anything that
+// this area is clear of, even where it sticks out, as a scrolled list's rows do.
+pub fn Area.nest(self, frame: Rect, ignored: Ignored = Ignored {}) -> Area {
+  spec avoided = @uncleared.filter(obstruction => not ignored.has(obstruction))
+
+  claim result.frame == frame and is_clear(result.clear, avoided)
+  claim if is_clear(frame, avoided) { result.clear == frame }
+  claim result.clear.is_empty() or every edge: Edge { is_tight(result.clear, edge, frame, avoided) }
+  claim result.uncleared == @uncleared.filter(obstruction => ignored.has(obstruction))
+
+  Area(frame, @uncleared, ignored)
+}
+
+// A child gets the padding that it would if whatever its parent cleared had never been there.
+pub proof fn nothing_is_padded_for_twice(
+  outer: Area,
+  parent_frame: Rect,
+  parent_ignores: Ignored,
+  child_frame: Rect,
+  child_ignores: Ignored,
+) {
+  spec child = outer.nest(parent_frame, parent_ignores).nest(child_frame, child_ignores)
+  spec left_to_child = outer.uncleared.filter(obstruction => parent_ignores.has(obstruction))
+
+  claim child.padding() == Area(child_frame, left_to_child, child_ignores).padding()
+  claim if parent_ignores == Ignored {} { child.padding() == Insets {} }
+}
