@@ -24,7 +24,8 @@ pub type Area {
 }
   claim @frame.contains(@clear)
 
-internal fn Area.new(frame: Rect, obstructions: [Obstruction], ignored: Ignored) -> Area {
+// A box with no parent. A layout makes these, so call it only to bring obstructions of your own.
+pub fn Area.new(frame: Rect, obstructions: [Obstruction], ignored: Ignored) -> Area {
   spec avoided = obstructions.filter(obstruction => not ignored.has(obstruction))
 
   claim result.frame == frame and result.clear == clear_part(frame, avoided)

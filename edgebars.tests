@@ -1,0 +1,84 @@
+const desktop = Window { width: 1000, height: 600 }
+
+const phone = Window {
+  width: 400,
+  height: 800,
+  notches: [
+    Notch { edge: :top, depth: 50, span: Span { start: 120, end: 280 } },
+    Notch { edge: :bottom, depth: 30 },
+  ],
+}
+
+const typing = Window { ..phone, keyboard_height: 300 }
+
+fn bar(name: Str, edge: Edge, thickness: Length, priority: Int = 0) -> Piece {
+  Piece { name, edge, thickness, priority }
+}
+
+fn Layout.area_of(self, name: Str) -> Area { (@find(name) else panic("it isn't placed")).area }
+
+fn Layout.owners(self) -> Text {
+  Corner.all.map(corner => "{@corner_owner(corner) else "-"}").join(" ")
+}
+
+test "with no pieces, the content has the whole window" {
+  layout = arrange(phone, [])
+  expect layout.content.frame == phone.frame()
+  expect layout.content.padding() == Insets { top: 50, bottom: 30 }
+  expect layout.owners() == "- - - -"
+}
+
+test "the higher priority owns the corner" {
+  wide_title = arrange(desktop, [bar("rail", :left, 80, 1), bar("title", :top, 40, 2)])
+  expect wide_title.owners() == "title title rail -"
+  expect wide_title.area_of("rail").frame == Rect(0, 40, 80, 600)
+
+  tall_rail = arrange(desktop, [bar("rail", :left, 80, 3), bar("title", :top, 40, 2)])
+  expect tall_rail.owners() == "rail title rail -"
+  expect tall_rail.area_of("title").frame == Rect(80, 0, 1000, 40)
+  expect tall_rail.content.frame == wide_title.content.frame
+}
+
+test "pieces stack inward by priority, and then as they were declared" {
+  layout = arrange(desktop, [
+    bar("inner", :right, 1, Int.min_value()),
+    bar("first", :right, 20),
+    bar("second", :right, 30),
+    bar("outer", :right, 10, Int.max_value()),
+  ])
+
+  expect layout.bars.map(one => (one.piece.name, one.area.frame.left))
+    == [("outer", 990), ("first", 970), ("second", 940), ("inner", 939)]
+}
+
+test "only the outermost bar grows to clear the notch" {
+  layout = arrange(phone, [bar("title", :top, 44), bar("search", :top, 36)])
+  expect layout.area_of("title").frame == Rect(0, 0, 400, 94)
+  expect layout.area_of("title").padding() == Insets { top: 50 }
+  expect layout.area_of("search").frame == Rect(0, 94, 400, 130)
+  expect layout.content.padding() == Insets { bottom: 30 }
+}
+
+test "a bar rides on the keyboard, unless it ignores it" {
+  tabs = Piece { ..bar("tabs", :bottom, 50), ignores: Ignored { kinds: [:keyboard] } }
+  layout = arrange(typing, [tabs, bar("reply", :bottom, 40)])
+  expect layout.area_of("tabs").clear == Rect(0, 720, 400, 770)
+  expect layout.area_of("reply").clear == Rect(0, 460, 400, 500)
+  expect layout.content.padding() == Insets { top: 50 }
+}
+
+test "a rail's contents stop at the keyboard" {
+  expect arrange(typing, [bar("rail", :left, 60)]).area_of("rail").clear == Rect(0, 0, 60, 500)
+}
+
+test "when bars don't fit, the lowest priority is squeezed" {
+  layout = arrange(desktop, [bar("low", :left, 700, 1), bar("high", :right, 700, 2)])
+  expect layout.area_of("low").frame == Rect(0, 0, 300, 600)
+  expect layout.bars.map(one => one.is_squeezed()) == [false, true]
+  expect layout.content.frame.is_empty()
+}
+
+test "a name can't be used twice" {
+  pieces = [bar("a", :top, 1), bar("b", :top, 1), bar("a", :left, 2)]
+  expect arrange(desktop, pieces) fails DuplicateName { name: "a" }
+}

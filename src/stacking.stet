@@ -1,0 +1,73 @@
+// Cuts each piece, in turn, off the room that the earlier ones left. That alone decides both how
+// pieces stack on an edge and who gets a corner.
+
+must only panic explicitly
+
+import ./area { Area, Ignored }
+import ./geometry { Edge, Length, Rect }
+import ./window { Obstruction }
+
+pub data Piece {
+  name: Text,
+  edge: Edge,
+  // What its contents need. Its frame is deeper by whatever obstructs its own edge.
+  thickness: Length,
+  // A higher one is nearer the window's edge and wins corners. In a tie, the earlier piece is
+  // higher.
+  priority: Int = 0,
+  ignores: Ignored = Ignored {},
+}
+
+pub data Placed { piece: Piece, area: Area }
+
+// Whether its contents got less than the thickness that they need.
+pub fn Placed.is_squeezed(self) -> Bool {
+  usable = if @area.clear.is_empty() { 0 } else { @area.clear.depth(@piece.edge) }
+  usable < @piece.thickness
+}
+
+pub data Stack { placed: List<Placed>, rest: Rect }
+
+pub spec fn are_apart(placed: [Placed]) -> Bool {
+  every i in 0..placed.size {
+    every j in 0..i { not placed[i].area.frame.overlaps(placed[j].area.frame) }
+  }
+}
+
+pub spec fn Placed.avoids(self, obstructions: [Obstruction]) -> Bool {
+  every obstruction in obstructions {
+    @piece.ignores.has(obstruction) or not @area.clear.overlaps(obstruction.rect)
+  }
+}
+
+pub fn stack(room: Rect, pieces: [Piece], obstructions: [Obstruction]) -> Stack {
+  claim result.placed.map(one => one.piece) == pieces
+  claim room.contains(result.rest) and are_apart(result.placed)
+  claim every one in result.placed {
+    room.contains(one.area.frame) and not one.area.frame.overlaps(result.rest)
+  }
+
+  claim every one in result.placed { one.avoids(obstructions) }
+
+  var placed = List<Placed>(), rest = room
+  for piece in pieces {
+    parts = rest.split(piece.edge, obstructed_depth(rest, piece, obstructions) + piece.thickness)
+    placed.push(Placed { piece, area: Area(parts.strip, obstructions, piece.ignores) })
+    rest = parts.rest
+  }
+
+  Stack { placed, rest }
+}
+
+// How far obstructions on the piece's own edge reach into the room. Those on other edges only
+// shorten its contents.
+fn obstructed_depth(room: Rect, piece: Piece, obstructions: [Obstruction]) -> u32 {
+  var deepest: u32 = 0
+  for obstruction in obstructions {
+    if obstruction.edge == piece.edge and not piece.ignores.has(obstruction) {
+      deepest = max(deepest, u32(room.reach_of(obstruction.rect, piece.edge)))
+    }
+  }
+
+  deepest
+}
