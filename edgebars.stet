@@ -28,6 +28,7 @@ pub type Area = area.Area
 pub type Ignored = area.Ignored
 
 pub type Piece = stacking.Piece
+pub type Mode = stacking.Mode
 pub type Placed = stacking.Placed
 
 pub type Corner = top_left | top_right | bottom_left | bottom_right
@@ -43,13 +44,20 @@ pub type Layout {
   pub readonly window: Window,
   // The pieces that reserve room, highest priority first.
   pub readonly bars: List<Placed>,
-  // Its frame is what the bars leave, and its padding clears the window's obstructions.
+  // The pieces that float, highest priority first. They stack within the content's frame.
+  pub readonly overlays: List<Placed>,
+  // Its frame is what the bars leave, and its padding clears the window's obstructions. It runs
+  // under the overlays, and leaves those for its children to clear.
   pub readonly content: Area,
 }
   claim are_apart(@bars) and @window.frame().contains(@content.frame)
   claim every bar in @bars {
     @window.frame().contains(bar.area.frame) and not bar.area.frame.overlaps(@content.frame)
   }
+  claim are_apart(@overlays)
+  claim every overlay in @overlays { @content.frame.contains(overlay.area.frame) }
+  claim every bar in @bars { bar.piece.mode == :reserves }
+  claim every overlay in @overlays { overlay.piece.mode == :floats }
 
 pub fn arrange(window: Window, pieces: [Piece]) -> Layout fails DuplicateName {
   claim fails == not have_distinct_names(pieces)
@@ -67,8 +75,10 @@ spec fn have_distinct_names(pieces: [Piece]) -> Bool {
   }
 }
 
+spec fn Layout.placed(self) -> [Placed] { @bars + @overlays }
+
 spec fn Layout.avoids(self, obstructions: [Obstruction]) -> Bool {
-  is_clear(@content.clear, obstructions) and every bar in @bars { bar.avoids(obstructions) }
+  is_clear(@content.clear, obstructions) and every one in @placed() { one.avoids(obstructions) }
 }
 
 fn check_names(pieces: [Piece]) {
@@ -95,12 +105,25 @@ fn lay_out(window: Window, ranked: [Piece]) -> Layout {
   claim result.window == window and result.avoids(window.obstructions())
 
   obstructions = window.obstructions()
-  bars = stack(window.frame(), ranked, obstructions)
-  Layout { window, bars: bars.placed, content: Area(bars.rest, obstructions, Ignored {}) }
+  bars = stack(window.frame(), ranked.filter(piece => piece.mode == :reserves), obstructions)
+  overlays = stack(bars.rest, ranked.filter(piece => piece.mode == :floats), obstructions).placed
+  over_content = obstructions + overlays.map(overlay => overlay.obstruction())
+  content = Area(bars.rest, over_content, Ignored { kinds: [:overlay] })
+  Layout { window, bars: bars.placed, overlays, content }
 }
 
 pub fn Layout.find(self, name: Str) -> read Placed? {
   @bars.first_where(bar => bar.piece.name == name)
+    else @overlays.first_where(overlay => overlay.piece.name == name)
+}
+
+// Places a box whose only parent is the window, such as a popover, or a list that scrolls under the
+// bars. It clears the pieces as well as the window's own obstructions.
+pub fn Layout.nest(self, frame: Rect, ignored: Ignored = Ignored {}) -> Area {
+  var obstructions = @window.obstructions()
+  for bar in @bars { obstructions.push(bar.obstruction()) }
+  for overlay in @overlays { obstructions.push(overlay.obstruction()) }
+  Area(frame, obstructions, ignored)
 }
 
 // The name of the bar that covers one of the window's corners, or none if no bar does.

@@ -15,6 +15,10 @@ fn bar(name: Str, edge: Edge, thickness: Length, priority: Int = 0) -> Piece {
   Piece { name, edge, thickness, priority }
 }
 
+fn overlay(name: Str, edge: Edge, thickness: Length, priority: Int = 0) -> Piece {
+  Piece { name, edge, thickness, priority, mode: :floats }
+}
+
 fn Layout.area_of(self, name: Str) -> Area { (@find(name) else panic("it isn't placed")).area }
 
 fn Layout.owners(self) -> Text {
@@ -81,4 +85,36 @@ test "when bars don't fit, the lowest priority is squeezed" {
 test "a name can't be used twice" {
   pieces = [bar("a", :top, 1), bar("b", :top, 1), bar("a", :left, 2)]
   expect arrange(desktop, pieces) fails DuplicateName { name: "a" }
+}
+
+test "overlays stack above the content, and take no room or corner" {
+  tabs = bar("tabs", :bottom, 50)
+  layout = arrange(desktop, [
+    overlay("drawer", :left, 200, 9),
+    overlay("undo", :bottom, 30, 1),
+    overlay("player", :bottom, 60, 2),
+    tabs,
+  ])
+
+  expect layout.area_of("drawer").frame == Rect(0, 0, 200, 550)
+  expect layout.area_of("player").frame == Rect(200, 490, 1000, 550)
+  expect layout.area_of("undo").frame == Rect(200, 460, 1000, 490)
+  expect layout.content.clear == arrange(desktop, [tabs]).content.clear
+  expect layout.owners() == "- - tabs tabs"
+}
+
+test "the content leaves an overlay for its children to clear" {
+  layout = arrange(typing, [overlay("undo", :bottom, 40)])
+  expect layout.area_of("undo").clear == Rect(0, 460, 400, 500)
+  expect layout.content.padding() == Insets { top: 50, bottom: 300 }
+  list = layout.content.nest(layout.content.clear)
+  expect list.padding() == Insets { bottom: 40 }
+  expect list.nest(list.frame).padding() == Insets {}
+}
+
+test "a box that's nested in the layout clears bars and overlays too" {
+  layout = arrange(phone, [bar("title", :top, 44), overlay("drawer", :right, 100)])
+  expect layout.nest(phone.frame()).padding() == Insets { top: 94, right: 100, bottom: 30 }
+  expect layout.nest(phone.frame(), Ignored { kinds: [:bar, :overlay] }).padding()
+    == Insets { top: 50, bottom: 30 }
 }

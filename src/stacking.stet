@@ -5,7 +5,10 @@ must only panic explicitly
 
 import ./area { Area, Ignored }
 import ./geometry { Edge, Length, Rect }
-import ./window { Obstruction }
+import ./window { Kind, Obstruction }
+
+// A piece either takes room away from the content, or floats above it.
+pub type Mode = reserves | floats
 
 pub data Piece {
   name: Text,
@@ -15,6 +18,7 @@ pub data Piece {
   // A higher one is nearer the window's edge and wins corners. In a tie, the earlier piece is
   // higher.
   priority: Int = 0,
+  mode: Mode = :reserves,
   ignores: Ignored = Ignored {},
 }
 
@@ -24,6 +28,16 @@ pub data Placed { piece: Piece, area: Area }
 pub fn Placed.is_squeezed(self) -> Bool {
   usable = if @area.clear.is_empty() { 0 } else { @area.clear.depth(@piece.edge) }
   usable < @piece.thickness
+}
+
+// The piece, as something that other boxes have to stay clear of.
+pub fn Placed.obstruction(self) -> Obstruction {
+  kind: Kind = match @piece.mode {
+    :reserves => :bar
+    :floats => :overlay
+  }
+
+  Obstruction { kind, edge: @piece.edge, rect: @area.frame }
 }
 
 pub data Stack { placed: List<Placed>, rest: Rect }
