@@ -8,6 +8,7 @@ must only panic explicitly
 import ./src/area
 import ./src/clearing { is_clear }
 import ./src/geometry
+import ./src/ranking { Selection, have_distinct_names, hide_from, is_ranked }
 import ./src/stacking { are_apart, stack }
 import ./src/window as windows
 
@@ -30,18 +31,16 @@ pub type Ignored = area.Ignored
 pub type Piece = stacking.Piece
 pub type Mode = stacking.Mode
 pub type Placed = stacking.Placed
+pub type DuplicateName = ranking.DuplicateName
 
 pub type Corner = top_left | top_right | bottom_left | bottom_right
 
-// Pieces are looked up by name, so two can't share one.
-pub data DuplicateName { name: Text }
-
-DuplicateName is Shown {
-  fn text(self) -> Text { "two pieces are named {@name}" }
-}
+// The least room that the content needs inside its padding.
+pub data Minimum { width: Length = 0, height: Length = 0 }
 
 pub type Layout {
   pub readonly window: Window,
+  pub readonly minimum: Minimum,
   // The pieces that reserve room, highest priority first.
   pub readonly bars: List<Placed>,
   // The pieces that float, highest priority first. They stack within the content's frame.
@@ -49,6 +48,8 @@ pub type Layout {
   // Its frame is what the bars leave, and its padding clears the window's obstructions. It runs
   // under the overlays, and leaves those for its children to clear.
   pub readonly content: Area,
+  // The names of the pieces that were hidden, lowest priority first.
+  pub readonly hidden: List<Text>,
 }
   claim are_apart(@bars) and @window.frame().contains(@content.frame)
   claim every bar in @bars {
@@ -59,19 +60,42 @@ pub type Layout {
   claim every bar in @bars { bar.piece.mode == :reserves }
   claim every overlay in @overlays { overlay.piece.mode == :floats }
 
-pub fn arrange(window: Window, pieces: [Piece]) -> Layout fails DuplicateName {
+// Places the pieces. While the layout would be cramped, it hides optional ones, lowest priority
+// first.
+pub fn arrange(window: Window, pieces: [Piece], minimum: Minimum = Minimum {}) -> Layout
+    fails DuplicateName {
   claim fails == not have_distinct_names(pieces)
+  claim if succeeds { result.window == window and result.minimum == minimum }
+  claim if succeeds { result.avoids(window.obstructions()) }
   claim if succeeds {
-    result.window == window and result.avoids(window.obstructions())
+    result.accounts_for(pieces) and result.hides_in_order(pieces)
   }
 
-  check_names(pieces)
-  lay_out(window, highest_first(pieces))
+  claim if succeeds and result.is_cramped() {
+    every one in result.placed() { not one.piece.is_optional }
+  }
+
+  ranking.check_names(pieces)
+  ranked = ranking.highest_first(pieces)
+  lay_out(window, hide_from(ranked, find_cutoff(window, ranked, minimum)), minimum)
 }
 
-spec fn have_distinct_names(pieces: [Piece]) -> Bool {
-  every i in 0..pieces.size {
-    every j in 0..i { pieces[i].name != pieces[j].name }
+// Each piece is either placed or named as hidden, and only an optional one is hidden.
+spec fn Layout.accounts_for(self, pieces: [Piece]) -> Bool {
+  @placed().size + @hidden.size == pieces.size and every piece in pieces {
+    is_placed = any one in @placed() { one.piece == piece }
+    if @hidden.has(piece.name) { piece.is_optional and not is_placed } else { is_placed }
+  }
+}
+
+// No piece is hidden while an optional one of lower priority is shown.
+spec fn Layout.hides_in_order(self, pieces: [Piece]) -> Bool {
+  every piece in pieces {
+    every shown in @placed() {
+      if @hidden.has(piece.name) and shown.piece.is_optional {
+        piece.priority <= shown.piece.priority
+      }
+    }
   }
 }
 
@@ -81,37 +105,63 @@ spec fn Layout.avoids(self, obstructions: [Obstruction]) -> Bool {
   is_clear(@content.clear, obstructions) and every one in @placed() { one.avoids(obstructions) }
 }
 
-fn check_names(pieces: [Piece]) {
-  claim fails == not have_distinct_names(pieces)
+// The rank from which optional pieces have to be hidden. It tries each in turn and doesn't bisect,
+// since hiding one piece can move another onto an obstruction, and so leave less room.
+fn find_cutoff(window: Window, ranked: [Piece], minimum: Minimum) -> Size {
+  proved require is_ranked(ranked) and have_distinct_names(ranked)
 
-  var seen = Set<Text>()
-  for at, piece in pieces {
-    invariant every name in seen {
-      any i in 0..at { pieces[i].name == name }
+  claim result <= ranked.size
+  claim result == 0 or not lay_out(window, hide_from(ranked, result), minimum).is_cramped()
+
+  // Each hidden piece wouldn't fit even after all those below it had gone.
+  claim every at in result..ranked.size {
+    if ranked[at].is_optional {
+      lay_out(window, hide_from(ranked, at + 1), minimum).is_cramped()
     }
-
-    if seen.has(piece.name) { fail DuplicateName { name: piece.name } }
-    seen.add(piece.name)
   }
+
+  for at, piece in reverse ranked {
+    if piece.is_optional and not lay_out(window, hide_from(ranked, at + 1), minimum).is_cramped() {
+      return at + 1
+    }
+  }
+
+  0
 }
 
-fn highest_first(pieces: [Piece]) -> List<Piece> {
-  var ranked = copy pieces
-  ranked.sort_with((a, b) => a.priority > b.priority)
-  ranked
-}
+fn lay_out(window: Window, selection: Selection, minimum: Minimum) -> Layout {
+  claim result.window == window and result.minimum == minimum and result.hidden == selection.hidden
+  claim result.avoids(window.obstructions())
+  claim result.placed().size == selection.shown.size
+  claim every one in result.placed() { selection.shown.has(one.piece) }
+  claim every piece in selection.shown {
+    any one in result.placed() { one.piece == piece }
+  }
 
-fn lay_out(window: Window, ranked: [Piece]) -> Layout {
-  claim result.window == window and result.avoids(window.obstructions())
-
+  Selection { shown, hidden } = selection
+  proof each_reserves_or_floats(shown)
   obstructions = window.obstructions()
-  bars = stack(window.frame(), ranked.filter(piece => piece.mode == :reserves), obstructions)
-  overlays = stack(bars.rest, ranked.filter(piece => piece.mode == :floats), obstructions).placed
+  bars = stack(window.frame(), shown.filter(piece => piece.mode == :reserves), obstructions)
+  overlays = stack(bars.rest, shown.filter(piece => piece.mode == :floats), obstructions).placed
   over_content = obstructions + overlays.map(overlay => overlay.obstruction())
   content = Area(bars.rest, over_content, Ignored { kinds: [:overlay] })
-  Layout { window, bars: bars.placed, overlays, content }
+  Layout { window, minimum, bars: bars.placed, overlays, content, hidden }
 }
 
+proof fn each_reserves_or_floats(pieces: [Piece]) {
+  claim pieces.size
+    == pieces.filter(piece => piece.mode == :reserves).size
+      + pieces.filter(piece => piece.mode == :floats).size
+}
+
+// Whether the content has less than its minimum, or a bar has less than its thickness.
+pub fn Layout.is_cramped(self) -> Bool {
+  @content.clear.width() < @minimum.width
+    or @content.clear.height() < @minimum.height
+    or @bars.any(bar => bar.is_squeezed())
+}
+
+// Returns none if the piece is hidden, or was never declared.
 pub fn Layout.find(self, name: Str) -> read Placed? {
   @bars.first_where(bar => bar.piece.name == name)
     else @overlays.first_where(overlay => overlay.piece.name == name)

@@ -19,6 +19,8 @@ fn overlay(name: Str, edge: Edge, thickness: Length, priority: Int = 0) -> Piece
   Piece { name, edge, thickness, priority, mode: :floats }
 }
 
+fn optional(piece: Piece) -> Piece { Piece { ..piece, is_optional: true } }
+
 fn Layout.area_of(self, name: Str) -> Area { (@find(name) else panic("it isn't placed")).area }
 
 fn Layout.owners(self) -> Text {
@@ -117,4 +119,66 @@ test "a box that's nested in the layout clears bars and overlays too" {
   expect layout.nest(phone.frame()).padding() == Insets { top: 94, right: 100, bottom: 30 }
   expect layout.nest(phone.frame(), Ignored { kinds: [:bar, :overlay] }).padding()
     == Insets { top: 50, bottom: 30 }
+}
+
+fn hidden_at_width(width: Length) -> (Text, Bool) {
+  pieces = [
+    optional(bar("outline", :right, 100, 2)),
+    optional(bar("files", :left, 200, 3)),
+    optional(bar("map", :right, 50, 2)),
+    bar("tools", :left, 40, 1),
+  ]
+
+  layout = arrange(Window { width, height: 600 }, pieces, Minimum { width: 300 })
+  (layout.hidden.join(" "), layout.is_cramped())
+}
+
+test hidden_at_width {
+  690 => ("", false)
+  689 => ("map", false)
+  640 => ("map", false)
+  639 => ("map outline", false)
+  539 => ("map outline files", false)
+  340 => ("map outline files", false)
+  339 => ("map outline files", true)
+  0   => ("map outline files", true)
+}
+
+test "the keyboard can hide a piece, which gives up its corner" {
+  pieces = [optional(bar("banner", :top, 100, 1)), bar("rail", :left, 60)]
+  expect arrange(phone, pieces, Minimum { height: 400 }).owners() == "banner banner rail -"
+
+  layout = arrange(typing, pieces, Minimum { height: 400 })
+  expect layout.hidden == ["banner"] and layout.find("banner") is none
+  expect layout.owners() == "rail - rail -"
+}
+
+test "an optional bar is hidden before a required one is squeezed" {
+  layout = arrange(desktop, [optional(bar("files", :left, 700, 9)), bar("tools", :right, 400)])
+  expect layout.hidden == ["files"] and not layout.is_cramped()
+}
+
+test "the order is strict, even for a piece whose hiding doesn't help" {
+  pieces = [
+    optional(overlay("alert", :top, 20, 4)),
+    optional(bar("files", :left, 200, 3)),
+    optional(bar("status", :bottom, 20, 2)),
+    optional(overlay("tip", :top, 20, 1)),
+  ]
+
+  expect arrange(desktop, pieces, Minimum { width: 900 }).hidden == ["tip", "status", "files"]
+}
+
+test "an overlay that's too thick is squeezed, and hides nothing" {
+  layout = arrange(desktop, [optional(overlay("drawer", :left, 2000))], Minimum { width: 900 })
+  expect layout.hidden == [] and layout.overlays[0].is_squeezed()
+}
+
+test "hiding stops at the first fit, though hiding more would leave less room" {
+  buttons = Notch { edge: :left, depth: 80, span: Span { start: 0, end: 30 } }
+  window = Window { ..desktop, notches: [buttons] }
+  rail = bar("rail", :left, 50, 1)
+  pieces = [optional(bar("title", :top, 30, 2)), rail, optional(bar("map", :right, 100))]
+  expect arrange(window, pieces, Minimum { width: 900 }).hidden == ["map"]
+  expect arrange(window, [rail], Minimum { width: 900 }).is_cramped()
 }

@@ -15,10 +15,11 @@ pub data Piece {
   edge: Edge,
   // What its contents need. Its frame is deeper by whatever obstructs its own edge.
   thickness: Length,
-  // A higher one is nearer the window's edge and wins corners. In a tie, the earlier piece is
-  // higher.
+  // A higher one is nearer the window's edge, wins corners and is hidden later. In a tie, the piece
+  // that was declared first is higher.
   priority: Int = 0,
   mode: Mode = :reserves,
+  is_optional: Bool = false,
   ignores: Ignored = Ignored {},
 }
 
