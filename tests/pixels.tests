@@ -1,0 +1,220 @@
+// Tries the package as a user would, on generated windows that are small enough to check one pixel
+// at a time. What's obstructed is worked out here from the declarations alone.
+
+import edgebars {
+  Area, Corner, Edge, Ignored, Insets, Kind, Layout, Minimum, Mode, Notch, Piece, Radii, Rect, Span,
+  Window, arrange,
+}
+
+type Thin = Int where 0 <= it <= 5
+type Extent = Int where 0 <= it <= 24
+
+data SmallNotch { edge: Edge, depth: Thin, span: (Extent, Thin)? }
+
+data SmallPiece {
+  edge: Edge,
+  thickness: Thin,
+  priority: Thin,
+  mode: Mode,
+  is_optional: Bool,
+  ignores: Ignored?,
+}
+
+data SmallBox { left: Extent, top: Extent, width: Extent, height: Extent, ignores: Ignored? }
+
+// Generated numbers lean toward zero, so the window's size is given as what it lacks of the
+// largest.
+data Scene {
+  shrunk_by: (Extent, Extent),
+  notches: [SmallNotch?; 3],
+  radius: Thin,
+  keyboard_height: Extent,
+  minimum: (Extent, Extent),
+  declared: [SmallPiece?; 8],
+}
+
+fn Scene.window(self) -> Window {
+  notches = @notches.filter_map(notch => notch).map(notch => Notch {
+    edge: notch.edge,
+    depth: notch.depth,
+    span: notch.span.map(((start, length)) => Span { start: start - 2, end: start - 2 + length }),
+  })
+
+  Window {
+    width: 24 - @shrunk_by.0,
+    height: 24 - @shrunk_by.1,
+    notches,
+    corner_radii: Radii(@radius),
+    keyboard_height: @keyboard_height,
+  }
+}
+
+fn Scene.pieces(self) -> List<Piece> {
+  var pieces = List<Piece>()
+  for at, small in @declared.filter_map(piece => piece) {
+    SmallPiece { edge, thickness, priority, mode, is_optional, ignores } = small
+    pieces.push(Piece {
+      name: "{at}",
+      edge,
+      thickness,
+      priority,
+      mode,
+      is_optional,
+      ignores: ignores else Ignored {},
+    })
+  }
+
+  pieces
+}
+
+fn Scene.arrange_only(self, pieces: [Piece]) -> Layout {
+  arrange(@window(), pieces, Minimum { width: @minimum.0, height: @minimum.1 })
+}
+
+fn Scene.layout(self) -> Layout { @arrange_only(@pieces()) }
+
+fn SmallBox.frame(self) -> Rect {
+  Rect(@left - 3, @top - 3, @left - 3 + @width, @top - 3 + @height)
+}
+
+fn SmallBox.ignored(self) -> Ignored { @ignores else Ignored {} }
+
+fn pixels(rect: Rect) -> List<(Int, Int)> {
+  var found = List<(Int, Int)>()
+  for x in rect.left..rect.right {
+    for y in rect.top..rect.bottom { found.push((x, y)) }
+  }
+
+  found
+}
+
+fn heeds(ignored: Ignored, kind: Kind, edge: Edge) -> Bool {
+  not ignored.kinds.has(kind) and not ignored.edges.has(edge)
+}
+
+fn is_under_notch(window: Window, notch: Notch, x: Int, y: Int) -> Bool {
+  (inward, along) = match notch.edge {
+    :top => (y, x)
+    :bottom => (window.height - 1 - y, x)
+    :left => (x, y)
+    :right => (window.width - 1 - x, y)
+  }
+
+  if notch.span is some(span) and not (span.start <= along < span.end) { return false }
+  inward < notch.depth
+}
+
+fn is_obstructed(window: Window, x: Int, y: Int, ignored: Ignored = Ignored {}) -> Bool {
+  // Obstructions are all on the window, and a box is free to scroll off it.
+  if not (0 <= x < window.width and 0 <= y < window.height) { return false }
+
+  radius = window.corner_radii.top_left
+  arc_x = max(radius - min(x, window.width - 1 - x), 0)
+  arc_y = max(radius - min(y, window.height - 1 - y), 0)
+  heeds_corners = Edge.all.all(edge => heeds(ignored, :rounded_corner, edge))
+
+  (heeds_corners and arc_x * arc_x + arc_y * arc_y > radius * radius)
+    or (heeds(ignored, :keyboard, :bottom) and y >= window.height - window.keyboard_height)
+    or window.notches.any(
+      notch => heeds(ignored, :notch, notch.edge) and is_under_notch(window, notch, x, y)
+    )
+}
+
+test "each pixel belongs to exactly one bar, or to the content" (scene: Scene) {
+  layout = scene.layout()
+  frames = layout.bars.map(bar => bar.area.frame) + [layout.content.frame]
+  expect frames.flat_map(frame => pixels(frame)).sorted() == pixels(scene.window().frame())
+}
+
+test "nothing that's drawn inside its padding is obstructed" (scene: Scene) {
+  window = scene.window()
+  layout = scene.layout()
+  for (x, y) in pixels(layout.content.clear) { expect not is_obstructed(window, x, y) }
+  for one in layout.bars + layout.overlays {
+    for (x, y) in pixels(one.area.clear) {
+      expect not is_obstructed(window, x, y, one.piece.ignores)
+    }
+  }
+
+  child = layout.content.nest(layout.content.clear)
+  expect not layout.overlays.any(overlay => overlay.area.frame.overlaps(child.clear))
+}
+
+test "a nested box is clear of all that it or an ancestor heeds" (
+  scene: Scene,
+  boxes: [SmallBox; 3],
+) {
+  window = scene.window()
+  layout = scene.layout()
+  placed = layout.bars + layout.overlays
+  var area = layout.nest(Rect(-3, -3, 50, 50), Ignored { edges: Edge.all })
+  for depth, box in boxes {
+    area = area.nest(box.frame().clipped_to(area.clear), box.ignored())
+    for ignored in boxes[..depth + 1].map(ancestor => ancestor.ignored()) {
+      for (x, y) in pixels(area.clear) { expect not is_obstructed(window, x, y, ignored) }
+      for one in placed {
+        kind: Kind = if one.piece.mode == :floats { :overlay } else { :bar }
+        if heeds(ignored, kind, one.piece.edge) { expect not area.clear.overlaps(one.area.frame) }
+      }
+    }
+  }
+}
+
+test "a child that ignores what its parent did has no padding, wherever it is" (
+  scene: Scene,
+  parent: SmallBox,
+  child: SmallBox,
+) {
+  area = scene.layout().nest(parent.frame(), parent.ignored())
+  expect area.nest(child.frame(), parent.ignored()).padding() == Insets {}
+}
+
+test "hiding is the same as leaving out the lowest piece until the rest fit" (scene: Scene) {
+  var kept = scene.pieces(), left_out = List<Text>()
+  while scene.arrange_only(all_required(kept)).is_cramped() {
+    lowest = kept.filter(piece => piece.is_optional).map(piece => piece.priority).min() else break
+    at = kept.find_last_where(piece => piece.is_optional and piece.priority == lowest)
+    left_out.push(kept.remove(at else panic("a piece has that priority")).name)
+  }
+
+  layout = scene.layout()
+  expect layout.hidden == left_out
+  expect rects(layout) == rects(scene.arrange_only(all_required(kept)))
+}
+
+fn all_required(pieces: [Piece]) -> List<Piece> {
+  pieces.map(piece => Piece { ..piece, is_optional: false })
+}
+
+fn rects(layout: Layout) -> List<(Rect, Rect)> {
+  areas = (layout.bars + layout.overlays).map(one => one.area) + [layout.content]
+  areas.map(area => (area.frame, area.clear))
+}
+
+test "a roomy window hides and squeezes nothing" (scene: Scene) {
+  layout = arrange(Window { ..scene.window(), width: 200, height: 200 }, scene.pieces())
+  expect layout.hidden == []
+  expect not (layout.bars + layout.overlays).any(one => one.is_squeezed())
+}
+
+test "a corner goes to the highest bar on either of its edges" (scene: Scene, corner: Corner) {
+  var winner: Piece? = none
+  for piece in scene.pieces() {
+    competes =
+      piece.mode == :reserves and piece.thickness > 0 and corner.name.contains(piece.edge.name)
+    if competes and piece.priority > (winner?.priority else -1) { winner = piece }
+  }
+
+  layout = arrange(Window { width: 200, height: 100 }, scene.pieces())
+  expect (layout.corner_owner(corner) else "-") == (winner?.name else "-")
+}
+
+test "any sizes at all can be arranged" (
+  window: Window,
+  pieces: [Piece; 4],
+  minimum: Minimum,
+  box: Rect,
+) {
+  layout = arrange(window, List.filled_by(4, at => Piece { ..pieces[at], name: "{at}" }), minimum)
+  expect box.contains(layout.nest(box).clear)
+}
