@@ -12,3 +12,12 @@
 4. Optional pieces are hidden lowest priority first, and a required piece is never hidden.
 5. No piece goes missing: each is either placed or named as hidden.
 6. Nothing is hidden while there's room for it, and I'm told if hiding wasn't enough.
+
+## Other rules
+- An overlay never covers a bar or owns a corner, whatever its priority. For a modal drawer over the whole window, arrange it in a layout of its own.
+- An overlay that doesn't fit is squeezed, and never causes hiding.
+- A piece of thickness 0 still covers what obstructs its edge, so it can be a backdrop for the notch.
+- A box clears an obstruction from the obstruction's own edge, however little that leaves. If it would leave nothing, the box takes the roomiest side instead, and the upper or left part in a tie. Obstructions are taken one at a time, so this isn't a search for the largest clear rectangle.
+- A rounded corner counts as an L, with an arm on each edge that's as long as the radius and about 0.29 of it thick. Ignoring an edge ignores just that edge's arm.
+- Obstructions end at the window's border, and a box isn't padded for being outside the window. Nest a box that slides in at the frame where it comes to rest.
+- The keyboard is docked, and as wide as the window. For a floating one, pass an `Obstruction` of your own to `Area(…)`.
