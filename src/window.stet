@@ -2,7 +2,6 @@
 
 must only panic explicitly
 
-import arrays
 import ./geometry { Coordinate, Edge, Length, Rect }
 
 // A stretch of an edge, measured from the window's left or top.
@@ -66,9 +65,15 @@ fn Window.notch_obstruction(self, notch: Notch) -> Obstruction {
 // and just thick enough for the two to meet at the middle of the arc.
 fn Window.corner_obstructions(self, first: Edge, second: Edge, radius: Length) -> [Obstruction; 2] {
   square = @frame().split(first, radius).strip.split(second, radius).strip
-  arrays.map([first, second], edge => {
-    Obstruction { kind: :rounded_corner, edge, rect: square.split(edge, arc_inset(radius)).strip }
-  })
+  thickness = arc_inset(radius)
+  [
+    Obstruction { kind: :rounded_corner, edge: first, rect: square.split(first, thickness).strip },
+    Obstruction {
+      kind: :rounded_corner,
+      edge: second,
+      rect: square.split(second, thickness).strip,
+    },
+  ]
 }
 
 // How far the middle of a corner's arc is from either edge, rounded up. It's about 0.29 of the
