@@ -75,6 +75,15 @@ pub fn arrange(window: Window, pieces: [Piece], minimum: Minimum = Minimum {}) -
     every one in result.placed() { not one.piece.is_optional }
   }
 
+  // Nothing is hidden while there's room for it.
+  claim if succeeds {
+    every at, piece in ranking.highest_first(pieces) {
+      if result.hidden.has(piece.name) {
+        lay_out(window, hide_from(ranking.highest_first(pieces), at + 1), minimum).is_cramped()
+      }
+    }
+  }
+
   ranking.check_names(pieces)
   ranked = ranking.highest_first(pieces)
   lay_out(window, hide_from(ranked, find_cutoff(window, ranked, minimum)), minimum)
