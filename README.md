@@ -37,7 +37,7 @@ fn main() {
 ```
 
 ## How to use it
-Lengths are whole pixels that fit in 32 bits. Every `Rect(left, top, right, bottom)` is measured from the window's top left corner.
+Lengths are whole pixels, from 0 to 2^31 - 1. Every `Rect(left, top, right, bottom)` is measured from the window's top left corner.
 
 **Describe the `Window`.** It may have `notches`, a `keyboard_height` and `corner_radii`, such as `Radii(47)` or `Radii { top_left: 10 }`. A `Notch` is anything fixed that reaches in from an edge. It runs along the whole edge unless you give it a `span: Span { start: 115, end: 275 }`.
 

@@ -53,7 +53,7 @@ pub fn Area.padding(self) -> Insets {
 }
 
 // Places a child, whose frame is in the window's coordinates. It isn't padded for anything that
-// this area is clear of, even where it sticks out, as a scrolled list's rows do.
+// this area has cleared, even where it sticks out, as a scrolled list's rows do.
 pub fn Area.nest(self, frame: Rect, ignored: Ignored = Ignored {}) -> Area {
   spec avoided = @uncleared.filter(obstruction => not ignored.has(obstruction))
 
