@@ -165,6 +165,11 @@ proof fn each_reserves_or_floats(pieces: [Piece]) {
 
 // Whether the content has less than its minimum, or a bar has less than its thickness.
 pub fn Layout.is_cramped(self) -> Bool {
+  spec content_fits = @content.clear.has_room_for(@minimum.width, @minimum.height)
+  spec bars_fit = every bar in @bars { bar.has_its_thickness() }
+
+  claim result == not (content_fits and bars_fit)
+
   @content.clear.width() < @minimum.width
     or @content.clear.height() < @minimum.height
     or @bars.any(bar => bar.is_squeezed())

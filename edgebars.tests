@@ -144,6 +144,37 @@ test hidden_at_width {
   0   => ("map outline files", true)
 }
 
+test "the content needs exactly its minimum, inside its padding" {
+  edge = each(Edge.all)
+  window = Window { width: 500, height: 500, notches: [Notch { edge, depth: 50 }] }
+  pieces = [optional(overlay("tip", :top, 10))]
+  (exact, too_much) = match edge {
+    :top | :bottom => (Minimum { width: 500, height: 450 }, Minimum { height: 451 })
+    :left | :right => (Minimum { width: 450, height: 500 }, Minimum { width: 451 })
+  }
+
+  fitting = arrange(window, pieces, exact)
+  expect fitting.hidden == [] and not fitting.is_cramped()
+  cramped = arrange(window, pieces, too_much)
+  expect cramped.hidden == ["tip"] and cramped.is_cramped()
+}
+
+test "a bar is squeezed by a keyboard that reaches its contents, though its frame is whole" {
+  panel = bar("panel", :top, 200)
+  expect not arrange(Window { ..desktop, keyboard_height: 400 }, [panel]).is_cramped()
+
+  window = Window { ..desktop, keyboard_height: 401 }
+  layout = arrange(window, [panel])
+  expect layout.area_of("panel").frame == Rect(0, 0, 1000, 200)
+  expect layout.bars[0].is_squeezed() and layout.is_cramped()
+  expect arrange(window, [optional(panel)]).hidden == ["panel"]
+}
+
+test "a bar with no length is squeezed, unless it needs no thickness" {
+  pieces = [bar("wall", :left, 1000), bar("title", :top, 40), bar("backdrop", :top, 0)]
+  expect arrange(desktop, pieces).bars.map(one => one.is_squeezed()) == [false, true, false]
+}
+
 test "the keyboard can hide a piece, which gives up its corner" {
   pieces = [optional(bar("banner", :top, 100, 1)), bar("rail", :left, 60)]
   expect arrange(phone, pieces, Minimum { height: 400 }).owners() == "banner banner rail -"

@@ -100,6 +100,11 @@ internal fn Rect.split(self, edge: Edge, depth: Size) -> Split {
   }
 }
 
+// Whether something of this size can be drawn in it.
+pub spec fn Rect.has_room_for(self, width: Int, height: Int) -> Bool {
+  @left + width <= @right and @top + height <= @bottom
+}
+
 internal spec fn Rect.side(self, edge: Edge) -> Int {
   match edge {
     :top => @top

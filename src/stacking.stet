@@ -27,8 +27,18 @@ pub data Placed { piece: Piece, area: Area }
 
 // Whether its contents got less than the thickness that they need.
 pub fn Placed.is_squeezed(self) -> Bool {
+  claim result == not @has_its_thickness()
+
   usable = if @area.clear.is_empty() { 0 } else { @area.clear.depth(@piece.edge) }
   usable < @piece.thickness
+}
+
+// A line as long as the piece is thick can be drawn across it, inside its padding.
+pub spec fn Placed.has_its_thickness(self) -> Bool {
+  @piece.thickness == 0 or match @piece.edge {
+    :top | :bottom => @area.clear.has_room_for(1, @piece.thickness)
+    :left | :right => @area.clear.has_room_for(@piece.thickness, 1)
+  }
 }
 
 // The piece, as something that other boxes have to stay clear of.
