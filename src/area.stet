@@ -11,6 +11,11 @@ import ./window { Kind, Obstruction }
 pub data Ignored { kinds: List<Kind> = [], edges: List<Edge> = [] }
 
 pub fn Ignored.has(self, obstruction: Obstruction) -> Bool {
+  spec by_kind = any kind in @kinds { kind == obstruction.kind }
+  spec by_edge = any edge in @edges { edge == obstruction.edge }
+
+  claim result == (by_kind or by_edge)
+
   @kinds.has(obstruction.kind) or @edges.has(obstruction.edge)
 }
 

@@ -126,7 +126,26 @@ internal spec fn Rect.is_against(self, other: Rect, edge: Edge) -> Bool {
   }
 }
 
-// The package's other claims are worded with `overlaps`, so this ties it to pixels.
+// The package's other claims use the same words as its code, so these lemmas tie each to pixels.
+pub proof fn sizes_count_pixels(rect: Rect, x: Coordinate, y: Coordinate) {
+  claim rect.has_pixel(x, y)
+    == (0 <= x - rect.left < rect.width() and 0 <= y - rect.top < rect.height())
+  claim rect.is_empty() == not rect.has_pixel(rect.left, rect.top)
+}
+
+pub proof fn containing_is_having_every_pixel(
+  outer: Rect,
+  inner: Rect,
+  x: Coordinate,
+  y: Coordinate,
+) {
+  spec has_first = outer.has_pixel(inner.left, inner.top)
+  spec has_last = outer.has_pixel(inner.right - 1, inner.bottom - 1)
+
+  claim if outer.contains(inner) and inner.has_pixel(x, y) { outer.has_pixel(x, y) }
+  claim if has_first and has_last { outer.contains(inner) }
+}
+
 pub proof fn overlapping_is_sharing_a_pixel(a: Rect, b: Rect, x: Coordinate, y: Coordinate) {
   spec first_x = max(a.left, b.left)
   spec first_y = max(a.top, b.top)

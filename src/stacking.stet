@@ -43,6 +43,9 @@ pub spec fn Placed.has_its_thickness(self) -> Bool {
 
 // The piece, as something that other boxes have to stay clear of.
 pub fn Placed.obstruction(self) -> Obstruction {
+  claim result.rect == @area.frame and result.edge == @piece.edge
+  claim result.kind == if @piece.mode == :floats { :overlay } else { :bar }
+
   kind: Kind = match @piece.mode {
     :reserves => :bar
     :floats => :overlay
