@@ -16,12 +16,54 @@ pub spec fn is_tight(clear: Rect, edge: Edge, box: Rect, obstructions: [Obstruct
     or any obstruction in obstructions { clear.is_against(obstruction.rect, edge) }
 }
 
+// Whether clearing it from its own edge would leave nothing of the box.
+pub spec fn runs_through(obstruction: Obstruction, box: Rect) -> Bool {
+  box.overlaps(obstruction.rect)
+    and obstruction.rect.far_side(obstruction.edge) >= box.far_side(obstruction.edge)
+}
+
+// Whether `room` is a part of the box that's below what reaches it from the top, above what reaches
+// it from the bottom, and so on, and is beside whatever runs through it.
+pub spec fn is_safe(room: Rect, box: Rect, obstructions: [Obstruction]) -> Bool {
+  box.contains(room) and not room.is_empty() and every obstruction in obstructions {
+    if runs_through(obstruction, box) {
+      not room.overlaps(obstruction.rect)
+    } else {
+      not box.overlaps(obstruction.rect) or room.is_past(obstruction.rect, obstruction.edge)
+    }
+  }
+}
+
+pub spec fn none_runs_through(obstructions: [Obstruction], box: Rect) -> Bool {
+  every obstruction in obstructions { not runs_through(obstruction, box) }
+}
+
+// Each side has moved in only for an obstruction from that edge, and no farther than it reaches.
+pub spec fn pads_only_own_edges(clear: Rect, box: Rect, obstructions: [Obstruction]) -> Bool {
+  every edge: Edge {
+    clear.side(edge) == box.side(edge) or any obstruction in obstructions {
+      obstruction.edge == edge
+        and box.overlaps(obstruction.rect)
+        and clear.side(edge) <= obstruction.rect.far_side(edge)
+    }
+  }
+}
+
 // Each obstruction is cleared from its own edge, as people expect, even if another side would lose
-// less room. The result is empty if nothing is left of the box.
+// less room. The result is empty if one of them covers all that the others left of the box.
 pub fn clear_part(box: Rect, obstructions: [Obstruction]) -> Rect {
   claim box.contains(result) and is_clear(result, obstructions)
   claim if is_clear(box, obstructions) { result == box }
   claim result.is_empty() or every edge: Edge { is_tight(result, edge, box, obstructions) }
+
+  // It keeps every pixel that clearing each obstruction from its own edge would leave.
+  claim if none_runs_through(obstructions, box) {
+    every room: Rect {
+      if is_safe(room, box, obstructions) {
+        result.contains(room) and pads_only_own_edges(result, box, obstructions)
+      }
+    }
+  }
 
   var clear = step_around(pad_from_own_edges(box, obstructions), obstructions)
   if clear.is_empty() { return clear }
@@ -35,8 +77,15 @@ pub fn clear_part(box: Rect, obstructions: [Obstruction]) -> Rect {
 
 // Passes over any obstruction whose padding would use up the box.
 fn pad_from_own_edges(box: Rect, obstructions: [Obstruction]) -> Rect {
-  claim box.contains(result)
+  claim box.contains(result) and pads_only_own_edges(result, box, obstructions)
   claim if is_clear(box, obstructions) { result == box }
+  claim every room: Rect {
+    if is_safe(room, box, obstructions) {
+      result.contains(room) and every obstruction in obstructions {
+        runs_through(obstruction, box) or not result.overlaps(obstruction.rect)
+      }
+    }
+  }
 
   var clear = box
   for obstruction in obstructions {

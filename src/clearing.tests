@@ -16,6 +16,19 @@ test "a box is padded only for what it reaches" {
   expect on_phone(phone.frame()) == Rect(12, 50, 388, 788)
 }
 
+test "an obstruction is cleared from its own edge, even if that leaves one pixel" {
+  (edge, left_over) = each(
+    (Edge.top, Rect(0, 99, 100, 100)),
+    (Edge.bottom, Rect(0, 0, 100, 1)),
+    (Edge.left, Rect(99, 0, 100, 100)),
+    (Edge.right, Rect(0, 0, 1, 100)),
+  )
+
+  needle = Notch { edge, depth: 99, span: Span { start: 0, end: 1 } }
+  window = Window { width: 100, height: 100, notches: [needle] }
+  expect clear_part(window.frame(), window.obstructions()) == left_over
+}
+
 test "a box that's thinner than an obstruction steps around it" {
   expect on_phone(Rect(394, 0, 400, 800)) == Rect(394, 40, 400, 760)
   expect on_phone(Rect(0, 0, 400, 50)) == Rect(12, 12, 120, 50)

@@ -105,13 +105,29 @@ pub spec fn Rect.has_room_for(self, width: Int, height: Int) -> Bool {
   @left + width <= @right and @top + height <= @bottom
 }
 
-internal spec fn Rect.side(self, edge: Edge) -> Int {
+// Where the side at `edge` is, on an axis that grows inward from that edge.
+pub spec fn Rect.side(self, edge: Edge) -> Int {
   match edge {
     :top => @top
-    :bottom => @bottom
+    :bottom => -@bottom
     :left => @left
-    :right => @right
+    :right => -@right
   }
+}
+
+// Where the opposite side is, on the same axis.
+pub spec fn Rect.far_side(self, edge: Edge) -> Int {
+  match edge {
+    :top => @bottom
+    :bottom => -@top
+    :left => @right
+    :right => -@left
+  }
+}
+
+// Whether all of it is farther from `edge` than all of `other`.
+pub spec fn Rect.is_past(self, other: Rect, edge: Edge) -> Bool {
+  other.far_side(edge) <= @side(edge)
 }
 
 // Whether `other` lies against the outside of one side, along some of its length.
