@@ -38,6 +38,34 @@ pub spec fn none_runs_through(obstructions: [Obstruction], box: Rect) -> Bool {
   every obstruction in obstructions { not runs_through(obstruction, box) }
 }
 
+pub spec fn at_most_one_runs_through(obstructions: [Obstruction], box: Rect) -> Bool {
+  every one in obstructions {
+    every other in obstructions {
+      if runs_through(one, box) and runs_through(other, box) { one == other }
+    }
+  }
+}
+
+// Whether `rect` reaches, on every side, either the side of the box or the line where another
+// obstruction ends.
+pub spec fn is_wedged(rect: Rect, box: Rect, obstructions: [Obstruction]) -> Bool {
+  box.overlaps(rect) and every edge: Edge {
+    rect.side(edge) <= box.side(edge) or any other in obstructions {
+      box.overlaps(other.rect)
+        and rect.side(edge) <= other.rect.far_side(edge) < rect.far_side(edge)
+    }
+  }
+}
+
+// Each side is either the box's, or in line with the end of an obstruction.
+spec fn is_cut_at(clear: Rect, box: Rect, obstructions: [Obstruction]) -> Bool {
+  every edge: Edge {
+    clear.side(edge) == box.side(edge) or any obstruction in obstructions {
+      box.overlaps(obstruction.rect) and clear.side(edge) == obstruction.rect.far_side(edge)
+    }
+  }
+}
+
 // Each side has moved in only for an obstruction from that edge, and no farther than it reaches.
 pub spec fn pads_only_own_edges(clear: Rect, box: Rect, obstructions: [Obstruction]) -> Bool {
   every edge: Edge {
@@ -65,6 +93,26 @@ pub fn clear_part(box: Rect, obstructions: [Obstruction]) -> Rect {
     }
   }
 
+  // If that would leave nothing for just one of them, it takes the roomiest side of that one.
+  claim if at_most_one_runs_through(obstructions, box) {
+    every room: Rect {
+      if is_safe(room, box, obstructions) { result.pixels() >= room.pixels() }
+    }
+  } by {
+    spec stepped = step_around(pad_from_own_edges(box, obstructions), obstructions)
+    a_part_is_no_larger(stepped, result)
+    prove every room: Rect {
+      if is_safe(room, box, obstructions) { stepped.pixels() >= room.pixels() }
+    } by {
+      one_step_finds_the_most_room(room, box, obstructions)
+    }
+  }
+
+  // However many there are, it gives up only if one of them leaves no way around.
+  claim if result.is_empty() and not box.is_empty() {
+    any obstruction in obstructions { is_wedged(obstruction.rect, box, obstructions) }
+  }
+
   var clear = step_around(pad_from_own_edges(box, obstructions), obstructions)
   if clear.is_empty() { return clear }
 
@@ -78,6 +126,7 @@ pub fn clear_part(box: Rect, obstructions: [Obstruction]) -> Rect {
 // Passes over any obstruction whose padding would use up the box.
 fn pad_from_own_edges(box: Rect, obstructions: [Obstruction]) -> Rect {
   claim box.contains(result) and pads_only_own_edges(result, box, obstructions)
+  claim result.is_empty() == box.is_empty() and is_cut_at(result, box, obstructions)
   claim if is_clear(box, obstructions) { result == box }
   claim every room: Rect {
     if is_safe(room, box, obstructions) {
@@ -101,9 +150,19 @@ fn pad_from_own_edges(box: Rect, obstructions: [Obstruction]) -> Rect {
 fn step_around(box: Rect, obstructions: [Obstruction]) -> Rect {
   claim box.contains(result) and is_clear(result, obstructions)
   claim if is_clear(box, obstructions) { result == box }
+  claim if result.is_empty() and not box.is_empty() {
+    any obstruction in obstructions { is_wedged(obstruction.rect, box, obstructions) }
+  }
+
+  claim every one in obstructions {
+    is_alone = every other in obstructions { box.overlaps(other.rect) == (other == one) }
+    if is_alone { result == largest_part_beside(box, one) }
+  }
 
   var clear = box
   for obstruction in obstructions {
+    invariant clear.is_empty() or is_cut_at(clear, box, obstructions)
+
     if clear.overlaps(obstruction.rect) { clear = largest_part_beside(clear, obstruction) }
   }
 
@@ -112,11 +171,22 @@ fn step_around(box: Rect, obstructions: [Obstruction]) -> Rect {
 
 fn largest_part_beside(box: Rect, obstruction: Obstruction) -> Rect {
   claim box.contains(result) and not result.overlaps(obstruction.rect)
+  claim result.is_empty() == (box.is_empty() or obstruction.rect.contains(box))
+  claim result.is_empty() or every edge: Edge {
+    result.side(edge) == box.side(edge) or result.side(edge) == obstruction.rect.far_side(edge)
+  }
+
+  claim every edge: Edge { result.pixels() >= past(box, obstruction, edge).pixels() }
 
   var largest = past(box, obstruction, obstruction.edge)
 
   // In this order, a tie keeps the upper or the left part.
-  for edge in [Edge.bottom, :right, :top, :left] {
+  edges = [Edge.bottom, :right, :top, :left]
+  for at, edge in edges {
+    invariant every i in 0..at {
+      largest.pixels() >= past(box, obstruction, edges[i]).pixels()
+    }
+
     part = past(box, obstruction, edge)
     if pixel_count(part) > pixel_count(largest) { largest = part }
   }
@@ -149,4 +219,38 @@ fn past(box: Rect, obstruction: Obstruction, edge: Edge) -> Rect {
   box.split(edge, box.reach_of(obstruction.rect, edge)).rest
 }
 
-fn pixel_count(rect: Rect) -> i128 { i128(rect.width()) * rect.height() }
+fn pixel_count(rect: Rect) -> i128 {
+  claim result == rect.pixels()
+
+  i128(rect.width()) * rect.height()
+}
+
+proof fn one_step_finds_the_most_room(room: Rect, box: Rect, obstructions: [Obstruction]) {
+  spec padded = pad_from_own_edges(box, obstructions)
+
+  require at_most_one_runs_through(obstructions, box), is_safe(room, box, obstructions)
+
+  claim step_around(padded, obstructions).pixels() >= room.pixels()
+
+  if obstructions.first_where(obstruction => padded.overlaps(obstruction.rect)) is some(one) {
+    prove step_around(padded, obstructions) == largest_part_beside(padded, one)
+    no_room_is_larger(room, padded, one)
+  } else {
+    a_part_is_no_larger(room, padded)
+  }
+}
+
+proof fn no_room_is_larger(room: Rect, box: Rect, obstruction: Obstruction) {
+  require box.contains(room), not room.is_empty(), not room.overlaps(obstruction.rect)
+
+  claim largest_part_beside(box, obstruction).pixels() >= room.pixels()
+
+  a_part_is_no_larger(room, past(box, obstruction, :top))
+  a_part_is_no_larger(room, past(box, obstruction, :bottom))
+  a_part_is_no_larger(room, past(box, obstruction, :left))
+  a_part_is_no_larger(room, past(box, obstruction, :right))
+}
+
+proof fn a_part_is_no_larger(part: Rect, whole: Rect) {
+  claim if whole.contains(part) { part.pixels() <= whole.pixels() }
+}

@@ -105,6 +105,14 @@ pub spec fn Rect.has_room_for(self, width: Int, height: Int) -> Bool {
   @left + width <= @right and @top + height <= @bottom
 }
 
+pub spec fn Rect.pixels(self) -> Int {
+  opaque
+
+  claim result >= 0 and (result == 0) == @is_empty()
+
+  (@right - @left) * (@bottom - @top)
+}
+
 // Where the side at `edge` is, on an axis that grows inward from that edge.
 pub spec fn Rect.side(self, edge: Edge) -> Int {
   match edge {
