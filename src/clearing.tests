@@ -1,3 +1,4 @@
+import random
 import ./window { Notch, Radii, Span, Window }
 
 const phone = Window {
@@ -67,4 +68,81 @@ test "a box that's wholly covered is used up from the obstruction's edge" {
 test "a corner that's behind a banner needs no padding" {
   banner = Obstruction { kind: :overlay, edge: :bottom, rect: Rect(0, 740, 400, 800) }
   expect clear_part(phone.frame(), phone.obstructions() + [banner]) == Rect(0, 50, 400, 740)
+}
+
+test "a box doesn't go back on a step, even if a later obstruction covers the side that it took" {
+  camera = Obstruction { kind: :notch, edge: :top, rect: Rect(120, 0, 280, 50) }
+  buttons = Obstruction { kind: :notch, edge: :top, rect: Rect(0, 0, 120, 50) }
+  expect clear_part(Rect(0, 0, 400, 50), [camera, buttons]).is_empty()
+  expect clear_part(Rect(0, 0, 400, 50), [buttons, camera]) == Rect(280, 0, 400, 50)
+}
+
+// The rest of this file is a slow model of the rule in NOTES.md, on lists of pixels.
+
+data Pixel { x: Int, y: Int }
+
+fn pixels_of(rect: Rect) -> List<Pixel> {
+  var pixels = List<Pixel>()
+  for x in rect.left..rect.right {
+    for y in rect.top..rect.bottom { pixels.push(Pixel { x, y }) }
+  }
+
+  pixels
+}
+
+fn touches(pixels: [Pixel], rect: Rect) -> Bool {
+  pixels.any(pixel => rect.left <= pixel.x < rect.right and rect.top <= pixel.y < rect.bottom)
+}
+
+fn pixels_past(pixels: [Pixel], rect: Rect, edge: Edge) -> List<Pixel> {
+  pixels.filter(pixel => match edge {
+    :top => pixel.y >= rect.bottom
+    :bottom => pixel.y < rect.top
+    :left => pixel.x >= rect.right
+    :right => pixel.x < rect.left
+  })
+}
+
+fn clear_pixels(box: Rect, obstructions: [Obstruction]) -> List<Pixel> {
+  var kept = pixels_of(box)
+  for one in obstructions {
+    rest = pixels_past(kept, one.rect, one.edge)
+    if touches(kept, one.rect) and not rest.is_empty() { kept = rest }
+  }
+
+  for one in obstructions {
+    if not touches(kept, one.rect) { continue }
+    sides = [Edge.bottom, :right, :top, :left].map(edge => pixels_past(kept, one.rect, edge))
+    kept = sides.sorted_by(side => -side.size)[0]
+  }
+
+  // It then gives back a line at a time, to the left, the right, the top and the bottom.
+  for (dx, dy) in [(1, 0), (-1, 0), (0, 1), (0, -1)] {
+    loop {
+      grown = pixels_of(box)
+        .filter(pixel => kept.has(pixel) or kept.has(Pixel { x: pixel.x + dx, y: pixel.y + dy }))
+
+      if grown == kept or obstructions.any(one => touches(grown, one.rect)) { break }
+      kept = grown
+    }
+  }
+
+  kept
+}
+
+fn small_obstruction(edit rng: random.Rng) -> Obstruction {
+  (left, top) = (rng.below(8) - 1, rng.below(8) - 1)
+  rect = Rect(left, top, left + rng.below(5), top + rng.below(5))
+  Obstruction { kind: :notch, edge: Edge.all[rng.below(4)], rect }
+}
+
+// These are drawn from a seed, since generated rectangles are mostly empty or far apart.
+test "several obstructions leave the pixels that the model does" (seed: u32) {
+  var rng = random.new(seed)
+  for _ in 0..20 {
+    box = Rect(0, 0, 1 + rng.below(7), 1 + rng.below(7))
+    var obstructions = List<Obstruction>()
+    for _ in 0..=rng.below(6) { obstructions.push(small_obstruction(edit rng)) }
+    expect pixels_of(clear_part(box, obstructions)) == clear_pixels(box, obstructions)
+  }
 }
