@@ -9,7 +9,7 @@ import ./src/area
 import ./src/clearing { is_clear }
 import ./src/geometry
 import ./src/ranking { Selection, have_distinct_names, hide_from, is_ranked }
-import ./src/stacking { are_apart, stack }
+import ./src/stacking { are_apart, are_just_deep_enough, are_stacked, room_left, stack }
 import ./src/window as windows
 
 pub type Length = geometry.Length
@@ -59,6 +59,8 @@ pub type Layout {
   claim every overlay in @overlays { @content.frame.contains(overlay.area.frame) }
   claim every bar in @bars { bar.piece.mode == :reserves }
   claim every overlay in @overlays { overlay.piece.mode == :floats }
+  claim are_stacked(@bars, @window.frame()) and are_stacked(@overlays, @content.frame)
+  claim @content.frame == room_left(@window.frame(), @bars)
 
 // Places the pieces. While the layout would be cramped, it hides optional ones, lowest priority
 // first.
@@ -67,6 +69,7 @@ pub fn arrange(window: Window, pieces: [Piece], minimum: Minimum = Minimum {}) -
   claim fails == not have_distinct_names(pieces)
   claim if succeeds { result.window == window and result.minimum == minimum }
   claim if succeeds { result.avoids(window.obstructions()) }
+  claim if succeeds { result.has_exact_depths(window.obstructions()) }
   claim if succeeds {
     result.accounts_for(pieces) and result.hides_in_order(pieces)
   }
@@ -114,6 +117,11 @@ spec fn Layout.avoids(self, obstructions: [Obstruction]) -> Bool {
   is_clear(@content.clear, obstructions) and every one in @placed() { one.avoids(obstructions) }
 }
 
+spec fn Layout.has_exact_depths(self, obstructions: [Obstruction]) -> Bool {
+  are_just_deep_enough(@bars, @window.frame(), obstructions)
+    and are_just_deep_enough(@overlays, @content.frame, obstructions)
+}
+
 // The rank from which optional pieces have to be hidden. It tries each in turn and doesn't bisect,
 // since hiding one piece can move another onto an obstruction, and so leave less room.
 fn find_cutoff(window: Window, ranked: [Piece], minimum: Minimum) -> Size {
@@ -141,6 +149,7 @@ fn find_cutoff(window: Window, ranked: [Piece], minimum: Minimum) -> Size {
 fn lay_out(window: Window, selection: Selection, minimum: Minimum) -> Layout {
   claim result.window == window and result.minimum == minimum and result.hidden == selection.hidden
   claim result.avoids(window.obstructions())
+  claim result.has_exact_depths(window.obstructions())
   claim result.placed().size == selection.shown.size
   claim every one in result.placed() { selection.shown.has(one.piece) }
   claim every piece in selection.shown {

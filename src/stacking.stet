@@ -68,6 +68,72 @@ pub spec fn Placed.avoids(self, obstructions: [Obstruction]) -> Bool {
   }
 }
 
+// Each piece lies along its own edge of the room that the ones before it left.
+pub spec fn are_stacked(placed: [Placed], room: Rect) -> Bool {
+  opaque
+
+  every at, one in placed { one.lies_along_its_edge(room_left(room, placed[..at])) }
+}
+
+pub spec fn are_just_deep_enough(
+  placed: [Placed],
+  room: Rect,
+  obstructions: [Obstruction],
+) -> Bool {
+  opaque
+
+  every at, one in placed {
+    one.is_just_deep_enough(room_left(room, placed[..at]), obstructions)
+  }
+}
+
+// Each piece moves the side of the room that it's on to the end of its frame.
+pub spec fn room_left(room: Rect, placed: [Placed]) -> Rect {
+  last = placed.last() else return room
+  before = room_left(room, placed[..placed.size - 1])
+  frame = last.area.frame
+  if not before.contains(frame) { return before }
+  match last.piece.edge {
+    :top => Rect { ..before, top: frame.bottom }
+    :bottom => Rect { ..before, bottom: frame.top }
+    :left => Rect { ..before, left: frame.right }
+    :right => Rect { ..before, right: frame.left }
+  }
+}
+
+// Its frame is against that side of the room, from end to end.
+pub spec fn Placed.lies_along_its_edge(self, room: Rect) -> Bool {
+  opaque
+
+  frame = @area.frame
+  room.contains(frame) and frame.side(@piece.edge) == room.side(@piece.edge) and match @piece.edge {
+    :top | :bottom => frame.left == room.left and frame.right == room.right
+    :left | :right => frame.top == room.top and frame.bottom == room.bottom
+  }
+}
+
+// Its frame ends one thickness past the room's side and all that pushes it in, or sooner if the
+// room ends there.
+pub spec fn Placed.is_just_deep_enough(self, room: Rect, obstructions: [Obstruction]) -> Bool {
+  opaque
+
+  edge = @piece.edge
+  start = @area.frame.far_side(edge) - @piece.thickness
+  is_enough = start >= room.side(edge) and every one in obstructions {
+    if @piece.is_pushed_in_by(one, room) { start >= one.rect.far_side(edge) }
+  }
+
+  is_needed = start <= room.side(edge) or any one in obstructions {
+    @piece.is_pushed_in_by(one, room) and start <= one.rect.far_side(edge)
+  }
+
+  is_needed and (is_enough or @area.frame.far_side(edge) == room.far_side(edge))
+}
+
+pub spec fn Piece.is_pushed_in_by(self, obstruction: Obstruction, room: Rect) -> Bool {
+  obstruction.edge == @edge and room.overlaps(obstruction.rect) and not @ignores.has(obstruction)
+}
+
 pub fn stack(room: Rect, pieces: [Piece], obstructions: [Obstruction]) -> Stack {
   claim result.placed.map(one => one.piece) == pieces
   claim room.contains(result.rest) and are_apart(result.placed)
@@ -76,11 +142,18 @@ pub fn stack(room: Rect, pieces: [Piece], obstructions: [Obstruction]) -> Stack 
   }
 
   claim every one in result.placed { one.avoids(obstructions) }
+  claim are_stacked(result.placed, room) and are_just_deep_enough(result.placed, room, obstructions)
+  claim result.rest == room_left(room, result.placed)
 
   var placed = List<Placed>(), rest = room
   for piece in pieces {
+    invariant are_stacked(placed, room) and are_just_deep_enough(placed, room, obstructions)
+    invariant rest == room_left(room, placed)
+
     parts = rest.split(piece.edge, obstructed_depth(rest, piece, obstructions) + piece.thickness)
-    placed.push(Placed { piece, area: Area(parts.strip, obstructions, piece.ignores) })
+    next = Placed { piece, area: Area(parts.strip, obstructions, piece.ignores) }
+    proof one_more_is_stacked(placed, next, room, obstructions)
+    placed.push(next)
     rest = parts.rest
   }
 
@@ -90,6 +163,16 @@ pub fn stack(room: Rect, pieces: [Piece], obstructions: [Obstruction]) -> Stack 
 // How far obstructions on the piece's own edge reach into the room. Those on other edges only
 // shorten its contents.
 fn obstructed_depth(room: Rect, piece: Piece, obstructions: [Obstruction]) -> u32 {
+  spec start = room.side(piece.edge) + result
+
+  claim every one in obstructions {
+    if piece.is_pushed_in_by(one, room) { start >= one.rect.far_side(piece.edge) }
+  }
+
+  claim result == 0 or any one in obstructions {
+    piece.is_pushed_in_by(one, room) and start == one.rect.far_side(piece.edge)
+  }
+
   var deepest: u32 = 0
   for obstruction in obstructions {
     if obstruction.edge == piece.edge and not piece.ignores.has(obstruction) {
@@ -98,4 +181,21 @@ fn obstructed_depth(room: Rect, piece: Piece, obstructions: [Obstruction]) -> u3
   }
 
   deepest
+}
+
+proof fn one_more_is_stacked(
+  placed: [Placed],
+  next: Placed,
+  room: Rect,
+  obstructions: [Obstruction],
+) {
+  spec left = room_left(room, placed)
+
+  require are_stacked(placed, room) and are_just_deep_enough(placed, room, obstructions)
+  require next.lies_along_its_edge(left), next.is_just_deep_enough(left, obstructions)
+
+  claim are_stacked(placed + [next], room)
+  claim are_just_deep_enough(placed + [next], room, obstructions)
+
+  prove every at in 0..=placed.size { (placed + [next])[..at] == placed[..at] }
 }
