@@ -8,8 +8,12 @@ must only panic explicitly
 import ./src/area
 import ./src/clearing { is_clear }
 import ./src/geometry
-import ./src/ranking { Selection, have_distinct_names, hide_from, is_ranked }
-import ./src/stacking { are_apart, are_just_deep_enough, are_stacked, room_left, stack }
+import ./src/ranking {
+  Selection, are_highest_first, have_distinct_names, hide_from, is_ranked, outranks,
+}
+import ./src/stacking {
+  are_apart, are_just_deep_enough, are_outermost_first, are_stacked, room_left, stack,
+}
 import ./src/window as windows
 
 pub type Length = geometry.Length
@@ -61,6 +65,7 @@ pub type Layout {
   claim every overlay in @overlays { overlay.piece.mode == :floats }
   claim are_stacked(@bars, @window.frame()) and are_stacked(@overlays, @content.frame)
   claim @content.frame == room_left(@window.frame(), @bars)
+  claim are_outermost_first(@bars) and are_outermost_first(@overlays)
 
 // Places the pieces. While the layout would be cramped, it hides optional ones, lowest priority
 // first.
@@ -72,6 +77,12 @@ pub fn arrange(window: Window, pieces: [Piece], minimum: Minimum = Minimum {}) -
   claim if succeeds { result.has_exact_depths(window.obstructions()) }
   claim if succeeds {
     result.accounts_for(pieces) and result.hides_in_order(pieces)
+  }
+
+  claim if succeeds {
+    are_highest_first(result.bars.map(bar => bar.piece), pieces)
+      and are_highest_first(result.overlays.map(overlay => overlay.piece), pieces)
+      and ranking.are_named_lowest_first(result.hidden, pieces)
   }
 
   claim if succeeds and result.is_cramped() {
@@ -89,7 +100,9 @@ pub fn arrange(window: Window, pieces: [Piece], minimum: Minimum = Minimum {}) -
 
   ranking.check_names(pieces)
   ranked = ranking.highest_first(pieces)
-  lay_out(window, hide_from(ranked, find_cutoff(window, ranked, minimum)), minimum)
+  cutoff = find_cutoff(window, ranked, minimum)
+  proof ranking.hiding_keeps_the_order(ranked, cutoff, pieces)
+  lay_out(window, hide_from(ranked, cutoff), minimum)
 }
 
 // Each piece is either placed or named as hidden, and only an optional one is hidden.
@@ -100,12 +113,12 @@ spec fn Layout.accounts_for(self, pieces: [Piece]) -> Bool {
   }
 }
 
-// No piece is hidden while an optional one of lower priority is shown.
+// No piece is hidden while an optional one of lower priority is shown, or a later one that ties.
 spec fn Layout.hides_in_order(self, pieces: [Piece]) -> Bool {
   every piece in pieces {
     every shown in @placed() {
       if @hidden.has(piece.name) and shown.piece.is_optional {
-        piece.priority <= shown.piece.priority
+        piece.priority <= shown.piece.priority and outranks(shown.piece, piece, pieces)
       }
     }
   }
@@ -150,6 +163,10 @@ fn lay_out(window: Window, selection: Selection, minimum: Minimum) -> Layout {
   claim result.window == window and result.minimum == minimum and result.hidden == selection.hidden
   claim result.avoids(window.obstructions())
   claim result.has_exact_depths(window.obstructions())
+  claim result.bars.map(bar => bar.piece)
+    == selection.shown.filter(piece => piece.mode == :reserves)
+  claim result.overlays.map(overlay => overlay.piece)
+    == selection.shown.filter(piece => piece.mode == :floats)
   claim result.placed().size == selection.shown.size
   claim every one in result.placed() { selection.shown.has(one.piece) }
   claim every piece in selection.shown {

@@ -37,10 +37,43 @@ pub spec fn is_ranked(pieces: [Piece]) -> Bool {
   }
 }
 
+// It has a higher priority, or the same one and was declared first.
+pub spec fn outranks(piece: Piece, other: Piece, declared: [Piece]) -> Bool {
+  opaque
+
+  piece.priority > other.priority
+    or (piece.priority == other.priority and appears_before(declared, piece, other))
+}
+
+pub spec fn are_highest_first(pieces: [Piece], declared: [Piece]) -> Bool {
+  opaque
+
+  every i in 0..pieces.size {
+    every j in 0..i { outranks(pieces[j], pieces[i], declared) }
+  }
+}
+
+pub spec fn are_named_lowest_first(names: [Text], declared: [Piece]) -> Bool {
+  opaque
+
+  every i in 0..names.size {
+    every j in 0..i {
+      every higher in declared {
+        every lower in declared {
+          if higher.name == names[i] and lower.name == names[j] {
+            outranks(higher, lower, declared)
+          }
+        }
+      }
+    }
+  }
+}
+
 pub fn highest_first(pieces: [Piece]) -> List<Piece> {
   claim is_ranked(result) and result.size == pieces.size
   claim every piece in pieces { result.has(piece) }
   claim if have_distinct_names(pieces) { have_distinct_names(result) }
+  claim are_highest_first(result, pieces)
 
   var ranked = copy pieces
   ranked.sort_with((a, b) => a.priority > b.priority)
@@ -66,9 +99,33 @@ pub fn hide_from(ranked: [Piece], cutoff: Size) -> Selection {
     }
   }
 
+  claim result.shown == ranked[..cutoff] + ranked[cutoff..].filter(piece => not piece.is_optional)
+  claim result.hidden
+    == ranked[cutoff..].filter(piece => piece.is_optional).map(piece => piece.name).reversed()
+  claim if cutoff == 0 {
+    every piece in result.shown { not piece.is_optional }
+  }
+
   lower = ranked[cutoff..]
   Selection {
     shown: ranked[..cutoff] + lower.filter(piece => not piece.is_optional),
     hidden: lower.filter(piece => piece.is_optional).map(piece => piece.name).reversed(),
   }
+}
+
+pub proof fn hiding_keeps_the_order(ranked: [Piece], cutoff: Size, declared: [Piece]) {
+  spec selection = hide_from(ranked, cutoff)
+
+  require cutoff <= ranked.size, is_ranked(ranked), have_distinct_names(ranked)
+  require are_highest_first(ranked, declared), every piece in declared { ranked.has(piece) }
+
+  claim are_highest_first(selection.shown, declared)
+  claim are_named_lowest_first(selection.hidden, declared)
+  claim every piece in declared {
+    every shown in selection.shown {
+      if selection.hidden.has(piece.name) and shown.is_optional { outranks(shown, piece, declared) }
+    }
+  }
+
+  prove are_highest_first(ranked[cutoff..].filter(piece => piece.is_optional), declared)
 }

@@ -68,6 +68,15 @@ pub spec fn Placed.avoids(self, obstructions: [Obstruction]) -> Bool {
   }
 }
 
+// Seen from its own edge, each piece is outside all the later ones.
+pub spec fn are_outermost_first(placed: [Placed]) -> Bool {
+  every i in 0..placed.size {
+    every j in 0..i {
+      placed[i].area.frame.is_past(placed[j].area.frame, placed[j].piece.edge)
+    }
+  }
+}
+
 // Each piece lies along its own edge of the room that the ones before it left.
 pub spec fn are_stacked(placed: [Placed], room: Rect) -> Bool {
   opaque
@@ -143,11 +152,13 @@ pub fn stack(room: Rect, pieces: [Piece], obstructions: [Obstruction]) -> Stack 
 
   claim every one in result.placed { one.avoids(obstructions) }
   claim are_stacked(result.placed, room) and are_just_deep_enough(result.placed, room, obstructions)
+  claim are_outermost_first(result.placed)
   claim result.rest == room_left(room, result.placed)
 
   var placed = List<Placed>(), rest = room
   for piece in pieces {
     invariant are_stacked(placed, room) and are_just_deep_enough(placed, room, obstructions)
+    invariant every one in placed { rest.is_past(one.area.frame, one.piece.edge) }
     invariant rest == room_left(room, placed)
 
     parts = rest.split(piece.edge, obstructed_depth(rest, piece, obstructions) + piece.thickness)
