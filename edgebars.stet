@@ -203,6 +203,9 @@ pub fn Layout.is_cramped(self) -> Bool {
 
 // Returns none if the piece is hidden, or was never declared.
 pub fn Layout.find(self, name: Str) -> read Placed? {
+  claim (result is none) == every one in @placed() { one.piece.name != name }
+  claim if result is some(found) { found.piece.name == name and @placed().has(found) }
+
   @bars.first_where(bar => bar.piece.name == name)
     else @overlays.first_where(overlay => overlay.piece.name == name)
 }
@@ -218,6 +221,11 @@ pub fn Layout.nest(self, frame: Rect, ignored: Ignored = Ignored {}) -> Area {
 
 // The name of the bar that covers one of the window's corners, or none if no bar does.
 pub fn Layout.corner_owner(self, corner: Corner) -> Str? {
+  claim (result is none) == every bar in @bars { not @is_in_corner(bar.area.frame, corner) }
+  claim every bar in @bars {
+    if @is_in_corner(bar.area.frame, corner) { result is some(name) and name == bar.piece.name }
+  }
+
   (x, y) = match corner {
     :top_left => (0, 0)
     :top_right => (@window.width - 1, 0)
@@ -227,4 +235,48 @@ pub fn Layout.corner_owner(self, corner: Corner) -> Str? {
 
   owner = try @bars.first_where(bar => bar.area.frame.has_pixel(x, y))
   owner.piece.name
+}
+
+spec fn Layout.is_in_corner(self, rect: Rect, corner: Corner) -> Bool {
+  not rect.is_empty()
+    and rect.side(corner.across()) == @window.frame().side(corner.across())
+    and rect.side(corner.down()) == @window.frame().side(corner.down())
+}
+
+// The two edges that meet at a corner.
+spec fn Corner.across(self) -> Edge {
+  if self is :top_left | :top_right { :top } else { :bottom }
+}
+
+spec fn Corner.down(self) -> Edge {
+  if self is :top_left | :bottom_left { :left } else { :right }
+}
+
+// `arrange` claims that the first bar in the list is the highest.
+pub proof fn the_highest_bar_on_its_edges_owns_a_corner(layout: Layout, corner: Corner) {
+  spec highest = layout.bars.find_where(bar => bar.takes_from(corner.across(), corner.down()))
+
+  claim if highest is some(at) {
+    layout.corner_owner(corner) is some(name) and name == layout.bars[at].piece.name
+  }
+
+  if highest is some(at) {
+    stacking.the_first_reaches_the_corner(
+      layout.bars,
+      layout.window.frame(),
+      at,
+      corner.across(),
+      corner.down(),
+    )
+    prove layout.is_in_corner(layout.bars[at].area.frame, corner)
+  }
+}
+
+pub proof fn bars_and_content_fill_the_window(layout: Layout, x: Length, y: Length) {
+  require x < layout.window.width, y < layout.window.height
+
+  claim layout.content.frame.has_pixel(x, y)
+    or any bar in layout.bars { bar.area.frame.has_pixel(x, y) }
+
+  stacking.no_pixel_is_left_out(layout.bars, layout.window.frame(), x, y)
 }

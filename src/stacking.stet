@@ -4,7 +4,7 @@
 must only panic explicitly
 
 import ./area { Area, Ignored }
-import ./geometry { Edge, Length, Rect }
+import ./geometry { Coordinate, Edge, Length, Rect }
 import ./window { Kind, Obstruction }
 
 // A piece either takes room away from the content, or floats above it.
@@ -143,6 +143,10 @@ pub spec fn Piece.is_pushed_in_by(self, obstruction: Obstruction, room: Rect) ->
   obstruction.edge == @edge and room.overlaps(obstruction.rect) and not @ignores.has(obstruction)
 }
 
+pub spec fn Placed.takes_from(self, edge: Edge, other_edge: Edge) -> Bool {
+  not @area.frame.is_empty() and (@piece.edge == edge or @piece.edge == other_edge)
+}
+
 pub fn stack(room: Rect, pieces: [Piece], obstructions: [Obstruction]) -> Stack {
   claim result.placed.map(one => one.piece) == pieces
   claim room.contains(result.rest) and are_apart(result.placed)
@@ -209,4 +213,63 @@ proof fn one_more_is_stacked(
   claim are_just_deep_enough(placed + [next], room, obstructions)
 
   prove every at in 0..=placed.size { (placed + [next])[..at] == placed[..at] }
+}
+
+pub proof fn no_pixel_is_left_out(placed: [Placed], room: Rect, x: Coordinate, y: Coordinate) {
+  require are_stacked(placed, room), room.has_pixel(x, y)
+
+  claim room_left(room, placed).has_pixel(x, y)
+    or any one in placed { one.area.frame.has_pixel(x, y) }
+
+  if not placed.is_empty() {
+    the_last_is_stacked_on_the_rest(placed, room)
+    no_pixel_is_left_out(placed[..placed.size - 1], room, x, y)
+  }
+}
+
+proof fn the_last_is_stacked_on_the_rest(placed: [Placed], room: Rect) {
+  spec earlier = placed[..placed.size - 1]
+
+  require not placed.is_empty(), are_stacked(placed, room)
+
+  claim are_stacked(earlier, room)
+  claim placed[placed.size - 1].lies_along_its_edge(room_left(room, earlier))
+
+  prove every at in 0..placed.size { earlier[..at] == placed[..at] }
+}
+
+// A side of the room stays where it is until a piece takes some pixels from it.
+proof fn an_unused_side_stays(placed: [Placed], room: Rect, edge: Edge) {
+  require are_stacked(placed, room), not room_left(room, placed).is_empty()
+  require every one in placed { one.piece.edge != edge or one.area.frame.is_empty() }
+
+  claim room_left(room, placed).side(edge) == room.side(edge)
+
+  if not placed.is_empty() {
+    the_last_is_stacked_on_the_rest(placed, room)
+    an_unused_side_stays(placed[..placed.size - 1], room, edge)
+  }
+}
+
+// The first piece to take some pixels from either of two edges reaches the corner where they meet.
+pub proof fn the_first_reaches_the_corner(
+  placed: [Placed],
+  room: Rect,
+  at: Size,
+  across: Edge,
+  down: Edge,
+) {
+  spec frame = placed[at].area.frame
+
+  require at < placed.size, are_stacked(placed, room)
+  require across is :top | :bottom, down is :left | :right
+  require placed[at].takes_from(across, down)
+  require every i in 0..at { not placed[i].takes_from(across, down) }
+
+  claim frame.side(across) == room.side(across) and frame.side(down) == room.side(down)
+
+  prove every i in 0..at { placed[..at][..i] == placed[..i] }
+  prove placed[at].lies_along_its_edge(room_left(room, placed[..at]))
+  an_unused_side_stays(placed[..at], room, across)
+  an_unused_side_stays(placed[..at], room, down)
 }
