@@ -35,9 +35,75 @@ pub type Kind = notch | rounded_corner | keyboard | bar | overlay
 
 pub data Obstruction { kind: Kind, edge: Edge, rect: Rect }
 
-pub fn Window.frame(self) -> Rect { Rect(0, 0, @width, @height) }
+pub fn Window.frame(self) -> Rect {
+  claim result.left == 0 and result.top == 0 and result.right == @width and result.bottom == @height
+
+  Rect(0, 0, @width, @height)
+}
+
+// Whether something of this kind covers a pixel from this edge, going by the declaration alone.
+spec fn Window.is_obstructed(self, kind: Kind, edge: Edge, x: Coordinate, y: Coordinate) -> Bool {
+  match kind {
+    :notch => any notch in @notches { notch.edge == edge and @is_under_notch(notch, x, y) }
+    :keyboard => edge == :bottom and @has_pixel(x, y) and y >= @height - @keyboard_height
+    :rounded_corner => @is_under_corner(edge, :top, :left, @corner_radii.top_left, x, y)
+      or @is_under_corner(edge, :top, :right, @corner_radii.top_right, x, y)
+      or @is_under_corner(edge, :bottom, :left, @corner_radii.bottom_left, x, y)
+      or @is_under_corner(edge, :bottom, :right, @corner_radii.bottom_right, x, y)
+    :bar | :overlay => false
+  }
+}
+
+spec fn Window.is_under_notch(self, notch: Notch, x: Int, y: Int) -> Bool {
+  opaque
+
+  along = if notch.edge is :top | :bottom { x } else { y }
+  if notch.span is some(span) and not (span.start <= along < span.end) { return false }
+  @has_pixel(x, y) and @distance_from(notch.edge, x, y) < notch.depth
+}
+
+// Whether a pixel is under the arm that lies along `edge`, in the corner of `first` and `second`.
+spec fn Window.is_under_corner(
+  self,
+  edge: Edge,
+  first: Edge,
+  second: Edge,
+  radius: Int,
+  x: Int,
+  y: Int,
+) -> Bool {
+  opaque
+
+  (edge == first or edge == second)
+    and @has_pixel(x, y)
+    and @distance_from(first, x, y) < radius
+    and @distance_from(second, x, y) < radius
+    and not is_within_arc(@distance_from(edge, x, y), radius)
+}
+
+spec fn Window.has_pixel(self, x: Int, y: Int) -> Bool { 0 <= x < @width and 0 <= y < @height }
+
+spec fn Window.distance_from(self, edge: Edge, x: Int, y: Int) -> Int {
+  match edge {
+    :top => y
+    :bottom => @height - 1 - y
+    :left => x
+    :right => @width - 1 - x
+  }
+}
+
+spec fn Obstruction.covers(self, kind: Kind, edge: Edge, x: Coordinate, y: Coordinate) -> Bool {
+  @kind == kind and @edge == edge and @rect.has_pixel(x, y)
+}
 
 pub fn Window.obstructions(self) -> List<Obstruction> {
+  claim every one in result { one.kind != :bar and one.kind != :overlay }
+
+  // They cover exactly the pixels that were declared.
+  claim every kind: Kind, edge: Edge, x: Coordinate, y: Coordinate {
+    @is_obstructed(kind, edge, x, y) == any one in result { one.covers(kind, edge, x, y) }
+  }
+
   var found = @notches.map(notch => @notch_obstruction(notch))
   keyboard = @frame().split(:bottom, @keyboard_height).strip
   found.push(Obstruction { kind: :keyboard, edge: :bottom, rect: keyboard })
@@ -50,6 +116,11 @@ pub fn Window.obstructions(self) -> List<Obstruction> {
 }
 
 fn Window.notch_obstruction(self, notch: Notch) -> Obstruction {
+  claim result.kind == :notch and result.edge == notch.edge
+  claim every x: Coordinate, y: Coordinate {
+    result.rect.has_pixel(x, y) == @is_under_notch(notch, x, y)
+  }
+
   var rect = @frame().split(notch.edge, notch.depth).strip
   if notch.span is some(span) {
     rect = match notch.edge {
@@ -64,6 +135,15 @@ fn Window.notch_obstruction(self, notch: Notch) -> Obstruction {
 // Covers what a rounded corner cuts off with an L: one arm along each edge, as long as the radius,
 // and just thick enough for the two to meet at the middle of the arc.
 fn Window.corner_obstructions(self, first: Edge, second: Edge, radius: Length) -> [Obstruction; 2] {
+  proved require first is :top | :bottom, second is :left | :right
+
+  claim result[0].kind == :rounded_corner and result[1].kind == :rounded_corner
+  claim every edge: Edge, x: Coordinate, y: Coordinate {
+    @is_under_corner(edge, first, second, radius, x, y)
+      == (result[0].covers(:rounded_corner, edge, x, y)
+        or result[1].covers(:rounded_corner, edge, x, y))
+  }
+
   square = @frame().split(first, radius).strip.split(second, radius).strip
   thickness = arc_inset(radius)
   [
@@ -81,6 +161,7 @@ fn Window.corner_obstructions(self, first: Edge, second: Edge, radius: Length) -
 fn arc_inset(radius: Length) -> Size {
   claim result <= radius and is_within_arc(result, radius)
   claim not is_within_arc(result - 1, radius)
+  claim every inset in 0..radius { is_within_arc(inset, radius) == (inset >= result) }
 
   radius - (radius * radius / 2).isqrt()
 }
@@ -88,4 +169,13 @@ fn arc_inset(radius: Length) -> Size {
 // Whether the point that's `inset` from both edges is on the screen.
 spec fn is_within_arc(inset: Int, radius: Int) -> Bool {
   2 * (radius - inset) * (radius - inset) <= radius * radius
+}
+
+// A pixel that the arc cuts into is under one of the two arms. `x` and `y` are its distances from
+// the corner's edges.
+pub proof fn the_arms_cover_the_arc(x: Length, y: Length, radius: Length) {
+  require x < radius, y < radius
+  require (radius - x) * (radius - x) + (radius - y) * (radius - y) > radius * radius
+
+  claim not is_within_arc(x, radius) or not is_within_arc(y, radius)
 }
