@@ -6,7 +6,7 @@ pub module
 must only panic explicitly
 
 import ./src/area
-import ./src/clearing { is_clear }
+import ./src/clearing { clear_part, is_clear }
 import ./src/geometry
 import ./src/ranking {
   Selection, are_highest_first, have_distinct_names, hide_from, is_ranked, outranks,
@@ -74,6 +74,7 @@ pub fn arrange(window: Window, pieces: [Piece], minimum: Minimum = Minimum {}) -
   claim fails == not have_distinct_names(pieces)
   claim if succeeds { result.window == window and result.minimum == minimum }
   claim if succeeds { result.avoids(window.obstructions()) }
+  claim if succeeds { result.clears_each_once(window.obstructions()) }
   claim if succeeds { result.has_exact_depths(window.obstructions()) }
   claim if succeeds {
     result.accounts_for(pieces) and result.hides_in_order(pieces)
@@ -130,6 +131,14 @@ spec fn Layout.avoids(self, obstructions: [Obstruction]) -> Bool {
   is_clear(@content.clear, obstructions) and every one in @placed() { one.avoids(obstructions) }
 }
 
+// The content pads for all the obstructions, and leaves just the overlays to its children. A piece
+// leaves just what it ignores.
+spec fn Layout.clears_each_once(self, obstructions: [Obstruction]) -> Bool {
+  @content.clear == clear_part(@content.frame, obstructions)
+    and @content.uncleared == @overlays.map(overlay => overlay.obstruction())
+    and every one in @placed() { one.area.clears(obstructions, one.piece.ignores) }
+}
+
 spec fn Layout.has_exact_depths(self, obstructions: [Obstruction]) -> Bool {
   are_just_deep_enough(@bars, @window.frame(), obstructions)
     and are_just_deep_enough(@overlays, @content.frame, obstructions)
@@ -162,6 +171,7 @@ fn find_cutoff(window: Window, ranked: [Piece], minimum: Minimum) -> Size {
 fn lay_out(window: Window, selection: Selection, minimum: Minimum) -> Layout {
   claim result.window == window and result.minimum == minimum and result.hidden == selection.hidden
   claim result.avoids(window.obstructions())
+  claim result.clears_each_once(window.obstructions())
   claim result.has_exact_depths(window.obstructions())
   claim result.bars.map(bar => bar.piece)
     == selection.shown.filter(piece => piece.mode == :reserves)
@@ -178,9 +188,21 @@ fn lay_out(window: Window, selection: Selection, minimum: Minimum) -> Layout {
   obstructions = window.obstructions()
   bars = stack(window.frame(), shown.filter(piece => piece.mode == :reserves), obstructions)
   overlays = stack(bars.rest, shown.filter(piece => piece.mode == :floats), obstructions).placed
-  over_content = obstructions + overlays.map(overlay => overlay.obstruction())
-  content = Area(bars.rest, over_content, Ignored { kinds: [:overlay] })
+  content = content_area(bars.rest, obstructions, overlays)
   Layout { window, minimum, bars: bars.placed, overlays, content, hidden }
+}
+
+fn content_area(frame: Rect, obstructions: [Obstruction], overlays: [Placed]) -> Area {
+  proved require every obstruction in obstructions { obstruction.kind != :overlay }
+  proved require every overlay in overlays { overlay.piece.mode == :floats }
+
+  claim result.frame == frame and result.clear == clear_part(frame, obstructions)
+  claim result.uncleared == overlays.map(overlay => overlay.obstruction())
+
+  ignored = Ignored { kinds: [:overlay] }
+  floating = overlays.map(overlay => overlay.obstruction())
+  proof area.ignoring_splits_them(obstructions, floating, ignored)
+  Area(frame, obstructions + floating, ignored)
 }
 
 proof fn each_reserves_or_floats(pieces: [Piece]) {
@@ -213,9 +235,22 @@ pub fn Layout.find(self, name: Str) -> read Placed? {
 // Places a box whose only parent is the window, such as a popover, or a list that scrolls under the
 // bars. It clears the pieces as well as the window's own obstructions.
 pub fn Layout.nest(self, frame: Rect, ignored: Ignored = Ignored {}) -> Area {
+  claim result.frame == frame
+  claim result.clears(@window.obstructions() + @placed().map(one => one.obstruction()), ignored)
+
+  // What's drawn in it is under nothing, apart from what it ignores.
+  claim every obstruction in @window.obstructions() {
+    ignored.has(obstruction) or not result.clear.overlaps(obstruction.rect)
+  }
+
+  claim every one in @placed() {
+    ignored.has(one.obstruction()) or not result.clear.overlaps(one.area.frame)
+  }
+
   var obstructions = @window.obstructions()
   for bar in @bars { obstructions.push(bar.obstruction()) }
   for overlay in @overlays { obstructions.push(overlay.obstruction()) }
+  prove obstructions == @window.obstructions() + @placed().map(one => one.obstruction())
   Area(frame, obstructions, ignored)
 }
 
@@ -250,6 +285,45 @@ spec fn Corner.across(self) -> Edge {
 
 spec fn Corner.down(self) -> Edge {
   if self is :top_left | :bottom_left { :left } else { :right }
+}
+
+// Wherever the content's child is, it's padded only for overlays.
+pub proof fn the_contents_child_never_pads_twice(
+  window: Window,
+  pieces: [Piece],
+  minimum: Minimum,
+  frame: Rect,
+  ignored: Ignored,
+) {
+  spec layout = arrange(window, pieces, minimum)
+  spec child = layout.content.nest(frame, ignored)
+
+  require have_distinct_names(pieces)
+
+  claim child.clears(layout.overlays.map(overlay => overlay.obstruction()), ignored)
+  claim child.padding() == Insets {}
+    or any overlay in layout.overlays { frame.overlaps(overlay.area.frame) }
+}
+
+// Wherever a piece's child is, it's padded only for what the piece ignores.
+pub proof fn a_pieces_child_never_pads_twice(
+  window: Window,
+  pieces: [Piece],
+  minimum: Minimum,
+  parent: Placed,
+  frame: Rect,
+  ignored: Ignored,
+) {
+  spec child = parent.area.nest(frame, ignored)
+  spec left_to_child = window.obstructions().filter(one => parent.piece.ignores.has(one))
+
+  require have_distinct_names(pieces), arrange(window, pieces, minimum).placed().has(parent)
+
+  claim child.clears(left_to_child, ignored)
+  claim child.padding() == Insets {} or any one in left_to_child { frame.overlaps(one.rect) }
+
+  prove parent.area.clears(window.obstructions(), parent.piece.ignores)
+  prove parent.area.uncleared == left_to_child
 }
 
 // `arrange` claims that the first bar in the list is the highest.

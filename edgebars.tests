@@ -114,6 +114,19 @@ test "the content leaves an overlay for its children to clear" {
   expect list.nest(list.frame).padding() == Insets {}
 }
 
+test "the content's child isn't padded again, even where it sticks out" {
+  layout = arrange(typing, [bar("title", :top, 44), overlay("drawer", :right, 100)])
+  expect layout.content.nest(typing.frame()).padding() == Insets { right: 100 }
+}
+
+test "a piece's child pads only for what the piece ignored" {
+  ignores = Ignored { kinds: [:keyboard] }
+  panel = Piece { name: "panel", edge: :left, thickness: 300, mode: each(Mode.all), ignores }
+  parent = arrange(typing, [panel]).area_of("panel")
+  expect parent.padding() == Insets { top: 50, bottom: 30 }
+  expect parent.nest(parent.frame).padding() == Insets { bottom: 300 }
+}
+
 test "a box that's nested in the layout clears bars and overlays too" {
   layout = arrange(phone, [bar("title", :top, 44), overlay("drawer", :right, 100)])
   expect layout.nest(phone.frame()).padding() == Insets { top: 94, right: 100, bottom: 30 }

@@ -29,12 +29,21 @@ pub type Area {
 }
   claim @frame.contains(@clear)
 
+// It pads for the obstructions that it doesn't ignore, and leaves just the others to its children.
+pub spec fn Area.clears(self, obstructions: [Obstruction], ignored: Ignored) -> Bool {
+  opaque
+
+  @clear == clear_part(@frame, obstructions.filter(obstruction => not ignored.has(obstruction)))
+    and @uncleared == obstructions.filter(obstruction => ignored.has(obstruction))
+}
+
 // A box with no parent. A layout makes these, so call it only to bring obstructions of your own.
 pub fn Area.new(frame: Rect, obstructions: [Obstruction], ignored: Ignored) -> Area {
   spec avoided = obstructions.filter(obstruction => not ignored.has(obstruction))
 
   claim result.frame == frame and result.clear == clear_part(frame, avoided)
   claim result.uncleared == obstructions.filter(obstruction => ignored.has(obstruction))
+  claim result.clears(obstructions, ignored)
 
   Area {
     frame,
@@ -63,6 +72,7 @@ pub fn Area.nest(self, frame: Rect, ignored: Ignored = Ignored {}) -> Area {
   spec avoided = @uncleared.filter(obstruction => not ignored.has(obstruction))
 
   claim result.frame == frame and is_clear(result.clear, avoided)
+  claim result.clears(@uncleared, ignored)
   claim if is_clear(frame, avoided) { result.clear == frame }
   claim result.clear.is_empty() or every edge: Edge { is_tight(result.clear, edge, frame, avoided) }
   claim result.uncleared == @uncleared.filter(obstruction => ignored.has(obstruction))
@@ -83,4 +93,18 @@ pub proof fn nothing_is_padded_for_twice(
 
   claim child.padding() == Area(child_frame, left_to_child, child_ignores).padding()
   claim if parent_ignores == Ignored {} { child.padding() == Insets {} }
+}
+
+pub proof fn ignoring_splits_them(cleared: [Obstruction], left: [Obstruction], ignored: Ignored) {
+  require every one in cleared { not ignored.has(one) }, every one in left { ignored.has(one) }
+
+  claim (cleared + left).filter(one => not ignored.has(one)) == cleared
+  claim (cleared + left).filter(one => ignored.has(one)) == left
+
+  filter_join(cleared, left, one => not ignored.has(one))
+  filter_all(cleared, one => not ignored.has(one))
+  filter_none(left, one => not ignored.has(one))
+  filter_join(cleared, left, one => ignored.has(one))
+  filter_none(cleared, one => ignored.has(one))
+  filter_all(left, one => ignored.has(one))
 }

@@ -155,6 +155,7 @@ pub fn stack(room: Rect, pieces: [Piece], obstructions: [Obstruction]) -> Stack 
   }
 
   claim every one in result.placed { one.avoids(obstructions) }
+  claim every one in result.placed { one.area.clears(obstructions, one.piece.ignores) }
   claim are_stacked(result.placed, room) and are_just_deep_enough(result.placed, room, obstructions)
   claim are_outermost_first(result.placed)
   claim result.rest == room_left(room, result.placed)
