@@ -326,6 +326,25 @@ pub proof fn a_pieces_child_never_pads_twice(
   prove parent.area.uncleared == left_to_child
 }
 
+// A bar loses thickness only if the bars use up the window, or something reaches it from another
+// edge.
+pub proof fn no_bar_is_squeezed_for_nothing(
+  window: Window,
+  pieces: [Piece],
+  minimum: Minimum,
+  at: Size,
+) {
+  spec layout = arrange(window, pieces, minimum)
+
+  require have_distinct_names(pieces), at < layout.bars.size
+
+  claim if layout.bars[at].is_squeezed() and not layout.content.frame.is_empty() {
+    layout.bars[at].is_reached_from_another_edge(window.obstructions())
+  } by {
+    stacking.a_squeeze_has_a_cause(layout.bars, window.frame(), window.obstructions(), at)
+  }
+}
+
 // `arrange` claims that the first bar in the list is the highest.
 pub proof fn the_highest_bar_on_its_edges_owns_a_corner(layout: Layout, corner: Corner) {
   spec highest = layout.bars.find_where(bar => bar.takes_from(corner.across(), corner.down()))

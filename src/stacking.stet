@@ -4,6 +4,7 @@
 must only panic explicitly
 
 import ./area { Area, Ignored }
+import ./clearing { clear_part, is_safe, none_runs_through }
 import ./geometry { Coordinate, Edge, Length, Rect }
 import ./window { Kind, Obstruction }
 
@@ -147,6 +148,12 @@ pub spec fn Placed.takes_from(self, edge: Edge, other_edge: Edge) -> Bool {
   not @area.frame.is_empty() and (@piece.edge == edge or @piece.edge == other_edge)
 }
 
+pub spec fn Placed.is_reached_from_another_edge(self, obstructions: [Obstruction]) -> Bool {
+  any one in obstructions {
+    one.edge != @piece.edge and @area.frame.overlaps(one.rect) and not @piece.ignores.has(one)
+  }
+}
+
 pub fn stack(room: Rect, pieces: [Piece], obstructions: [Obstruction]) -> Stack {
   claim result.placed.map(one => one.piece) == pieces
   claim room.contains(result.rest) and are_apart(result.placed)
@@ -273,4 +280,68 @@ pub proof fn the_first_reaches_the_corner(
   prove placed[at].lies_along_its_edge(room_left(room, placed[..at]))
   an_unused_side_stays(placed[..at], room, across)
   an_unused_side_stays(placed[..at], room, down)
+}
+
+pub proof fn a_squeeze_has_a_cause(
+  placed: [Placed],
+  room: Rect,
+  obstructions: [Obstruction],
+  at: Size,
+) {
+  spec left = room_left(room, placed[..at])
+
+  require at < placed.size,
+    are_stacked(placed, room),
+    are_just_deep_enough(placed, room, obstructions)
+  require placed[at].area.clears(obstructions, placed[at].piece.ignores)
+  require not room_left(room, placed).is_empty()
+
+  claim placed[at].has_its_thickness() or placed[at].is_reached_from_another_edge(obstructions)
+
+  the_room_only_shrinks(placed, room, at + 1)
+  prove placed[..at + 1][..at] == placed[..at]
+  prove placed[at].lies_along_its_edge(left)
+  a_whole_frame_holds_the_thickness(placed[at], left, obstructions)
+}
+
+proof fn the_room_only_shrinks(placed: [Placed], room: Rect, count: Size) {
+  require count <= placed.size
+
+  claim room_left(room, placed[..count]).contains(room_left(room, placed))
+
+  if count < placed.size {
+    the_room_only_shrinks(placed[..placed.size - 1], room, count)
+    prove placed[..placed.size - 1][..count] == placed[..count]
+  }
+}
+
+proof fn a_whole_frame_holds_the_thickness(one: Placed, room: Rect, obstructions: [Obstruction]) {
+  spec frame = one.area.frame
+  spec edge = one.piece.edge
+
+  require one.lies_along_its_edge(room), one.is_just_deep_enough(room, obstructions)
+  require one.area.clears(obstructions, one.piece.ignores)
+  require not room.is_empty(), frame.far_side(edge) < room.far_side(edge)
+
+  claim one.has_its_thickness() or one.is_reached_from_another_edge(obstructions)
+
+  if one.piece.thickness > 0 and not one.is_reached_from_another_edge(obstructions) {
+    spec avoided = obstructions.filter(obstruction => not one.piece.ignores.has(obstruction))
+    spec contents = match edge {
+      :top => Rect { ..frame, top: frame.bottom - one.piece.thickness }
+      :bottom => Rect { ..frame, bottom: frame.top + one.piece.thickness }
+      :left => Rect { ..frame, left: frame.right - one.piece.thickness }
+      :right => Rect { ..frame, right: frame.left + one.piece.thickness }
+    }
+
+    prove every obstruction in avoided {
+      if frame.overlaps(obstruction.rect) {
+        obstruction.edge == edge and contents.is_past(obstruction.rect, edge)
+      }
+    }
+
+    prove none_runs_through(avoided, frame) and is_safe(contents, frame, avoided)
+    prove one.area.clear == clear_part(frame, avoided)
+    prove one.area.clear.contains(contents)
+  }
 }
