@@ -3,6 +3,8 @@
 
 pub module
 
+part guarantees
+
 must only panic explicitly
 
 import ./src/area
@@ -285,91 +287,4 @@ spec fn Corner.across(self) -> Edge {
 
 spec fn Corner.down(self) -> Edge {
   if self is :top_left | :bottom_left { :left } else { :right }
-}
-
-// Wherever the content's child is, it's padded only for overlays.
-pub proof fn the_contents_child_never_pads_twice(
-  window: Window,
-  pieces: [Piece],
-  minimum: Minimum,
-  frame: Rect,
-  ignored: Ignored,
-) {
-  spec layout = arrange(window, pieces, minimum)
-  spec child = layout.content.nest(frame, ignored)
-
-  require have_distinct_names(pieces)
-
-  claim child.clears(layout.overlays.map(overlay => overlay.obstruction()), ignored)
-  claim child.padding() == Insets {}
-    or any overlay in layout.overlays { frame.overlaps(overlay.area.frame) }
-}
-
-// Wherever a piece's child is, it's padded only for what the piece ignores.
-pub proof fn a_pieces_child_never_pads_twice(
-  window: Window,
-  pieces: [Piece],
-  minimum: Minimum,
-  parent: Placed,
-  frame: Rect,
-  ignored: Ignored,
-) {
-  spec child = parent.area.nest(frame, ignored)
-  spec left_to_child = window.obstructions().filter(one => parent.piece.ignores.has(one))
-
-  require have_distinct_names(pieces), arrange(window, pieces, minimum).placed().has(parent)
-
-  claim child.clears(left_to_child, ignored)
-  claim child.padding() == Insets {} or any one in left_to_child { frame.overlaps(one.rect) }
-
-  prove parent.area.clears(window.obstructions(), parent.piece.ignores)
-  prove parent.area.uncleared == left_to_child
-}
-
-// A bar loses thickness only if the bars use up the window, or something reaches it from another
-// edge.
-pub proof fn no_bar_is_squeezed_for_nothing(
-  window: Window,
-  pieces: [Piece],
-  minimum: Minimum,
-  at: Size,
-) {
-  spec layout = arrange(window, pieces, minimum)
-
-  require have_distinct_names(pieces), at < layout.bars.size
-
-  claim if layout.bars[at].is_squeezed() and not layout.content.frame.is_empty() {
-    layout.bars[at].is_reached_from_another_edge(window.obstructions())
-  } by {
-    stacking.a_squeeze_has_a_cause(layout.bars, window.frame(), window.obstructions(), at)
-  }
-}
-
-// `arrange` claims that the first bar in the list is the highest.
-pub proof fn the_highest_bar_on_its_edges_owns_a_corner(layout: Layout, corner: Corner) {
-  spec highest = layout.bars.find_where(bar => bar.takes_from(corner.across(), corner.down()))
-
-  claim if highest is some(at) {
-    layout.corner_owner(corner) is some(name) and name == layout.bars[at].piece.name
-  }
-
-  if highest is some(at) {
-    stacking.the_first_reaches_the_corner(
-      layout.bars,
-      layout.window.frame(),
-      at,
-      corner.across(),
-      corner.down(),
-    )
-    prove layout.is_in_corner(layout.bars[at].area.frame, corner)
-  }
-}
-
-pub proof fn bars_and_content_fill_the_window(layout: Layout, x: Length, y: Length) {
-  require x < layout.window.width, y < layout.window.height
-
-  claim layout.content.frame.has_pixel(x, y)
-    or any bar in layout.bars { bar.area.frame.has_pixel(x, y) }
-
-  stacking.no_pixel_is_left_out(layout.bars, layout.window.frame(), x, y)
 }
