@@ -76,7 +76,6 @@ pub proof fn the_highest_bar_on_its_edges_owns_a_corner(layout: Layout, corner: 
       corner.across(),
       corner.down(),
     )
-    prove layout.is_in_corner(layout.bars[at].area.frame, corner)
   }
 }
 

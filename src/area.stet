@@ -102,9 +102,6 @@ pub proof fn ignoring_splits_them(cleared: [Obstruction], left: [Obstruction], i
   claim (cleared + left).filter(one => ignored.has(one)) == left
 
   filter_join(cleared, left, one => not ignored.has(one))
-  filter_all(cleared, one => not ignored.has(one))
   filter_none(left, one => not ignored.has(one))
   filter_join(cleared, left, one => ignored.has(one))
-  filter_none(cleared, one => ignored.has(one))
-  filter_all(left, one => ignored.has(one))
 }

@@ -6,7 +6,7 @@ part proofs/stacking
 must only panic explicitly
 
 import ./area { Area, Ignored }
-import ./clearing { clear_part, is_safe, none_runs_through }
+import ./clearing { is_safe, none_runs_through }
 import ./geometry { Coordinate, Edge, Length, Rect }
 import ./window { Kind, Obstruction }
 

@@ -12,8 +12,6 @@ proof fn one_step_finds_the_most_room(room: Rect, box: Rect, obstructions: [Obst
   if obstructions.first_where(obstruction => padded.overlaps(obstruction.rect)) is some(one) {
     prove step_around(padded, obstructions) == largest_part_beside(padded, one)
     no_room_is_larger(room, padded, one)
-  } else {
-    a_part_is_no_larger(room, padded)
   }
 }
 

@@ -15,8 +15,6 @@ proof fn one_more_is_stacked(
 
   claim are_stacked(placed + [next], room)
   claim are_just_deep_enough(placed + [next], room, obstructions)
-
-  prove every at in 0..=placed.size { (placed + [next])[..at] == placed[..at] }
 }
 
 pub proof fn no_pixel_is_left_out(placed: [Placed], room: Rect, x: Coordinate, y: Coordinate) {
@@ -25,21 +23,7 @@ pub proof fn no_pixel_is_left_out(placed: [Placed], room: Rect, x: Coordinate, y
   claim room_left(room, placed).has_pixel(x, y)
     or any one in placed { one.area.frame.has_pixel(x, y) }
 
-  if not placed.is_empty() {
-    the_last_is_stacked_on_the_rest(placed, room)
-    no_pixel_is_left_out(placed[..placed.size - 1], room, x, y)
-  }
-}
-
-proof fn the_last_is_stacked_on_the_rest(placed: [Placed], room: Rect) {
-  spec earlier = placed[..placed.size - 1]
-
-  require not placed.is_empty(), are_stacked(placed, room)
-
-  claim are_stacked(earlier, room)
-  claim placed[placed.size - 1].lies_along_its_edge(room_left(room, earlier))
-
-  prove every at in 0..placed.size { earlier[..at] == placed[..at] }
+  if not placed.is_empty() { no_pixel_is_left_out(placed[..placed.size - 1], room, x, y) }
 }
 
 // A side of the room stays where it is until a piece takes some pixels from it.
@@ -49,10 +33,7 @@ proof fn an_unused_side_stays(placed: [Placed], room: Rect, edge: Edge) {
 
   claim room_left(room, placed).side(edge) == room.side(edge)
 
-  if not placed.is_empty() {
-    the_last_is_stacked_on_the_rest(placed, room)
-    an_unused_side_stays(placed[..placed.size - 1], room, edge)
-  }
+  if not placed.is_empty() { an_unused_side_stays(placed[..placed.size - 1], room, edge) }
 }
 
 // The first piece to take some pixels from either of two edges reaches the corner where they meet.
@@ -72,8 +53,7 @@ pub proof fn the_first_reaches_the_corner(
 
   claim frame.side(across) == room.side(across) and frame.side(down) == room.side(down)
 
-  prove every i in 0..at { placed[..at][..i] == placed[..i] }
-  prove placed[at].lies_along_its_edge(room_left(room, placed[..at]))
+  // Neither side had moved when this piece was cut.
   an_unused_side_stays(placed[..at], room, across)
   an_unused_side_stays(placed[..at], room, down)
 }
@@ -95,8 +75,6 @@ pub proof fn a_squeeze_has_a_cause(
   claim placed[at].has_its_thickness() or placed[at].is_reached_from_another_edge(obstructions)
 
   the_room_only_shrinks(placed, room, at + 1)
-  prove placed[..at + 1][..at] == placed[..at]
-  prove placed[at].lies_along_its_edge(left)
   a_whole_frame_holds_the_thickness(placed[at], left, obstructions)
 }
 
@@ -107,7 +85,6 @@ proof fn the_room_only_shrinks(placed: [Placed], room: Rect, count: Size) {
 
   if count < placed.size {
     the_room_only_shrinks(placed[..placed.size - 1], room, count)
-    prove placed[..placed.size - 1][..count] == placed[..count]
   }
 }
 
@@ -130,14 +107,7 @@ proof fn a_whole_frame_holds_the_thickness(one: Placed, room: Rect, obstructions
       :right => Rect { ..frame, right: frame.left + one.piece.thickness }
     }
 
-    prove every obstruction in avoided {
-      if frame.overlaps(obstruction.rect) {
-        obstruction.edge == edge and contents.is_past(obstruction.rect, edge)
-      }
-    }
-
+    // The inner end of the frame is past all that reaches it, so the padding leaves it alone.
     prove none_runs_through(avoided, frame) and is_safe(contents, frame, avoided)
-    prove one.area.clear == clear_part(frame, avoided)
-    prove one.area.clear.contains(contents)
   }
 }
