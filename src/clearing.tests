@@ -70,6 +70,16 @@ test "a corner that's behind a banner needs no padding" {
   expect clear_part(phone.frame(), phone.obstructions() + [banner]) == Rect(0, 50, 400, 740)
 }
 
+test "needless padding is given back at the sides before the top" {
+  obstructions = [
+    Obstruction { kind: :notch, edge: :right, rect: Rect(80, 0, 100, 10) },
+    Obstruction { kind: :notch, edge: :top, rect: Rect(0, 0, 10, 20) },
+    Obstruction { kind: :overlay, edge: :left, rect: Rect(0, 0, 20, 100) },
+  ]
+
+  expect clear_part(Rect(0, 0, 100, 100), obstructions) == Rect(20, 10, 100, 100)
+}
+
 test "a box doesn't go back on a step, even if a later obstruction covers the side that it took" {
   camera = Obstruction { kind: :notch, edge: :top, rect: Rect(120, 0, 280, 50) }
   buttons = Obstruction { kind: :notch, edge: :top, rect: Rect(0, 0, 120, 50) }
