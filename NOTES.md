@@ -4,6 +4,7 @@
 - **Should a piece be spared if hiding it doesn't help?** The spec says that pieces are hidden in order of priority, so the order is strict. A window that's too narrow loses a low-priority banner or overlay before the side rail that's in the way.
 - **Should one priority settle everything?** The spec gives a piece only one, so a higher priority is nearer the window's edge, wins corners and is hidden later.
 - **Should a child that sticks out of its parent pad for what the parent is clear of?** It doesn't, since a list's rows would then pad for the keyboard again. A popover that escapes its parent has to be nested in the layout itself.
+- **Should a box search further before it gives up?** It doesn't go back on a step. A strip that steps to the left of a camera notch gets an empty `clear` if a later notch covers that side, though the right is free. Declaring the notches in the other order finds it.
 
 ## Rules that must always hold
 1. Pieces that reserve room never overlap one another or the content area, and never leave the window.

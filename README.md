@@ -58,15 +58,36 @@ Lengths are whole pixels, from 0 to 2^31 - 1. Every `Rect(left, top, right, bott
 **Draw each `Area`.** Paint its background over `frame`, and keep its contents in `clear`, which is the frame less its `padding()`. `clear` is empty if no room was found. `area.nest(frame, ignored)` makes a child, which pads only for what all its ancestors ignored, even if it sticks out of them. For a box that escapes its parent, such as a popover, use `layout.nest(frame, ignored)`, which starts afresh and clears the pieces too.
 
 ## What's proved
-For every window and list of pieces:
-- Bars stay in the window, and never overlap one another or the content. Overlays stay in the content's frame, and never overlap one another.
-- Each piece is either placed or named as hidden, and only optional ones are hidden. None is hidden while an optional piece of lower priority is shown.
+These hold for every window and list of pieces. The claims are on the functions and types that they're about, and those that span several calls are in guarantees.stet.
+
+**Placing**
+- Bars stay in the window, and never overlap one another or the content. With the content, they fill it. Overlays stay in the content's frame, and never overlap one another.
+- Each piece lies against its own edge, along all that the higher pieces of its mode left of it. Its frame is as deep as its thickness plus what obstructs that edge and isn't ignored, or else ends where the room does.
+- Among bars, and among overlays, the higher piece is listed first and is outermost. In a tie, that's the one that was declared first.
+- A corner goes to the highest bar that takes any pixels from either of its edges. `corner_owner` names the bar that covers the corner, and is none only if no bar does. `find` returns the piece with that name whenever it's placed.
+
+**Hiding**
+- A piece is squeezed exactly when its `clear` doesn't hold its thickness. A layout is cramped exactly when a bar is squeezed, or the content's `clear` is narrower or shorter than the minimum.
+- A bar is squeezed only if the bars use up the window, or an obstruction that it doesn't ignore reaches it from another edge.
+- Each piece is either placed or named as hidden, and only optional ones are hidden. None is hidden while a lower optional piece is shown, and `hidden` names the lowest first.
 - A piece is hidden only if the layout was still cramped without the optional pieces below it. A cramped layout has no optional piece left.
-- The content's and each piece's `clear` avoid all of `window.obstructions()`, apart from those that the piece ignores.
-- A child's `clear` avoids the obstructions that its parent left to it, apart from those that it ignores. Its padding doesn't depend on any that its parent cleared. Unless `clear` is empty, no side's padding could be a pixel less.
-- Nothing overflows. A length that's out of range, or a rectangle or span that ends before it starts, is checked where you make it, and panics.
+
+**What a box pads for**
+- `window.obstructions()` covers exactly the declared notches, the keyboard and an L in each rounded corner, each with its own kind and edge. The L covers every pixel that the arc cuts into.
+- The content clears all of those, and its children pad only for overlays. A piece clears those that it doesn't ignore, and its children pad only for the rest.
+- A box from `layout.nest` clears those and all the placed pieces, and one from `area.nest` clears what its parent left to it, apart from what each ignores. Each leaves its children just what it ignored, so nothing that was cleared is padded for again.
+
+**How it pads.** An obstruction *runs through* a box if clearing it from its own edge would leave nothing of the box, as a notch does with a status bar that's no taller than it.
+- A box that nothing reaches has no padding. Unless `clear` is empty, no side's padding could be a pixel less.
+- If clearing each obstruction from its own edge leaves any room, `clear` has all of that room. A side is then padded only if something reaches the box from that edge, and by no more than it reaches.
+- If just one obstruction runs through the box, `clear` is at least as large as any rectangle beside that one which clears the others from their own edges.
+- In every case, a box that has pixels is left with none only if some obstruction reaches, on all four sides, either the box's side or the line where another obstruction ends. That's where the proof stops: such a box may still have free pixels elsewhere.
+
+Nothing overflows.
+
+## What's checked at run time
+A length that's out of range, or a rectangle or span that ends before it starts, is checked where you make it, and panics.
 
 ## What's only tested
-- That the obstructions cover the declared notches, keyboard and corner arcs, and that the content and `layout.nest` hand the right ones to a box. Generated windows are checked pixel by pixel.
-- That bars and content leave no gap, and that pieces get their edge and thickness when there's room.
-- The order of stacking, ties, the order of names in `hidden`, `find`, `corner_owner`, and what counts as cramped or squeezed.
+- Which rectangle `clear` is where the rules above leave a choice: when several obstructions run through a box or use it up between them, when two sides tie, and when only some needless padding can be given back. It's compared with a slow model on pixels.
+- That a roomy window squeezes no overlay, and no bar that's reached from another edge, as by a rounded corner.
