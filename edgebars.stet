@@ -194,7 +194,7 @@ fn lay_out(window: Window, selection: Selection, minimum: Minimum) -> Layout {
   Layout { window, minimum, bars: bars.placed, overlays, content, hidden }
 }
 
-fn content_area(frame: Rect, obstructions: [Obstruction], overlays: [Placed]) -> Area {
+fn content_area(frame: Rect, take obstructions: List<Obstruction>, overlays: [Placed]) -> Area {
   proved require every obstruction in obstructions { obstruction.kind != :overlay }
   proved require every overlay in overlays { overlay.piece.mode == :floats }
 
