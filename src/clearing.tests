@@ -80,11 +80,17 @@ test "needless padding is given back at the sides before the top" {
   expect clear_part(Rect(0, 0, 100, 100), obstructions) == Rect(20, 10, 100, 100)
 }
 
-test "a box doesn't go back on a step, even if a later obstruction covers the side that it took" {
+test "a box goes to the other side of a notch if a second one leaves little or none of the first" {
   camera = Obstruction { kind: :notch, edge: :top, rect: Rect(120, 0, 280, 50) }
-  buttons = Obstruction { kind: :notch, edge: :top, rect: Rect(0, 0, 120, 50) }
-  expect clear_part(Rect(0, 0, 400, 50), [camera, buttons]).is_empty()
-  expect clear_part(Rect(0, 0, 400, 50), [buttons, camera]) == Rect(280, 0, 400, 50)
+  buttons = Obstruction { kind: :notch, edge: :top, rect: Rect(0, 0, each(120, 119), 50) }
+  obstructions = each([camera, buttons], [buttons, camera])
+  expect clear_part(Rect(0, 0, 400, 50), obstructions) == Rect(280, 0, 400, 50)
+}
+
+test "a box goes below the window's buttons if a drawer leaves no room beside them" {
+  buttons = Obstruction { kind: :notch, edge: :left, rect: Rect(0, 0, 80, 30) }
+  drawer = Obstruction { kind: :overlay, edge: :right, rect: Rect(70, 0, 400, 600) }
+  expect clear_part(Rect(0, 0, 400, 600), [buttons, drawer]) == Rect(0, 30, 70, 600)
 }
 
 // The rest of this file is a slow model of the rule in NOTES.md, on lists of pixels.
