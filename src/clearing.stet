@@ -11,6 +11,11 @@ pub spec fn is_clear(rect: Rect, obstructions: [Obstruction]) -> Bool {
   every obstruction in obstructions { not rect.overlaps(obstruction.rect) }
 }
 
+// Whether `room` has some of the box's pixels, and none that are obstructed.
+pub spec fn is_free(room: Rect, box: Rect, obstructions: [Obstruction]) -> Bool {
+  box.contains(room) and not room.is_empty() and is_clear(room, obstructions)
+}
+
 // Whether one side of `clear` is as far out as it can go: at the box's side, or against an
 // obstruction.
 pub spec fn is_tight(clear: Rect, edge: Edge, box: Rect, obstructions: [Obstruction]) -> Bool {
@@ -113,6 +118,16 @@ pub fn clear_part(box: Rect, obstructions: [Obstruction]) -> Rect {
   // However many there are, it gives up only if one of them leaves no way around.
   claim if result.is_empty() and not box.is_empty() {
     any obstruction in obstructions { is_wedged(obstruction.rect, box, obstructions) }
+  }
+
+  // However many run through it, it finds the most room that there is beside them.
+  claim every room: Rect {
+    if is_safe(room, box, obstructions) { result.pixels() >= room.pixels() }
+  }
+
+  // It's never left with nothing while any of it is free.
+  claim every room: Rect {
+    if is_free(room, box, obstructions) { not result.is_empty() }
   }
 
   var clear = step_around(pad_from_own_edges(box, obstructions), obstructions)
