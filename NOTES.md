@@ -4,7 +4,6 @@
 - **Should a piece be spared if hiding it doesn't help?** The spec says that pieces are hidden in order of priority, so the order is strict. A window that's too narrow loses a low-priority banner or overlay before the side rail that's in the way.
 - **Should one priority settle everything?** The spec gives a piece only one, so a higher priority is nearer the window's edge, wins corners and is hidden later.
 - **Should a child that sticks out of its parent pad for what the parent is clear of?** It doesn't, since a list's rows would then pad for the keyboard again. A popover that escapes its parent has to be nested in the layout itself.
-- **Should a box search further before it gives up?** It doesn't go back on a step. A strip that steps to the left of a camera notch gets an empty `clear` if a later notch covers that side, though the right is free. Declaring the notches in the other order finds it.
 
 ## Rules that must always hold
 1. Pieces that reserve room never overlap one another or the content area, and never leave the window.
@@ -18,7 +17,7 @@
 - An overlay never covers a bar or owns a corner, whatever its priority. For a modal drawer over the whole window, arrange it in a layout of its own.
 - An overlay that doesn't fit is squeezed, and never causes hiding.
 - A piece of thickness 0 still covers what obstructs its edge, so it can be a backdrop for the notch.
-- A box clears an obstruction from the obstruction's own edge, however little that leaves. If it would leave nothing, the box takes the roomiest side instead, and the upper or left part in a tie. Obstructions are taken one at a time, so this isn't a search for the largest clear rectangle.
+- A box clears an obstruction from the obstruction's own edge, however little that leaves, and takes the roomiest place beside those that run through it. If that leaves nothing, it takes its largest free rectangle. A tie goes to the one that starts farthest left, and then to the upper one.
 - Padding that another side's has made needless is given back: at the left, the right, the top and then the bottom.
 - A rounded corner counts as an L, with an arm on each edge that's as long as the radius and about 0.29 of it thick. Ignoring an edge ignores just that edge's arm.
 - Obstructions end at the window's border, and a box isn't padded for being outside the window. Nest a box that slides in at the frame where it comes to rest.

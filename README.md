@@ -55,7 +55,7 @@ Lengths are whole pixels, from 0 to 2^31 - 1. Every `Rect(left, top, right, bott
 
 **Call `arrange` whenever something changes.** The `Layout` has the `bars`, the `overlays`, the `content` and the names that are `hidden`. It hides optional pieces, lowest first, until the content has your `Minimum` inside its padding and each bar has its thickness. If hiding them all isn't enough, `is_cramped()` is true, and a piece that lost thickness `is_squeezed()`. Ten pieces take about 10 µs, and the time grows with the number of pieces times the number hidden.
 
-**Draw each `Area`.** Paint its background over `frame`, and keep its contents in `clear`, which is the frame less its `padding()`. `clear` is empty if no room was found. `area.nest(frame, ignored)` makes a child, which pads only for what all its ancestors ignored, even if it sticks out of them. For a box that escapes its parent, such as a popover, use `layout.nest(frame, ignored)`, which starts afresh and clears the pieces too.
+**Draw each `Area`.** Paint its background over `frame`, and keep its contents in `clear`, which is the frame less its `padding()`. `clear` is empty if none of the frame is free. `area.nest(frame, ignored)` makes a child, which pads only for what all its ancestors ignored, even if it sticks out of them. For a box that escapes its parent, such as a popover, use `layout.nest(frame, ignored)`, which starts afresh and clears the pieces too.
 
 ## What's proved
 These hold for every window and list of pieces. The claims are on the functions and types that they're about, and those that span several calls are in guarantees.stet.
@@ -80,8 +80,8 @@ These hold for every window and list of pieces. The claims are on the functions 
 **How it pads.** An obstruction *runs through* a box if clearing it from its own edge would leave nothing of the box, as a notch does with a status bar that's no taller than it.
 - A box that nothing reaches has no padding. Unless `clear` is empty, no side's padding could be a pixel less.
 - If clearing each obstruction from its own edge leaves any room, `clear` has all of that room. A side is then padded only if something reaches the box from that edge, and by no more than it reaches.
-- If just one obstruction runs through the box, `clear` is at least as large as any rectangle beside that one which clears the others from their own edges.
-- In every case, a box that has pixels is left with none only if some obstruction reaches, on all four sides, either the box's side or the line where another obstruction ends. That's where the proof stops: such a box may still have free pixels elsewhere.
+- However many obstructions run through the box, `clear` is at least as large as any rectangle beside those which clears the others from their own edges.
+- `clear` is empty only if every pixel of the box is under something that it pads for.
 
 Nothing overflows.
 
@@ -89,5 +89,5 @@ Nothing overflows.
 A length that's out of range, or a rectangle or span that ends before it starts, is checked where you make it, and panics.
 
 ## What's only tested
-- Which rectangle `clear` is where the rules above leave a choice: when several obstructions run through a box or use it up between them, when two sides tie, and when only some needless padding can be given back. It's compared with a slow model on pixels.
+- Which rectangle `clear` is where the rules above leave a choice: when obstructions use a box up between them, when two sides tie, and when only some needless padding can be given back. It's compared with a slow model on pixels.
 - That a roomy window squeezes no overlay, and no bar that's reached from another edge, as by a rounded corner.

@@ -199,6 +199,7 @@ fn content_area(frame: Rect, take obstructions: List<Obstruction>, overlays: [Pl
   proved require every overlay in overlays { overlay.piece.mode == :floats }
 
   claim result.frame == frame and result.clear == clear_part(frame, obstructions)
+  claim is_clear(result.clear, obstructions)
   claim result.uncleared == overlays.map(overlay => overlay.obstruction())
 
   ignored = Ignored { kinds: [:overlay] }

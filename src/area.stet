@@ -22,7 +22,7 @@ pub fn Ignored.has(self, obstruction: Obstruction) -> Bool {
 pub type Area {
   // The whole box, for its background.
   pub readonly frame: Rect,
-  // What's inside its padding. It's empty if no room was found.
+  // What's inside its padding. It's empty if none of the frame is free.
   pub readonly clear: Rect,
   // What its children may still have to pad for.
   pub readonly uncleared: List<Obstruction>,

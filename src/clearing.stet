@@ -1,7 +1,5 @@
 // Finds the part of a box that's clear of some obstructions.
 
-part proofs/clearing
-
 must only panic explicitly
 
 import ./geometry { Edge, Rect }
@@ -45,34 +43,6 @@ pub spec fn none_runs_through(obstructions: [Obstruction], box: Rect) -> Bool {
   every obstruction in obstructions { not runs_through(obstruction, box) }
 }
 
-pub spec fn at_most_one_runs_through(obstructions: [Obstruction], box: Rect) -> Bool {
-  every one in obstructions {
-    every other in obstructions {
-      if runs_through(one, box) and runs_through(other, box) { one == other }
-    }
-  }
-}
-
-// Whether `rect` reaches, on every side, either the side of the box or the line where another
-// obstruction ends.
-pub spec fn is_wedged(rect: Rect, box: Rect, obstructions: [Obstruction]) -> Bool {
-  box.overlaps(rect) and every edge: Edge {
-    rect.side(edge) <= box.side(edge) or any other in obstructions {
-      box.overlaps(other.rect)
-        and rect.side(edge) <= other.rect.far_side(edge) < rect.far_side(edge)
-    }
-  }
-}
-
-// Each side is either the box's, or in line with the end of an obstruction.
-spec fn is_cut_at(clear: Rect, box: Rect, obstructions: [Obstruction]) -> Bool {
-  every edge: Edge {
-    clear.side(edge) == box.side(edge) or any obstruction in obstructions {
-      box.overlaps(obstruction.rect) and clear.side(edge) == obstruction.rect.far_side(edge)
-    }
-  }
-}
-
 // Each side has moved in only for an obstruction from that edge, and no farther than it reaches.
 pub spec fn pads_only_own_edges(clear: Rect, box: Rect, obstructions: [Obstruction]) -> Bool {
   every edge: Edge {
@@ -85,7 +55,7 @@ pub spec fn pads_only_own_edges(clear: Rect, box: Rect, obstructions: [Obstructi
 }
 
 // Each obstruction is cleared from its own edge, as people expect, even if another side would lose
-// less room. The result is empty if one of them covers all that the others left of the box.
+// less room. Where that would leave nothing, the box looks for room beside them.
 pub fn clear_part(box: Rect, obstructions: [Obstruction]) -> Rect {
   claim box.contains(result) and is_clear(result, obstructions)
   claim if is_clear(box, obstructions) { result == box }
@@ -100,26 +70,6 @@ pub fn clear_part(box: Rect, obstructions: [Obstruction]) -> Rect {
     }
   }
 
-  // If that would leave nothing for just one of them, it takes the roomiest side of that one.
-  claim if at_most_one_runs_through(obstructions, box) {
-    every room: Rect {
-      if is_safe(room, box, obstructions) { result.pixels() >= room.pixels() }
-    }
-  } by {
-    spec stepped = step_around(pad_from_own_edges(box, obstructions), obstructions)
-    a_part_is_no_larger(stepped, result)
-    prove every room: Rect {
-      if is_safe(room, box, obstructions) { stepped.pixels() >= room.pixels() }
-    } by {
-      one_step_finds_the_most_room(room, box, obstructions)
-    }
-  }
-
-  // However many there are, it gives up only if one of them leaves no way around.
-  claim if result.is_empty() and not box.is_empty() {
-    any obstruction in obstructions { is_wedged(obstruction.rect, box, obstructions) }
-  }
-
   // However many run through it, it finds the most room that there is beside them.
   claim every room: Rect {
     if is_safe(room, box, obstructions) { result.pixels() >= room.pixels() }
@@ -130,91 +80,148 @@ pub fn clear_part(box: Rect, obstructions: [Obstruction]) -> Rect {
     if is_free(room, box, obstructions) { not result.is_empty() }
   }
 
-  var clear = step_around(pad_from_own_edges(box, obstructions), obstructions)
-  if clear.is_empty() { return clear }
+  padded = pad_from_own_edges(box, obstructions)
+  if not padded.is_empty() { return give_back(padded, box, obstructions) }
+  roomiest = largest(step_around(box, obstructions)) else return padded
+  give_back(roomiest, box, obstructions)
+}
 
-  // One side's padding can make another's needless, as when a banner hides a rounded corner.
-  clear = widen(clear, :left, box, obstructions)
+fn pad_from_own_edges(box: Rect, obstructions: [Obstruction]) -> Rect {
+  claim box.contains(result) and is_clear(result, obstructions)
+  claim pads_only_own_edges(result, box, obstructions)
+  claim if is_clear(box, obstructions) { result == box }
+  claim if none_runs_through(obstructions, box) or not result.is_empty() {
+    every room: Rect {
+      if is_safe(room, box, obstructions) { result.contains(room) }
+    }
+  }
+
+  var clear = box
+  for obstruction in obstructions { clear = past(clear, obstruction, obstruction.edge) }
+  clear
+}
+
+// Finds the places beside what runs through the box. That's how a thin scroll bar is shortened at a
+// rounded corner, and how a status bar's contents get beside the notch. The other obstructions are
+// still cleared from their own edges, unless that leaves no place.
+fn step_around(box: Rect, obstructions: [Obstruction]) -> List<Rect> {
+  claim every part in result { is_free(part, box, obstructions) }
+  claim every room: Rect {
+    if is_safe(room, box, obstructions) { is_within(room, result) }
+  }
+
+  claim every room: Rect {
+    if is_free(room, box, obstructions) { not result.is_empty() }
+  }
+
+  shallow = obstructions.filter(one => not past(box, one, one.edge).is_empty())
+  parts = free_parts(pad_from_own_edges(box, shallow), obstructions)
+  if parts.is_empty() { free_parts(box, obstructions) } else { parts }
+}
+
+spec fn is_within(room: Rect, parts: [Rect]) -> Bool {
+  any part in parts { part.contains(room) }
+}
+
+// The free rectangles that aren't within a larger one. They may overlap.
+fn free_parts(box: Rect, obstructions: [Obstruction]) -> List<Rect> {
+  claim every part in result { is_free(part, box, obstructions) }
+  claim every room: Rect {
+    if is_free(room, box, obstructions) { is_within(room, result) }
+  }
+
+  if box.is_empty() { return [] }
+  var parts: List<Rect> = [box]
+  for obstruction in obstructions { parts = cut_out(parts, obstruction) }
+  parts
+}
+
+// Replaces each part that the obstruction reaches with what's left on its four sides.
+fn cut_out(parts: [Rect], obstruction: Obstruction) -> List<Rect> {
+  proved require every part in parts { not part.is_empty() }
+
+  claim every part in result {
+    is_within(part, parts) and not part.is_empty() and not part.overlaps(obstruction.rect)
+  }
+
+  claim every room: Rect {
+    if is_within(room, parts) and not room.is_empty() and not room.overlaps(obstruction.rect) {
+      is_within(room, result)
+    }
+  }
+
+  var kept = parts.filter(part => not part.overlaps(obstruction.rect))
+  for at, part in parts {
+    invariant every room: Rect {
+      if is_within(room, parts[..at])
+          and not room.is_empty()
+          and not room.overlaps(obstruction.rect) {
+        is_within(room, kept)
+      }
+    }
+
+    invariant every one in parts { one.overlaps(obstruction.rect) or is_within(one, kept) }
+
+    if not part.overlaps(obstruction.rect) { continue }
+    add_part(edit kept, past(part, obstruction, :top))
+    add_part(edit kept, past(part, obstruction, :bottom))
+    add_part(edit kept, past(part, obstruction, :left))
+    add_part(edit kept, past(part, obstruction, :right))
+  }
+
+  kept
+}
+
+// Keeps no part that's within another, or their number could double with each obstruction.
+fn add_part(edit parts: List<Rect>, added: Rect) {
+  claim every part in parts {
+    (old parts).has(part) or (part == added and not added.is_empty())
+  }
+
+  claim added.is_empty() or is_within(added, parts)
+  claim every room: Rect {
+    if is_within(room, old parts) { is_within(room, parts) }
+  }
+
+  if added.is_empty() or parts.any(part => part.contains(added)) { return }
+  parts.retain(part => not added.contains(part))
+  parts.push(added)
+}
+
+// In a tie, it's the one that starts farthest left, and then the one that starts or ends highest.
+fn largest(parts: [Rect]) -> Rect? {
+  claim (result is none) == parts.is_empty()
+  claim if result is some(found) { parts.has(found) }
+  claim every room: Rect {
+    if is_within(room, parts) { result is some(found) and found.pixels() >= room.pixels() }
+  } by {
+    prove every part in parts {
+      if part.contains(room) { room.pixels() <= part.pixels() }
+    } by {
+      a_part_is_no_larger(room, part)
+    }
+  }
+
+  parts.min_by(part => (-pixel_count(part), part.left, part.top, part.bottom))
+}
+
+// One side's padding can make another's needless, as when a banner hides a rounded corner.
+fn give_back(padded: Rect, box: Rect, obstructions: [Obstruction]) -> Rect {
+  proved require is_free(padded, box, obstructions)
+
+  claim is_free(result, box, obstructions) and result.contains(padded)
+  claim result.pixels() >= padded.pixels() by { a_part_is_no_larger(padded, result) }
+  claim every edge: Edge { is_tight(result, edge, box, obstructions) }
+
+  var clear = widen(padded, :left, box, obstructions)
   clear = widen(clear, :right, box, obstructions)
   clear = widen(clear, :top, box, obstructions)
   widen(clear, :bottom, box, obstructions)
 }
 
-// Passes over any obstruction whose padding would use up the box.
-fn pad_from_own_edges(box: Rect, obstructions: [Obstruction]) -> Rect {
-  claim box.contains(result) and pads_only_own_edges(result, box, obstructions)
-  claim result.is_empty() == box.is_empty() and is_cut_at(result, box, obstructions)
-  claim if is_clear(box, obstructions) { result == box }
-  claim every room: Rect {
-    if is_safe(room, box, obstructions) {
-      result.contains(room) and every obstruction in obstructions {
-        runs_through(obstruction, box) or not result.overlaps(obstruction.rect)
-      }
-    }
-  }
-
-  var clear = box
-  for obstruction in obstructions {
-    rest = past(clear, obstruction, obstruction.edge)
-    if not rest.is_empty() { clear = rest }
-  }
-
-  clear
-}
-
-// Clears each obstruction from the side that leaves the most room. That's how a thin scroll bar is
-// shortened at a rounded corner, and how a status bar's contents get beside the notch.
-fn step_around(box: Rect, obstructions: [Obstruction]) -> Rect {
-  claim box.contains(result) and is_clear(result, obstructions)
-  claim if is_clear(box, obstructions) { result == box }
-  claim if result.is_empty() and not box.is_empty() {
-    any obstruction in obstructions { is_wedged(obstruction.rect, box, obstructions) }
-  }
-
-  claim every one in obstructions {
-    is_alone = every other in obstructions { box.overlaps(other.rect) == (other == one) }
-    if is_alone { result == largest_part_beside(box, one) }
-  }
-
-  var clear = box
-  for obstruction in obstructions {
-    invariant clear.is_empty() or is_cut_at(clear, box, obstructions)
-
-    if clear.overlaps(obstruction.rect) { clear = largest_part_beside(clear, obstruction) }
-  }
-
-  clear
-}
-
-fn largest_part_beside(box: Rect, obstruction: Obstruction) -> Rect {
-  claim box.contains(result) and not result.overlaps(obstruction.rect)
-  claim result.is_empty() == (box.is_empty() or obstruction.rect.contains(box))
-  claim result.is_empty() or every edge: Edge {
-    result.side(edge) == box.side(edge) or result.side(edge) == obstruction.rect.far_side(edge)
-  }
-
-  claim every edge: Edge { result.pixels() >= past(box, obstruction, edge).pixels() }
-
-  var largest = past(box, obstruction, obstruction.edge)
-
-  // In this order, a tie keeps the upper or the left part.
-  edges = [Edge.bottom, :right, :top, :left]
-  for at, edge in edges {
-    invariant every i in 0..at {
-      largest.pixels() >= past(box, obstruction, edges[i]).pixels()
-    }
-
-    part = past(box, obstruction, edge)
-    if pixel_count(part) > pixel_count(largest) { largest = part }
-  }
-
-  largest
-}
-
 // Moves one side of `clear` back out, until it meets an obstruction or the side of the box.
 fn widen(clear: Rect, edge: Edge, box: Rect, obstructions: [Obstruction]) -> Rect {
-  require box.contains(clear)
-  proved require is_clear(clear, obstructions) and not clear.is_empty()
+  proved require is_free(clear, box, obstructions)
 
   claim box.contains(result) and result.contains(clear) and is_clear(result, obstructions)
   claim is_tight(result, edge, box, obstructions)
@@ -240,4 +247,8 @@ fn pixel_count(rect: Rect) -> i128 {
   claim result == rect.pixels()
 
   i128(rect.width()) * rect.height()
+}
+
+proof fn a_part_is_no_larger(part: Rect, whole: Rect) {
+  claim if whole.contains(part) { part.pixels() <= whole.pixels() }
 }

@@ -119,18 +119,29 @@ fn pixels_past(pixels: [Pixel], rect: Rect, edge: Edge) -> List<Pixel> {
   })
 }
 
-fn clear_pixels(box: Rect, obstructions: [Obstruction]) -> List<Pixel> {
-  var kept = pixels_of(box)
-  for one in obstructions {
-    rest = pixels_past(kept, one.rect, one.edge)
-    if touches(kept, one.rect) and not rest.is_empty() { kept = rest }
+// Every rectangle in the box that has pixels, with the winner of a tie first.
+fn rects_in(box: Rect) -> List<Rect> {
+  var rects = List<Rect>()
+  for first in pixels_of(box) {
+    for bottom in first.y + 1..=box.bottom {
+      for right in first.x + 1..=box.right { rects.push(Rect(first.x, first.y, right, bottom)) }
+    }
   }
 
+  rects
+}
+
+fn clear_pixels(box: Rect, obstructions: [Obstruction]) -> List<Pixel> {
+  var padded = pixels_of(box)
   for one in obstructions {
-    if not touches(kept, one.rect) { continue }
-    sides = [Edge.bottom, :right, :top, :left].map(edge => pixels_past(kept, one.rect, edge))
-    kept = sides.sorted_by(side => -side.size)[0]
+    is_shallow = not pixels_past(pixels_of(box), one.rect, one.edge).is_empty()
+    if touches(padded, one.rect) and is_shallow { padded = pixels_past(padded, one.rect, one.edge) }
   }
+
+  free = rects_in(box).filter(rect => not obstructions.any(one => rect.overlaps(one.rect)))
+  preferred = free.filter(rect => pixels_of(rect).all(pixel => padded.has(pixel)))
+  places = if preferred.is_empty() { free } else { preferred }
+  var kept = pixels_of(places.max_by(place => pixels_of(place).size) else return [])
 
   // It then gives back a line at a time, to the left, the right, the top and the bottom.
   for (dx, dy) in [(1, 0), (-1, 0), (0, 1), (0, -1)] {
