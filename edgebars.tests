@@ -226,3 +226,12 @@ test "hiding stops at the first fit, though hiding more would leave less room" {
   expect arrange(window, pieces, Minimum { width: 900 }).hidden == ["map"]
   expect arrange(window, [rail], Minimum { width: 900 }).is_cramped()
 }
+
+test "the order in which notches are declared doesn't decide what's hidden" {
+  buttons = Notch { edge: :left, depth: 80, span: Span { start: 0, end: 30 } }
+  camera = Notch { edge: :top, depth: 40, span: Span { start: 0, end: 50 } }
+  window = Window { ..desktop, notches: each([buttons, camera], [camera, buttons]) }
+  layout = arrange(window, [optional(bar("status", :bottom, 20))], Minimum { width: 960 })
+  expect layout.hidden == [] and not layout.is_cramped()
+  expect layout.content.padding() == Insets { top: 40 }
+}
