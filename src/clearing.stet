@@ -75,6 +75,11 @@ pub fn clear_part(box: Rect, obstructions: [Obstruction]) -> Rect {
     if is_safe(room, box, obstructions) { result.pixels() >= room.pixels() }
   }
 
+  // If their own edges leave no room, none of them comes first, and it takes the most that's free.
+  claim (any room: Rect { is_safe(room, box, obstructions) }) or every room: Rect {
+    if is_free(room, box, obstructions) { result.pixels() >= room.pixels() }
+  }
+
   // It's never left with nothing while any of it is free.
   claim every room: Rect {
     if is_free(room, box, obstructions) { not result.is_empty() }

@@ -163,13 +163,31 @@ fn small_obstruction(edit rng: random.Rng) -> Obstruction {
   Obstruction { kind: :notch, edge: Edge.all[rng.below(4)], rect }
 }
 
+fn small_obstructions(edit rng: random.Rng) -> List<Obstruction> {
+  var obstructions = List<Obstruction>()
+  for _ in 0..=rng.below(6) { obstructions.push(small_obstruction(edit rng)) }
+  obstructions
+}
+
+fn small_box(edit rng: random.Rng) -> Rect { Rect(0, 0, 1 + rng.below(7), 1 + rng.below(7)) }
+
 // These are drawn from a seed, since generated rectangles are mostly empty or far apart.
 test "several obstructions leave the pixels that the model does" (seed: u32) {
   var rng = random.new(seed)
   for _ in 0..20 {
-    box = Rect(0, 0, 1 + rng.below(7), 1 + rng.below(7))
-    var obstructions = List<Obstruction>()
-    for _ in 0..=rng.below(6) { obstructions.push(small_obstruction(edit rng)) }
+    box = small_box(edit rng)
+    obstructions = small_obstructions(edit rng)
     expect pixels_of(clear_part(box, obstructions)) == clear_pixels(box, obstructions)
+  }
+}
+
+test "the order of the obstructions never matters" (seed: u32) {
+  var rng = random.new(seed)
+  for _ in 0..20 {
+    box = small_box(edit rng)
+    var obstructions = small_obstructions(edit rng)
+    as_drawn = clear_part(box, obstructions)
+    rng.shuffle(edit obstructions)
+    expect clear_part(box, obstructions) == as_drawn
   }
 }
