@@ -80,7 +80,7 @@ These hold for every window and list of pieces. The claims are on the functions 
 **How it pads.** An obstruction *runs through* a box if clearing it from its own edge would leave nothing of the box, as a notch does with a status bar that's no taller than it.
 - A box that nothing reaches has no padding. Unless `clear` is empty, no side's padding could be a pixel less.
 - If clearing each obstruction from its own edge leaves any room, `clear` has all of that room. A side is then padded only if something reaches the box from that edge, and by no more than it reaches.
-- However many obstructions run through the box, `clear` is at least as large as any rectangle beside those which clears the others from their own edges.
+- However many obstructions run through the box, `clear` is at least as large as any rectangle beside those which clears the others from their own edges. If there's no such rectangle, it's as large as any that's free.
 - `clear` is empty only if every pixel of the box is under something that it pads for.
 
 Nothing overflows.
@@ -89,5 +89,6 @@ Nothing overflows.
 A length that's out of range, or a rectangle or span that ends before it starts, is checked where you make it, and panics.
 
 ## What's only tested
-- Which rectangle `clear` is where the rules above leave a choice: when obstructions use a box up between them, when two sides tie, and when only some needless padding can be given back. It's compared with a slow model on pixels.
+- Which rectangle `clear` is where the rules above leave a choice: when two places tie, and when only some needless padding can be given back. It's compared with a slow model on pixels.
+- That the order of the notches, or of any obstructions, never matters.
 - That a roomy window squeezes no overlay, and no bar that's reached from another edge, as by a rounded corner.

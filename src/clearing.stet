@@ -86,6 +86,7 @@ pub fn clear_part(box: Rect, obstructions: [Obstruction]) -> Rect {
   }
 
   padded = pad_from_own_edges(box, obstructions)
+  prove padded.is_empty() or is_safe(padded, box, obstructions)
   if not padded.is_empty() { return give_back(padded, box, obstructions) }
   roomiest = largest(step_around(box, obstructions)) else return padded
   give_back(roomiest, box, obstructions)
@@ -101,9 +102,31 @@ fn pad_from_own_edges(box: Rect, obstructions: [Obstruction]) -> Rect {
     }
   }
 
-  var clear = box
-  for obstruction in obstructions { clear = past(clear, obstruction, obstruction.edge) }
-  clear
+  claim result.is_empty() or every one in obstructions {
+    if box.overlaps(one.rect) { result.is_past(one.rect, one.edge) }
+  }
+
+  var clear = box.split(:top, deepest_reach(box, :top, obstructions)).rest
+  clear = clear.split(:bottom, deepest_reach(box, :bottom, obstructions)).rest
+  clear = clear.split(:left, deepest_reach(box, :left, obstructions)).rest
+  clear.split(:right, deepest_reach(box, :right, obstructions)).rest
+}
+
+// How far the obstructions from one edge reach into the box.
+fn deepest_reach(box: Rect, edge: Edge, obstructions: [Obstruction]) -> Size {
+  claim every one in obstructions {
+    if one.edge == edge { result >= box.reach_of(one.rect, edge) }
+  }
+
+  claim result == 0
+    or any one in obstructions { one.edge == edge and result == box.reach_of(one.rect, edge) }
+
+  var deepest: Size = 0
+  for one in obstructions {
+    if one.edge == edge { deepest = max(deepest, box.reach_of(one.rect, edge)) }
+  }
+
+  deepest
 }
 
 // Finds the places beside what runs through the box. That's how a thin scroll bar is shortened at a
@@ -119,8 +142,13 @@ fn step_around(box: Rect, obstructions: [Obstruction]) -> List<Rect> {
     if is_free(room, box, obstructions) { not result.is_empty() }
   }
 
+  claim (any room: Rect { is_safe(room, box, obstructions) }) or every room: Rect {
+    if is_free(room, box, obstructions) { is_within(room, result) }
+  }
+
   shallow = obstructions.filter(one => not past(box, one, one.edge).is_empty())
   parts = free_parts(pad_from_own_edges(box, shallow), obstructions)
+  prove if not parts.is_empty() { is_safe(parts[0], box, obstructions) }
   if parts.is_empty() { free_parts(box, obstructions) } else { parts }
 }
 

@@ -132,10 +132,11 @@ fn rects_in(box: Rect) -> List<Rect> {
 }
 
 fn clear_pixels(box: Rect, obstructions: [Obstruction]) -> List<Pixel> {
-  var padded = pixels_of(box)
+  whole = pixels_of(box)
+  var padded = whole
   for one in obstructions {
-    is_shallow = not pixels_past(pixels_of(box), one.rect, one.edge).is_empty()
-    if touches(padded, one.rect) and is_shallow { padded = pixels_past(padded, one.rect, one.edge) }
+    is_shallow = not pixels_past(whole, one.rect, one.edge).is_empty()
+    if touches(whole, one.rect) and is_shallow { padded = pixels_past(padded, one.rect, one.edge) }
   }
 
   free = rects_in(box).filter(rect => not obstructions.any(one => rect.overlaps(one.rect)))
