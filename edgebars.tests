@@ -235,3 +235,12 @@ test "the order in which notches are declared doesn't decide what's hidden" {
   expect layout.hidden == [] and not layout.is_cramped()
   expect layout.content.padding() == Insets { top: 40 }
 }
+
+test "the content takes the half of a folding screen that has no camera" {
+  (start, free_half) = each((100, Rect(510, 0, 1000, 580)), (850, Rect(0, 0, 490, 580)))
+  camera = Notch { edge: :top, depth: 50, span: Span { start, end: start + 50 } }
+  hinge = Notch { edge: :top, depth: 600, span: Span { start: 490, end: 510 } }
+  window = Window { ..desktop, notches: [camera, hinge] }
+  layout = arrange(window, [optional(bar("status", :bottom, 20))], Minimum { height: 560 })
+  expect layout.hidden == [] and layout.content.clear == free_half
+}
