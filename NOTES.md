@@ -18,7 +18,7 @@
 - An overlay that doesn't fit is squeezed, and never causes hiding.
 - A piece of thickness 0 still covers what obstructs its edge, so it can be a backdrop for the notch.
 - A box clears an obstruction from the obstruction's own edge, however little that leaves, and takes the roomiest place beside those that run through it. If that leaves nothing, it takes its largest free rectangle. A tie goes to the one that starts farthest left, and then to the upper one.
-- Padding that another side's has made needless is given back: at the left, the right, the top and then the bottom.
+- Padding that another side's has made needless is given back: at the left, the right, the top and then the bottom. Places are compared after that, so a camera on one half of a folding screen doesn't count against the other.
 - A rounded corner counts as an L, with an arm on each edge that's as long as the radius and about 0.29 of it thick. Ignoring an edge ignores just that edge's arm.
 - Obstructions end at the window's border, and a box isn't padded for being outside the window. Nest a box that slides in at the frame where it comes to rest.
 - The keyboard is docked, and as wide as the window. For a floating one, pass an `Obstruction` of your own to `Area(…)`.

@@ -89,6 +89,6 @@ Nothing overflows.
 A length that's out of range, or a rectangle or span that ends before it starts, is checked where you make it, and panics.
 
 ## What's only tested
-- Which rectangle `clear` is where the rules above leave a choice: when two places tie, and when only some needless padding can be given back. It's compared with a slow model on pixels.
+- Which rectangle `clear` is where the rules above leave a choice: when two places tie, when giving back needless padding makes another one the roomiest, and when only some of it can be given back. It's compared with a slow model on pixels.
 - That the order of the notches, or of any obstructions, never matters.
 - That a roomy window squeezes no overlay, and no bar that's reached from another edge, as by a rounded corner.

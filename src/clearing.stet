@@ -88,8 +88,13 @@ pub fn clear_part(box: Rect, obstructions: [Obstruction]) -> Rect {
   padded = pad_from_own_edges(box, obstructions)
   prove padded.is_empty() or is_safe(padded, box, obstructions)
   if not padded.is_empty() { return give_back(padded, box, obstructions) }
-  roomiest = largest(step_around(box, obstructions)) else return padded
-  give_back(roomiest, box, obstructions)
+  parts = step_around(box, obstructions)
+  places = parts.map(part => give_back(part, box, obstructions))
+  prove every room: Rect {
+    if is_within(room, parts) { is_within(room, places) }
+  }
+
+  largest(places) else padded
 }
 
 fn pad_from_own_edges(box: Rect, obstructions: [Obstruction]) -> Rect {

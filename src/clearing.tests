@@ -142,9 +142,17 @@ fn clear_pixels(box: Rect, obstructions: [Obstruction]) -> List<Pixel> {
   free = rects_in(box).filter(rect => not obstructions.any(one => rect.overlaps(one.rect)))
   preferred = free.filter(rect => pixels_of(rect).all(pixel => padded.has(pixel)))
   places = if preferred.is_empty() { free } else { preferred }
-  var kept = pixels_of(places.max_by(place => pixels_of(place).size) else return [])
+  finalists = places
+    .filter(place => not places.any(other => other != place and other.contains(place)))
+    .map(place => grown_pixels(place, box, obstructions))
 
-  // It then gives back a line at a time, to the left, the right, the top and the bottom.
+  in_tie_order = free.map(rect => pixels_of(rect)).filter(pixels => finalists.has(pixels))
+  in_tie_order.max_by(pixels => pixels.size) else []
+}
+
+// Gives back a line at a time, to the left, the right, the top and the bottom.
+fn grown_pixels(place: Rect, box: Rect, obstructions: [Obstruction]) -> List<Pixel> {
+  var kept = pixels_of(place)
   for (dx, dy) in [(1, 0), (-1, 0), (0, 1), (0, -1)] {
     loop {
       grown = pixels_of(box)
