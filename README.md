@@ -61,6 +61,7 @@ Lengths are whole pixels, from 0 to 2^31 - 1. Every `Rect(left, top, right, bott
 These hold for every window and list of pieces. The claims are on the functions and types that they're about, and those that span several calls are in guarantees.stet.
 
 **Placing**
+- `arrange` fails exactly when two pieces share a name, and its failure gives such a name.
 - Bars stay in the window, and never overlap one another or the content. With the content, they fill it. Overlays stay in the content's frame, and never overlap one another.
 - Each piece lies against its own edge, along all that the higher pieces of its mode left of it. Its frame is as deep as its thickness plus what obstructs that edge and isn't ignored, or else ends where the room does.
 - Among bars, and among overlays, the higher piece is listed first and is outermost. In a tie, that's the one that was declared first.

@@ -74,6 +74,7 @@ pub type Layout {
 pub fn arrange(window: Window, pieces: [Piece], minimum: Minimum = Minimum {}) -> Layout
     fails DuplicateName {
   claim fails == not have_distinct_names(pieces)
+  claim if fails DuplicateName { name } { ranking.is_used_twice(name, pieces) }
   claim if succeeds { result.window == window and result.minimum == minimum }
   claim if succeeds { result.avoids(window.obstructions()) }
   claim if succeeds { result.clears_each_once(window.obstructions()) }

@@ -17,8 +17,15 @@ pub spec fn have_distinct_names(pieces: [Piece]) -> Bool {
   }
 }
 
+pub spec fn is_used_twice(name: Str, pieces: [Piece]) -> Bool {
+  any i in 0..pieces.size {
+    any j in 0..i { pieces[i].name == name and pieces[j].name == name }
+  }
+}
+
 pub fn check_names(pieces: [Piece]) {
   claim fails == not have_distinct_names(pieces)
+  claim if fails DuplicateName { name } { is_used_twice(name, pieces) }
 
   var seen = Set<Text>()
   for at, piece in pieces {
