@@ -93,7 +93,7 @@ test "a box goes below the window's buttons if a drawer leaves no room beside th
   expect clear_part(Rect(0, 0, 400, 600), [buttons, drawer]) == Rect(0, 30, 70, 600)
 }
 
-// The rest of this file is a slow model of the rule in NOTES.md, on lists of pixels.
+// A slow model of the rule in NOTES.md, on lists of pixels.
 
 data Pixel { x: Int, y: Int }
 
@@ -219,4 +219,14 @@ test "a box that a hinge divides has as much room as either half would by itself
   obstructions = window.obstructions()
   expect pixels_of(clear_part(window.frame(), obstructions)).size
     == halves.map(half => pixels_of(clear_part(half, obstructions)).size).max()
+}
+
+test "a diagonal of obstructions doesn't double the search at each one" {
+  obstructions = List.filled_by(100, at => Obstruction {
+    kind: :notch,
+    edge: Edge.all[at % 4],
+    rect: Rect(at, at, at + 1, at + 1),
+  })
+
+  expect clear_part(Rect(0, 0, 1000, 1000), obstructions) == Rect(0, 100, 1000, 1000)
 }
