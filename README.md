@@ -55,7 +55,7 @@ Lengths are whole pixels, from 0 to 2^31 - 1. Every `Rect(left, top, right, bott
 
 **Call `arrange` whenever something changes.** The `Layout` has the `bars`, the `overlays`, the `content` and the names that are `hidden`. It hides optional pieces, lowest first, until the content has your `Minimum` inside its padding and each bar has its thickness. If hiding them all isn't enough, `is_cramped()` is true, and a piece that lost thickness `is_squeezed()`. Ten pieces take about 10 µs, and the time grows with the number of pieces times the number hidden.
 
-**Draw each `Area`.** Paint its background over `frame`, and keep its contents in `clear`, which is the frame less its `padding()`. `clear` is empty if none of the frame is free. `area.nest(frame, ignored)` makes a child, which pads only for what all its ancestors ignored, even if it sticks out of them. For a box that escapes its parent, such as a popover, use `layout.nest(frame, ignored)`, which starts afresh and clears the pieces too. A box that has to search for room among obstructions takes about 40 µs for ten scattered ones, 10 ms for a hundred, and seconds or more for a thousand.
+**Draw each `Area`.** Paint its background over `frame`, and keep its contents in `clear`, which is the frame less its `padding()`. `clear` is empty if none of the frame is free. What's outside the window counts as free. `area.nest(frame, ignored)` makes a child, which pads only for what all its ancestors ignored, even if it sticks out of them. For a box that escapes its parent, such as a popover, use `layout.nest(frame, ignored)`, which starts afresh and clears the pieces too. A box that has to search for room among obstructions takes about 40 µs for ten scattered ones, 10 ms for a hundred, and seconds or more for a thousand.
 
 ## What's proved
 These hold for every window and list of pieces. The claims are on the functions and types that they're about, and those that span several calls are in guarantees.stet.

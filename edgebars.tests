@@ -244,3 +244,28 @@ test "the content takes the half of a folding screen that has no camera" {
   layout = arrange(window, [optional(bar("status", :bottom, 20))], Minimum { height: 560 })
   expect layout.hidden == [] and layout.content.clear == free_half
 }
+
+// These pin today's answers to open questions in NOTES.md.
+
+test "a required bar that can't be helped hides the optional pieces, though the content fits" {
+  hinge = Notch { edge: :top, depth: 600, span: Span { start: 490, end: 510 } }
+  pieces = [bar("list", :left, 490), bar("divider", :left, 20), optional(bar("status", :top, 20))]
+  layout = arrange(Window { ..desktop, notches: [hinge] }, pieces)
+  expect layout.hidden == ["status"] and layout.is_cramped()
+  expect layout.content.clear == Rect(510, 0, 1000, 600)
+}
+
+test "a minimum of width alone lets optional bars take all of the content's height" {
+  layout = arrange(typing, [optional(bar("banner", :top, 450))], Minimum { width: 320 })
+  expect layout.content.clear.is_empty()
+  expect layout.hidden == [] and not layout.is_cramped()
+}
+
+test "a child that escapes its parent isn't padded for what never reached the parent" {
+  field = arrange(typing, []).nest(Rect(0, 400, 400, 450))
+  expect field.nest(Rect(0, 450, 400, 700)).padding() == Insets {}
+}
+
+test "the part of a box that's outside the window counts as free" {
+  expect arrange(typing, []).nest(Rect(0, 600, 400, 900)).clear == Rect(0, 800, 400, 900)
+}
