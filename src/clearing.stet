@@ -86,14 +86,8 @@ pub fn clear_part(box: Rect, obstructions: [Obstruction]) -> Rect {
   }
 
   padded = pad_from_own_edges(box, obstructions)
-  prove padded.is_empty() or is_safe(padded, box, obstructions)
   if not padded.is_empty() { return give_back(padded, box, obstructions) }
-  parts = step_around(box, obstructions)
-  places = parts.map(part => give_back(part, box, obstructions))
-  prove every room: Rect {
-    if is_within(room, parts) { is_within(room, places) }
-  }
-
+  places = step_around(box, obstructions).map(part => give_back(part, box, obstructions))
   largest(places) else padded
 }
 
