@@ -9,7 +9,7 @@
 
 ## Rules that must always hold
 1. Pieces that reserve room never overlap one another or the content area, and never leave the window.
-2. What I draw inside a box's padding is never under an obstruction, unless I chose to ignore it. A child is only covered where it's also inside its ancestors' padding.
+2. What I draw inside a box's padding is never under an obstruction, unless I chose to ignore it. For a child, that's promised only of the part that's also inside its ancestors' padding.
 3. An obstruction that a parent has cleared is never padded for again by its child.
 4. Optional pieces are hidden lowest priority first, and a required piece is never hidden.
 5. No piece goes missing: each is either placed or named as hidden.
