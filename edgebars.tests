@@ -245,6 +245,42 @@ test "the content takes the half of a folding screen that has no camera" {
   expect layout.hidden == [] and layout.content.clear == free_half
 }
 
+test "content with no width is too small with no minimum, and one pixel is enough" {
+  (thickness, hidden, clear) =
+    each((150, "outline", Rect(240, 0, 390, 844)), (149, "", Rect(240, 0, 241, 844)))
+
+  pieces = [optional(bar("files", :left, 240, 2)), optional(bar("outline", :right, thickness, 1))]
+  layout = arrange(Window { width: 390, height: 844 }, pieces)
+  expect layout.hidden.join(" ") == hidden and not layout.is_cramped()
+  expect layout.content.clear == clear
+  expect layout.minimum == Minimum { width: 0, height: 0 }
+}
+
+test "content with no height is too small, though the minimum is only a width" {
+  window = Window { width: 844, height: 390, keyboard_height: 250 }
+  pieces = [
+    bar("title", :top, 44, 9),
+    bar("reply", :bottom, 48, 8),
+    optional(bar("banner", :top, 48, 1)),
+  ]
+
+  layout = arrange(window, pieces, Minimum { width: 320 })
+  expect layout.hidden == ["banner"] and not layout.is_cramped()
+  expect layout.content.clear == Rect(0, 44, 844, 92)
+}
+
+test "content whose frame is all under the keyboard is too small" {
+  layout = arrange(typing, [optional(bar("banner", :top, 450))], Minimum { width: 320 })
+  expect layout.hidden == ["banner"] and not layout.is_cramped()
+}
+
+test "a required bar that leaves the content nothing makes the layout cramped" {
+  pieces = [bar("wall", :left, 390), optional(overlay("tip", :top, 30))]
+  layout = arrange(Window { width: 390, height: 844 }, pieces)
+  expect layout.hidden == ["tip"] and layout.is_cramped()
+  expect not layout.bars[0].is_squeezed()
+}
+
 // These pin today's answers to open questions in NOTES.md.
 
 test "a required bar that can't be helped hides the optional pieces, though the content fits" {
@@ -253,12 +289,6 @@ test "a required bar that can't be helped hides the optional pieces, though the 
   layout = arrange(Window { ..desktop, notches: [hinge] }, pieces)
   expect layout.hidden == ["status"] and layout.is_cramped()
   expect layout.content.clear == Rect(510, 0, 1000, 600)
-}
-
-test "a minimum of width alone lets optional bars take all of the content's height" {
-  layout = arrange(typing, [optional(bar("banner", :top, 450))], Minimum { width: 320 })
-  expect layout.content.clear.is_empty()
-  expect layout.hidden == [] and not layout.is_cramped()
 }
 
 test "a child that escapes its parent isn't padded for what never reached the parent" {
