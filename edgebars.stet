@@ -93,6 +93,11 @@ pub fn arrange(window: Window, pieces: [Piece], minimum: Minimum = Minimum {}) -
     every one in result.placed() { not one.piece.is_optional }
   }
 
+  // The content never vanishes unannounced, or for the sake of an optional piece.
+  claim if succeeds and result.content.clear.is_empty() {
+    result.is_cramped() and every one in result.placed() { not one.piece.is_optional }
+  }
+
   // Nothing is hidden while there's room for it.
   claim if succeeds {
     every at, piece in ranking.highest_first(pieces) {
