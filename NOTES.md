@@ -5,7 +5,6 @@
 - **Should one priority settle everything?** The spec gives a piece only one, so a higher priority is nearer the window's edge, wins corners and is hidden later.
 - **Should a child that sticks out of its parent pad for what the parent is clear of?** It doesn't, since a list's rows would then pad for the keyboard again. That goes even for an obstruction that never reached the parent, so a text field's menu can lie under the keyboard. A box that escapes its parent has to be nested in the layout itself.
 - **Should the part of a box that's outside the window count as free?** It does, so that a long list isn't padded for its length. But a sheet that's half under the keyboard and half below the window gets a `clear` that's wholly off the screen. The alternative is for each `Area` to know the window, and prefer room that can be seen.
-- **Should content with no pixels always count as too small?** It doesn't. With `Minimum { width: 320 }`, optional bars may take all of its height and nothing is hidden. The alternative is a default minimum of 1 by 1.
 
 ## Rules that must always hold
 1. Pieces that reserve room never overlap one another or the content area, and never leave the window.
@@ -14,6 +13,7 @@
 4. Optional pieces are hidden lowest priority first, and a required piece is never hidden.
 5. No piece goes missing: each is either placed or named as hidden.
 6. Nothing is hidden while there's room for it, and I'm told if hiding wasn't enough.
+7. If my content has no pixels, the layout is called cramped, and no optional piece is still shown.
 
 ## Other rules
 - An overlay never covers a bar or owns a corner, whatever its priority. For a modal drawer over the whole window, arrange it in a layout of its own.

@@ -53,7 +53,7 @@ Lengths are whole pixels, from 0 to 2^31 - 1. Every `Rect(left, top, right, bott
 | `is_optional` | Whether it may be hidden. The default is false. |
 | `ignores` | What it may lie under. Tabs that stay behind the keyboard have `Ignored { kinds: [:keyboard] }`. The other kinds are `:notch`, `:rounded_corner`, `:bar` and `:overlay`. |
 
-**Call `arrange` whenever something changes.** The `Layout` has the `bars`, the `overlays`, the `content` and the names that are `hidden`. It hides optional pieces, lowest first, until the content has your `Minimum` inside its padding and each bar has its thickness. If hiding them all isn't enough, `is_cramped()` is true, and a piece that lost thickness `is_squeezed()`. Ten pieces take about 10 µs, and the time grows with the number of pieces times the number hidden.
+**Call `arrange` whenever something changes.** The `Layout` has the `bars`, the `overlays`, the `content` and the names that are `hidden`. It hides optional pieces, lowest first, until the content has your `Minimum` inside its padding and each bar has its thickness. Content with no pixels is always too small, even for a minimum of 0. If hiding them all isn't enough, `is_cramped()` is true, and a piece that lost thickness `is_squeezed()`. Ten pieces take about 10 µs, and the time grows with the number of pieces times the number hidden.
 
 **Draw each `Area`.** Paint its background over `frame`, and keep its contents in `clear`, which is the frame less its `padding()`. `clear` is empty if none of the frame is free. What's outside the window counts as free. `area.nest(frame, ignored)` makes a child, which pads only for what all its ancestors ignored, even if it sticks out of them. For a box that escapes its parent, such as a popover, use `layout.nest(frame, ignored)`, which starts afresh and clears the pieces too. A box that has to search for room among obstructions takes about 40 µs for ten scattered ones, 10 ms for a hundred, and seconds or more for a thousand.
 
@@ -68,7 +68,8 @@ These hold for every window and list of pieces. The claims are on the functions 
 - A corner goes to the highest bar that takes any pixels from either of its edges. `corner_owner` names the bar that covers the corner, and is none only if no bar does. `find` returns the piece with that name whenever it's placed.
 
 **Hiding**
-- A piece is squeezed exactly when its `clear` doesn't hold its thickness. A layout is cramped exactly when a bar is squeezed, or the content's `clear` is narrower or shorter than the minimum.
+- A piece is squeezed exactly when its `clear` doesn't hold its thickness. A layout is cramped exactly when a bar is squeezed, or the content's `clear` is empty, or is narrower or shorter than the minimum.
+- If the content has no pixels, the layout is cramped, and no optional piece is shown.
 - A bar is squeezed only if the bars use up the window, or an obstruction that it doesn't ignore reaches it from another edge.
 - Each piece is either placed or named as hidden, and only optional ones are hidden. None is hidden while a lower optional piece is shown, and `hidden` names the lowest first.
 - A piece is hidden only if the layout was still cramped without the optional pieces below it. A cramped layout has no optional piece left.

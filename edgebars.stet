@@ -41,7 +41,7 @@ pub type DuplicateName = ranking.DuplicateName
 
 pub type Corner = top_left | top_right | bottom_left | bottom_right
 
-// The least room that the content needs inside its padding.
+// The least room that the content needs inside its padding. It always needs at least one pixel.
 pub data Minimum { width: Length = 0, height: Length = 0 }
 
 pub type Layout {
@@ -220,16 +220,21 @@ proof fn each_reserves_or_floats(pieces: [Piece]) {
       + pieces.filter(piece => piece.mode == :floats).size
 }
 
-// Whether the content has less than its minimum, or a bar has less than its thickness.
+// Whether the content has no pixels or less than its minimum, or a bar has less than its thickness.
 pub fn Layout.is_cramped(self) -> Bool {
-  spec content_fits = @content.clear.has_room_for(@minimum.width, @minimum.height)
   spec bars_fit = every bar in @bars { bar.has_its_thickness() }
 
-  claim result == not (content_fits and bars_fit)
+  claim result == not (@content_fits() and bars_fit)
 
-  @content.clear.width() < @minimum.width
-    or @content.clear.height() < @minimum.height
-    or @bars.any(bar => bar.is_squeezed())
+  not @content_fits() or @bars.any(bar => bar.is_squeezed())
+}
+
+fn Layout.content_fits(self) -> Bool {
+  claim result == @content.clear.has_room_for(max(@minimum.width, 1), max(@minimum.height, 1))
+
+  not @content.clear.is_empty()
+    and @content.clear.width() >= @minimum.width
+    and @content.clear.height() >= @minimum.height
 }
 
 // Returns none if the piece is hidden, or was never declared.

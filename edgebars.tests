@@ -174,7 +174,8 @@ test "the content needs exactly its minimum, inside its padding" {
 
 test "a bar is squeezed by a keyboard that reaches its contents, though its frame is whole" {
   panel = bar("panel", :top, 200)
-  expect not arrange(Window { ..desktop, keyboard_height: 400 }, [panel]).is_cramped()
+  touching = arrange(Window { ..desktop, keyboard_height: 400 }, [panel])
+  expect not touching.bars[0].is_squeezed() and touching.content.clear.is_empty()
 
   window = Window { ..desktop, keyboard_height: 401 }
   layout = arrange(window, [panel])
