@@ -11,6 +11,9 @@ const phone = Window {
 
 const typing = Window { ..phone, keyboard_height: 300 }
 
+const top_hinge = Notch { edge: :top, depth: 600, span: Span { start: 490, end: 510 } }
+const folding = Window { ..desktop, notches: [top_hinge] }
+
 fn bar(name: Str, edge: Edge, thickness: Length, priority: Int = 0) -> Piece {
   Piece { name, edge, thickness, priority }
 }
@@ -240,8 +243,7 @@ test "the order in which notches are declared doesn't decide what's hidden" {
 test "the content takes the half of a folding screen that has no camera" {
   (start, free_half) = each((100, Rect(510, 0, 1000, 580)), (850, Rect(0, 0, 490, 580)))
   camera = Notch { edge: :top, depth: 50, span: Span { start, end: start + 50 } }
-  hinge = Notch { edge: :top, depth: 600, span: Span { start: 490, end: 510 } }
-  window = Window { ..desktop, notches: [camera, hinge] }
+  window = Window { ..desktop, notches: [camera, top_hinge] }
   layout = arrange(window, [optional(bar("status", :bottom, 20))], Minimum { height: 560 })
   expect layout.hidden == [] and layout.content.clear == free_half
 }
@@ -280,6 +282,48 @@ test "a required bar that leaves the content nothing makes the layout cramped" {
   layout = arrange(Window { width: 390, height: 844 }, pieces)
   expect layout.hidden == ["tip"] and layout.is_cramped()
   expect not layout.bars[0].is_squeezed()
+}
+
+test "a hinge doesn't deepen a title bar, whichever edge it's declared from" {
+  hinge = Notch { ..top_hinge, edge: each(Edge.top, Edge.bottom) }
+  layout = arrange(Window { ..desktop, notches: [hinge] }, [bar("title", :top, 40)])
+  expect layout.area_of("title").frame == Rect(0, 0, 1000, 40)
+  expect layout.area_of("title").clear == Rect(0, 0, 490, 40)
+  expect layout.content.clear == Rect(0, 40, 490, 600) and not layout.is_cramped()
+}
+
+test "a hinge doesn't deepen an overlay" {
+  hinge = Notch { edge: :left, depth: 2000, span: Span { start: 290, end: 310 } }
+  layout = arrange(Window { ..desktop, notches: [hinge] }, [overlay("drawer", :left, 80)])
+  expect layout.area_of("drawer").frame == Rect(0, 0, 80, 600)
+  expect layout.area_of("drawer").clear == Rect(0, 0, 80, 290)
+}
+
+test "a bar that's all under a hinge from its own edge is squeezed, and no deeper" {
+  pieces = [bar("list", :left, 490), bar("page", :right, 490), bar("title", :top, 40)]
+  layout = arrange(folding, pieces)
+  expect layout.area_of("title").frame == Rect(490, 0, 510, 40)
+  expect layout.bars.map(one => one.is_squeezed()) == [false, false, true]
+}
+
+test "a notch that stops a pixel short of the opposite edge still deepens a bar" {
+  window = Window { ..desktop, notches: [Notch { ..top_hinge, depth: 599 }] }
+  layout = arrange(window, [bar("title", :top, 40)])
+  expect layout.area_of("title").frame == window.frame() and layout.bars[0].is_squeezed()
+
+  // It's measured against the window, and not the room that other bars leave.
+  title = Piece { ..bar("title", :top, 40), mode: each(Mode.all) }
+  expect arrange(window, [bar("tabs", :bottom, 50), title]).area_of("title").frame
+    == Rect(0, 0, 1000, 550)
+}
+
+test "a keyboard or a rounded corner deepens a bar even if it reaches the opposite edge" {
+  window = each(
+    Window { width: 1000, height: 50, keyboard_height: 50 },
+    Window { width: 1000, height: 50, corner_radii: Radii { bottom_left: 200 } },
+  )
+
+  expect arrange(window, [bar("reply", :bottom, 10)]).area_of("reply").frame == window.frame()
 }
 
 // These pin today's answers to open questions in NOTES.md.
