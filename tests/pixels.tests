@@ -27,26 +27,40 @@ data SmallBox { left: Extent, top: Extent, width: Extent, height: Extent, ignore
 data Scene {
   shrunk_by: (Extent, Extent),
   notches: [SmallNotch?; 3],
+  // Their depths count from the opposite edge.
+  hinges: [SmallNotch?; 2],
   radius: Thin,
   keyboard_height: Extent,
   minimum: (Extent, Extent),
   declared: [SmallPiece?; 8],
 }
 
-fn Scene.window(self) -> Window {
-  notches = @notches.filter_map(notch => notch).map(notch => Notch {
-    edge: notch.edge,
-    depth: notch.depth,
-    span: notch.span.map(((start, length)) => Span { start: start - 2, end: start - 2 + length }),
-  })
+fn SmallNotch.deeper_by(self, extra: Extent) -> Notch {
+  Notch {
+    edge: @edge,
+    depth: @depth + extra,
+    span: @span.map(((start, length)) => Span { start: start - 2, end: start - 2 + length }),
+  }
+}
 
-  Window {
+fn Scene.window(self) -> Window {
+  var window = Window {
     width: 24 - @shrunk_by.0,
     height: 24 - @shrunk_by.1,
-    notches,
+    notches: @notches.filter_map(notch => notch).map(notch => notch.deeper_by(0)),
     corner_radii: Radii(@radius),
     keyboard_height: @keyboard_height,
   }
+
+  for hinge in @hinges.filter_map(notch => notch) {
+    window.notches.push(hinge.deeper_by(depth_from(hinge.edge, window)))
+  }
+
+  window
+}
+
+fn depth_from(edge: Edge, window: Window) -> Int {
+  if edge is :top | :bottom { window.height } else { window.width }
 }
 
 fn Scene.pieces(self) -> List<Piece> {
@@ -189,6 +203,14 @@ fn all_required(pieces: [Piece]) -> List<Piece> {
 fn rects(layout: Layout) -> List<(Rect, Rect)> {
   areas = (layout.bars + layout.overlays).map(one => one.area) + [layout.content]
   areas.map(area => (area.frame, area.clear))
+}
+
+test "every frame is where it would be with no hinges" (scene: Scene) {
+  window = scene.window()
+  shallow = window.notches.filter(notch => notch.depth < depth_from(notch.edge, window))
+  pieces = all_required(scene.pieces())
+  expect rects(arrange(window, pieces)).map(((frame, _)) => frame)
+    == rects(arrange(Window { ..window, notches: shallow }, pieces)).map(((frame, _)) => frame)
 }
 
 test "a roomy window hides and squeezes nothing" (scene: Scene) {
