@@ -14,11 +14,12 @@
 5. No piece goes missing: each is either placed or named as hidden.
 6. Nothing is hidden while there's room for it, and I'm told if hiding wasn't enough.
 7. If my content has no pixels, the layout is called cramped, and no optional piece is still shown.
+8. A hinge never makes a piece's frame deeper, and nothing that I draw inside padding lies under a hinge that I didn't ignore. For a child, that has the same limit as rule 2.
 
 ## Other rules
 - An overlay never covers a bar or owns a corner, whatever its priority. For a modal drawer over the whole window, arrange it in a layout of its own.
 - An overlay that doesn't fit is squeezed, and never causes hiding.
-- A piece of thickness 0 still covers what obstructs its edge, so it can be a backdrop for the notch.
+- A piece of thickness 0 still covers what obstructs its edge, apart from a hinge, so it can be a backdrop for the notch.
 - A box clears an obstruction from the obstruction's own edge, however little that leaves, and takes the roomiest place beside those that run through it. If that leaves nothing, it takes its largest free rectangle. A tie goes to the one that starts farthest left, and then to the upper one.
 - Padding that another side's has made needless is given back: at the left, the right, the top and then the bottom. Places are compared after that, so a camera on one half of a folding screen doesn't count against the other.
 - A rounded corner counts as an L, with an arm on each edge that's as long as the radius and about 0.29 of it thick. Ignoring an edge ignores just that edge's arm.

@@ -39,7 +39,7 @@ fn main() {
 ## How to use it
 Lengths are whole pixels, from 0 to 2^31 - 1. Every `Rect(left, top, right, bottom)` is measured from the window's top left corner.
 
-**Describe the `Window`.** It may have `notches`, a `keyboard_height` and `corner_radii`, such as `Radii(47)` or `Radii { top_left: 10 }`. A `Notch` is anything fixed that reaches in from an edge. It runs along the whole edge unless you give it a `span: Span { start: 115, end: 275 }`.
+**Describe the `Window`.** It may have `notches`, a `keyboard_height` and `corner_radii`, such as `Radii(47)` or `Radii { top_left: 10 }`. A `Notch` is anything fixed that reaches in from an edge. It runs along the whole edge unless you give it a `span: Span { start: 115, end: 275 }`. A notch that's at least as deep as the window is a *hinge*. Frames run across it, and contents stay beside it.
 
 **Declare each `Piece`.**
 
@@ -47,7 +47,7 @@ Lengths are whole pixels, from 0 to 2^31 - 1. Every `Rect(left, top, right, bott
 |-|-|
 | `name` | `arrange` fails with `DuplicateName` if two pieces share one. That's its only failure. |
 | `edge` | `:top`, `:bottom`, `:left` or `:right`. |
-| `thickness` | What its contents need. Its frame is deeper by whatever obstructs its edge, so a bottom bar rides on the keyboard. |
+| `thickness` | What its contents need. Its frame is deeper by whatever obstructs its edge, except a hinge, so a bottom bar rides on the keyboard. |
 | `priority` | A higher one is nearer the edge, wins corners and is hidden later. In a tie, the piece that's declared first is higher. The default is 0. |
 | `mode` | `:reserves`, the default, makes a *bar*, which takes room from the content. `:floats` makes an *overlay*, which stacks above the content, inside the bars. |
 | `is_optional` | Whether it may be hidden. The default is false. |
@@ -63,19 +63,19 @@ These hold for every window and list of pieces. The claims are on the functions 
 **Placing**
 - `arrange` fails exactly when two pieces share a name, and its failure gives such a name.
 - Bars stay in the window, and never overlap one another or the content. With the content, they fill it. Overlays stay in the content's frame, and never overlap one another.
-- Each piece lies against its own edge, along all that the higher pieces of its mode left of it. Its frame is as deep as its thickness plus what obstructs that edge and isn't ignored, or else ends where the room does.
+- Each piece lies against its own edge, along all that the higher pieces of its mode left of it. Its frame is as deep as its thickness plus what obstructs that edge and is neither ignored nor a hinge, or else ends where the room does.
 - Among bars, and among overlays, the higher piece is listed first and is outermost. In a tie, that's the one that was declared first.
 - A corner goes to the highest bar that takes any pixels from either of its edges. `corner_owner` names the bar that covers the corner, and is none only if no bar does. `find` returns the piece with that name whenever it's placed.
 
 **Hiding**
 - A piece is squeezed exactly when its `clear` doesn't hold its thickness. A layout is cramped exactly when a bar is squeezed, or the content's `clear` is empty, or is narrower or shorter than the minimum.
 - If the content has no pixels, the layout is cramped, and no optional piece is shown.
-- A bar is squeezed only if the bars use up the window, or an obstruction that it doesn't ignore reaches it from another edge.
+- A bar is squeezed only if the bars use up the window, an obstruction that it doesn't ignore reaches it from another edge, or it lies across a hinge that it doesn't ignore and its `clear` is empty.
 - Each piece is either placed or named as hidden, and only optional ones are hidden. None is hidden while a lower optional piece is shown, and `hidden` names the lowest first.
 - A piece is hidden only if the layout was still cramped without the optional pieces below it. A cramped layout has no optional piece left.
 
 **What a box pads for**
-- `window.obstructions()` covers exactly the declared notches, the keyboard and an L in each rounded corner, each with its own kind and edge. The L covers every pixel that the arc cuts into.
+- `window.obstructions()` covers exactly the declared notches, the keyboard and an L in each rounded corner, each with its own kind and edge. The L covers every pixel that the arc cuts into. The hinges are exactly the notches that are at least as deep as the window.
 - The content clears all of those, and its children pad only for overlays. A piece clears those that it doesn't ignore, and its children pad only for the rest.
 - A box from `layout.nest` clears those and all the placed pieces, and one from `area.nest` clears what its parent left to it, apart from what each ignores. Each leaves its children just what it ignored, so nothing that was cleared is padded for again.
 

@@ -16,7 +16,7 @@ import ./src/ranking {
 import ./src/stacking {
   are_apart, are_just_deep_enough, are_outermost_first, are_stacked, room_left, stack,
 }
-import ./src/window as windows
+import ./src/window as windows { is_hinge }
 
 pub type Length = geometry.Length
 pub type Coordinate = geometry.Coordinate
@@ -78,7 +78,10 @@ pub fn arrange(window: Window, pieces: [Piece], minimum: Minimum = Minimum {}) -
   claim if succeeds { result.window == window and result.minimum == minimum }
   claim if succeeds { result.avoids(window.obstructions()) }
   claim if succeeds { result.clears_each_once(window.obstructions()) }
-  claim if succeeds { result.has_exact_depths(window.obstructions()) }
+  claim if succeeds {
+    result.has_exact_depths(window.obstructions().filter(one => not is_hinge(one, window)))
+  }
+
   claim if succeeds {
     result.accounts_for(pieces) and result.hides_in_order(pieces)
   }
@@ -180,7 +183,7 @@ fn lay_out(window: Window, selection: Selection, minimum: Minimum) -> Layout {
   claim result.window == window and result.minimum == minimum and result.hidden == selection.hidden
   claim result.avoids(window.obstructions())
   claim result.clears_each_once(window.obstructions())
-  claim result.has_exact_depths(window.obstructions())
+  claim result.has_exact_depths(window.obstructions().filter(one => not is_hinge(one, window)))
   claim result.bars.map(bar => bar.piece)
     == selection.shown.filter(piece => piece.mode == :reserves)
   claim result.overlays.map(overlay => overlay.piece)
@@ -194,8 +197,11 @@ fn lay_out(window: Window, selection: Selection, minimum: Minimum) -> Layout {
   Selection { shown, hidden } = selection
   proof each_reserves_or_floats(shown)
   obstructions = window.obstructions()
-  bars = stack(window.frame(), shown.filter(piece => piece.mode == :reserves), obstructions)
-  overlays = stack(bars.rest, shown.filter(piece => piece.mode == :floats), obstructions).placed
+  deepening = obstructions.filter(one => not is_hinge(one, window))
+  bars =
+    stack(window.frame(), shown.filter(piece => piece.mode == :reserves), obstructions, deepening)
+  overlays =
+    stack(bars.rest, shown.filter(piece => piece.mode == :floats), obstructions, deepening).placed
   content = content_area(bars.rest, obstructions, overlays)
   Layout { window, minimum, bars: bars.placed, overlays, content, hidden }
 }

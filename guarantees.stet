@@ -41,8 +41,8 @@ pub proof fn a_pieces_child_never_pads_twice(
   prove parent.area.uncleared == left_to_child
 }
 
-// A bar loses thickness only if the bars use up the window, or something reaches it from another
-// edge.
+// A bar loses thickness only if the bars use up the window, something reaches it from another edge,
+// or a hinge leaves it no pixels.
 pub proof fn no_bar_is_squeezed_for_nothing(
   window: Window,
   pieces: [Piece],
@@ -50,13 +50,14 @@ pub proof fn no_bar_is_squeezed_for_nothing(
   at: Size,
 ) {
   spec layout = arrange(window, pieces, minimum)
+  spec bar = layout.bars[at]
 
   require have_distinct_names(pieces), at < layout.bars.size
 
-  claim if layout.bars[at].is_squeezed() and not layout.content.frame.is_empty() {
-    layout.bars[at].is_reached_from_another_edge(window.obstructions())
+  claim if bar.is_squeezed() and not layout.content.frame.is_empty() {
+    bar.is_reached_from_another_edge(window.obstructions()) or bar.is_lost_under_a_hinge(window)
   } by {
-    stacking.a_squeeze_has_a_cause(layout.bars, window.frame(), window.obstructions(), at)
+    stacking.a_squeeze_has_a_cause(layout.bars, window, at)
   }
 }
 

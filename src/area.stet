@@ -33,7 +33,9 @@ pub type Area {
 pub spec fn Area.clears(self, obstructions: [Obstruction], ignored: Ignored) -> Bool {
   opaque
 
-  @clear == clear_part(@frame, obstructions.filter(obstruction => not ignored.has(obstruction)))
+  avoided = obstructions.filter(obstruction => not ignored.has(obstruction))
+  clear_part(@frame, avoided) returns _
+    and @clear == clear_part(@frame, avoided)
     and @uncleared == obstructions.filter(obstruction => ignored.has(obstruction))
 }
 

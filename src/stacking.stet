@@ -6,9 +6,9 @@ part proofs/stacking
 must only panic explicitly
 
 import ./area { Area, Ignored }
-import ./clearing { is_safe, none_runs_through }
+import ./clearing { is_free, is_tight }
 import ./geometry { Coordinate, Edge, Length, Rect }
-import ./window { Kind, Obstruction }
+import ./window as windows { Kind, Obstruction, Window, is_hinge }
 
 // A piece either takes room away from the content, or floats above it.
 pub type Mode = reserves | floats
@@ -16,7 +16,7 @@ pub type Mode = reserves | floats
 pub data Piece {
   name: Text,
   edge: Edge,
-  // What its contents need. Its frame is deeper by whatever obstructs its own edge.
+  // What its contents need. Its frame is deeper by whatever obstructs its own edge, except a hinge.
   thickness: Length,
   // A higher one is nearer the window's edge, wins corners and is hidden later. In a tie, the piece
   // that was declared first is higher.
@@ -156,7 +156,20 @@ pub spec fn Placed.is_reached_from_another_edge(self, obstructions: [Obstruction
   }
 }
 
-pub fn stack(room: Rect, pieces: [Piece], obstructions: [Obstruction]) -> Stack {
+pub spec fn Placed.is_lost_under_a_hinge(self, window: Window) -> Bool {
+  @area.clear.is_empty() and any one in window.obstructions() {
+    is_hinge(one, window) and @area.frame.overlaps(one.rect) and not @piece.ignores.has(one)
+  }
+}
+
+// A piece's contents stay clear of all the obstructions, and its frame grows for the `deepening`
+// ones.
+pub fn stack(
+  room: Rect,
+  pieces: [Piece],
+  obstructions: [Obstruction],
+  deepening: [Obstruction],
+) -> Stack {
   claim result.placed.map(one => one.piece) == pieces
   claim room.contains(result.rest) and are_apart(result.placed)
   claim every one in result.placed {
@@ -165,19 +178,19 @@ pub fn stack(room: Rect, pieces: [Piece], obstructions: [Obstruction]) -> Stack 
 
   claim every one in result.placed { one.avoids(obstructions) }
   claim every one in result.placed { one.area.clears(obstructions, one.piece.ignores) }
-  claim are_stacked(result.placed, room) and are_just_deep_enough(result.placed, room, obstructions)
+  claim are_stacked(result.placed, room) and are_just_deep_enough(result.placed, room, deepening)
   claim are_outermost_first(result.placed)
   claim result.rest == room_left(room, result.placed)
 
   var placed = List<Placed>(), rest = room
   for piece in pieces {
-    invariant are_stacked(placed, room) and are_just_deep_enough(placed, room, obstructions)
+    invariant are_stacked(placed, room) and are_just_deep_enough(placed, room, deepening)
     invariant every one in placed { rest.is_past(one.area.frame, one.piece.edge) }
     invariant rest == room_left(room, placed)
 
-    parts = rest.split(piece.edge, obstructed_depth(rest, piece, obstructions) + piece.thickness)
+    parts = rest.split(piece.edge, obstructed_depth(rest, piece, deepening) + piece.thickness)
     next = Placed { piece, area: Area(parts.strip, obstructions, piece.ignores) }
-    proof one_more_is_stacked(placed, next, room, obstructions)
+    proof one_more_is_stacked(placed, next, room, deepening)
     placed.push(next)
     rest = parts.rest
   }

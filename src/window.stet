@@ -8,7 +8,8 @@ import ./geometry { Coordinate, Edge, Length, Rect }
 pub data Span { start: Coordinate, end: Coordinate } where start <= end
 
 // Something fixed that reaches in from an edge, such as a camera, a home indicator or a desktop's
-// window buttons. With no span, it runs along the whole edge.
+// window buttons. With no span, it runs along the whole edge. One that's at least as deep as the
+// window is a hinge.
 pub data Notch { edge: Edge, depth: Length, span: Span? = none }
 
 pub data Radii {
@@ -96,6 +97,10 @@ spec fn Obstruction.covers(self, kind: Kind, edge: Edge, x: Coordinate, y: Coord
   @kind == kind and @edge == edge and @rect.has_pixel(x, y)
 }
 
+pub spec fn Obstruction.starts_at_its_edge(self, frame: Rect) -> Bool {
+  @rect.side(@edge) == frame.side(@edge)
+}
+
 pub fn Window.obstructions(self) -> List<Obstruction> {
   claim every one in result { one.kind != :bar and one.kind != :overlay }
 
@@ -103,6 +108,15 @@ pub fn Window.obstructions(self) -> List<Obstruction> {
   claim every kind: Kind, edge: Edge, x: Coordinate, y: Coordinate {
     @is_obstructed(kind, edge, x, y) == any one in result { one.covers(kind, edge, x, y) }
   }
+
+  // The hinges are exactly the notches that were declared at least as deep as the window.
+  claim every one in result {
+    is_hinge(one, self) == any notch in @notches {
+      one == @notch_obstruction(notch) and notch.depth >= @frame().depth(notch.edge)
+    }
+  }
+
+  claim every one in result { one.starts_at_its_edge(@frame()) }
 
   var found = @notches.map(notch => @notch_obstruction(notch))
   keyboard = @frame().split(:bottom, @keyboard_height).strip
@@ -115,8 +129,14 @@ pub fn Window.obstructions(self) -> List<Obstruction> {
   found
 }
 
+pub fn is_hinge(obstruction: Obstruction, window: Window) -> Bool {
+  obstruction.kind == :notch
+    and obstruction.rect.depth(obstruction.edge) == window.frame().depth(obstruction.edge)
+}
+
 fn Window.notch_obstruction(self, notch: Notch) -> Obstruction {
   claim result.kind == :notch and result.edge == notch.edge
+  claim result.starts_at_its_edge(@frame())
   claim every x: Coordinate, y: Coordinate {
     result.rect.has_pixel(x, y) == @is_under_notch(notch, x, y)
   }
@@ -138,6 +158,7 @@ fn Window.corner_obstructions(self, first: Edge, second: Edge, radius: Length) -
   proved require first is :top | :bottom, second is :left | :right
 
   claim result[0].kind == :rounded_corner and result[1].kind == :rounded_corner
+  claim result[0].starts_at_its_edge(@frame()) and result[1].starts_at_its_edge(@frame())
   claim every edge: Edge, x: Coordinate, y: Coordinate {
     @is_under_corner(edge, first, second, radius, x, y)
       == (result[0].covers(:rounded_corner, edge, x, y)

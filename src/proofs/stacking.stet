@@ -58,24 +58,24 @@ pub proof fn the_first_reaches_the_corner(
   an_unused_side_stays(placed[..at], room, down)
 }
 
-pub proof fn a_squeeze_has_a_cause(
-  placed: [Placed],
-  room: Rect,
-  obstructions: [Obstruction],
-  at: Size,
-) {
+pub proof fn a_squeeze_has_a_cause(placed: [Placed], window: Window, at: Size) {
+  spec room = window.frame()
+  spec obstructions = window.obstructions()
   spec left = room_left(room, placed[..at])
 
   require at < placed.size,
     are_stacked(placed, room),
-    are_just_deep_enough(placed, room, obstructions)
+    are_just_deep_enough(placed, room, obstructions.filter(one => not is_hinge(one, window)))
   require placed[at].area.clears(obstructions, placed[at].piece.ignores)
   require not room_left(room, placed).is_empty()
 
-  claim placed[at].has_its_thickness() or placed[at].is_reached_from_another_edge(obstructions)
+  claim placed[at].has_its_thickness()
+    or placed[at].is_reached_from_another_edge(obstructions)
+    or placed[at].is_lost_under_a_hinge(window)
 
   the_room_only_shrinks(placed, room, at + 1)
-  a_whole_frame_holds_the_thickness(placed[at], left, obstructions)
+  the_room_only_shrinks(placed[..at], room, 0)
+  a_whole_frame_holds_the_thickness(placed[at], left, window)
 }
 
 proof fn the_room_only_shrinks(placed: [Placed], room: Rect, count: Size) {
@@ -88,15 +88,20 @@ proof fn the_room_only_shrinks(placed: [Placed], room: Rect, count: Size) {
   }
 }
 
-proof fn a_whole_frame_holds_the_thickness(one: Placed, room: Rect, obstructions: [Obstruction]) {
+proof fn a_whole_frame_holds_the_thickness(one: Placed, room: Rect, window: Window) {
   spec frame = one.area.frame
   spec edge = one.piece.edge
+  spec obstructions = window.obstructions()
+  spec deepening = obstructions.filter(obstruction => not is_hinge(obstruction, window))
 
-  require one.lies_along_its_edge(room), one.is_just_deep_enough(room, obstructions)
+  require one.lies_along_its_edge(room), one.is_just_deep_enough(room, deepening)
   require one.area.clears(obstructions, one.piece.ignores)
+  require window.frame().contains(room)
   require not room.is_empty(), frame.far_side(edge) < room.far_side(edge)
 
-  claim one.has_its_thickness() or one.is_reached_from_another_edge(obstructions)
+  claim one.has_its_thickness()
+    or one.is_reached_from_another_edge(obstructions)
+    or one.is_lost_under_a_hinge(window)
 
   if one.piece.thickness > 0 and not one.is_reached_from_another_edge(obstructions) {
     spec avoided = obstructions.filter(obstruction => not one.piece.ignores.has(obstruction))
@@ -107,7 +112,23 @@ proof fn a_whole_frame_holds_the_thickness(one: Placed, room: Rect, obstructions
       :right => Rect { ..frame, right: frame.left + one.piece.thickness }
     }
 
-    // The inner end of the frame is past all that reaches it, so the padding leaves it alone.
-    prove none_runs_through(avoided, frame) and is_safe(contents, frame, avoided)
+    // The inner end of the frame is past all that reaches it, apart from hinges.
+    prove every other in avoided { is_hinge(other, window) or not contents.overlaps(other.rect) }
+    if one.area.clear.is_empty() {
+      prove one.is_lost_under_a_hinge(window) or is_free(contents, frame, avoided)
+    } else {
+      // Padding only ends at an obstruction, and a hinge has no end inside the window.
+      spec opposite: Edge = match edge {
+        :top => :bottom
+        :bottom => :top
+        :left => :right
+        :right => :left
+      }
+
+      prove is_tight(one.area.clear, edge, frame, avoided)
+      prove one.area.clear.side(edge) <= contents.side(edge)
+      prove is_tight(one.area.clear, opposite, frame, avoided)
+      prove one.area.clear.far_side(edge) == frame.far_side(edge)
+    }
   }
 }
