@@ -326,15 +326,72 @@ test "a keyboard or a rounded corner deepens a bar even if it reaches the opposi
   expect arrange(window, [bar("reply", :bottom, 10)]).area_of("reply").frame == window.frame()
 }
 
-// These pin today's answers to open questions in NOTES.md.
-
-test "a required bar that can't be helped hides the optional pieces, though the content fits" {
-  hinge = Notch { edge: :top, depth: 600, span: Span { start: 490, end: 510 } }
-  pieces = [bar("list", :left, 490), bar("divider", :left, 20), optional(bar("status", :top, 20))]
-  layout = arrange(Window { ..desktop, notches: [hinge] }, pieces)
-  expect layout.hidden == ["status"] and layout.is_cramped()
-  expect layout.content.clear == Rect(510, 0, 1000, 600)
+// In the folding window, the divider is all under the hinge.
+fn with_divider(others: [Piece]) -> List<Piece> {
+  [bar("list", :left, 490), bar("divider", :left, 20)] + others
 }
+
+fn Layout.squeezed(self) -> List<Text> {
+  @bars.filter(one => one.is_squeezed()).map(one => one.piece.name)
+}
+
+test "nothing is hidden for a required bar that can't be helped" {
+  pieces = with_divider([optional(bar("status", :top, 20))])
+  layout = arrange(folding, pieces)
+  expect layout.hidden == [] and layout.is_cramped() and layout.squeezed() == ["divider"]
+  expect layout.area_of("status").frame == Rect(510, 0, 1000, 20)
+  expect layout.content.clear == Rect(510, 20, 1000, 600)
+  expect arrange(folding, pieces, Minimum { height: 601 }).hidden == ["status"]
+}
+
+test "beside a bar that can't be helped, hiding stops once the content is large enough" {
+  pieces =
+    with_divider([optional(bar("outline", :right, 200, -1)), optional(bar("map", :right, 200, -2))])
+  layout = arrange(folding, pieces, Minimum { width: 200 })
+  expect layout.hidden == ["map"] and layout.is_cramped()
+  expect layout.content.clear == Rect(510, 0, 800, 600)
+}
+
+test "beside a bar that can't be helped, hiding goes on until no optional bar is squeezed" {
+  pieces = [
+    optional(bar("status", :top, 20, 3)),
+    bar("list", :left, 490, 2),
+    bar("divider", :left, 10, 2),
+    optional(bar("grip", :left, 10, 1)),
+    optional(overlay("tip", :top, 20)),
+  ]
+
+  layout = arrange(folding, pieces)
+  expect layout.hidden == ["tip", "grip"] and layout.squeezed() == ["divider"]
+}
+
+test "hiding goes on while it can cure a required bar's squeeze" {
+  pieces = [
+    optional(bar("rail", :left, 100, 2)),
+    bar("list", :left, 450, 1),
+    optional(bar("status", :bottom, 20)),
+  ]
+
+  layout = arrange(folding, pieces)
+  expect layout.hidden == ["status", "rail"] and not layout.is_cramped()
+  expect layout.area_of("list").frame == Rect(0, 0, 450, 600)
+}
+
+test "a step that isn't cramped wins, though hiding everything would squeeze the same bar again" {
+  second_hinge = Notch { ..top_hinge, span: Span { start: 690, end: 710 } }
+  window = Window { ..desktop, notches: [top_hinge, second_hinge] }
+  pieces = [
+    bar("list", :left, 490, 3),
+    Piece { ..optional(bar("files", :left, 100, 2)), ignores: Ignored { kinds: [:notch] } },
+    optional(bar("outline", :left, 100, 1)),
+    bar("divider", :left, 20),
+  ]
+
+  layout = arrange(window, pieces)
+  expect layout.hidden == ["outline"] and not layout.is_cramped()
+}
+
+// These pin today's answers to open questions in NOTES.md.
 
 test "a child that escapes its parent isn't padded for what never reached the parent" {
   field = arrange(typing, []).nest(Rect(0, 400, 400, 450))
