@@ -110,6 +110,19 @@ pub fn arrange(window: Window, pieces: [Piece], minimum: Minimum = Minimum {}) -
     }
   }
 
+  // Nor is anything hidden for a squeeze that hiding can't cure.
+  claim if succeeds {
+    every at, piece in ranking.highest_first(pieces) {
+      if result.hidden.has(piece.name) {
+        lay_out(window, hide_from(ranking.highest_first(pieces), at + 1), minimum)
+          .is_worth_hiding_for(
+            result,
+            lay_out(window, hide_from(ranking.highest_first(pieces), 0), minimum),
+          )
+      }
+    }
+  }
+
   ranking.check_names(pieces)
   ranked = ranking.highest_first(pieces)
   cutoff = find_cutoff(window, ranked, minimum)
@@ -134,6 +147,18 @@ spec fn Layout.hides_in_order(self, pieces: [Piece]) -> Bool {
       }
     }
   }
+}
+
+// Its content is too small, or it squeezes a bar that the chosen layout doesn't, or that the one
+// with no optional pieces doesn't.
+spec fn Layout.is_worth_hiding_for(self, chosen: Layout, bare: Layout) -> Bool {
+  not @content_fits() or any bar in @bars {
+    bar.is_squeezed() and not (chosen.squeezes(bar.piece.name) and bare.squeezes(bar.piece.name))
+  }
+}
+
+spec fn Layout.squeezes(self, name: Str) -> Bool {
+  any bar in @bars { bar.piece.name == name and bar.is_squeezed() }
 }
 
 spec fn Layout.placed(self) -> [Placed] { @bars + @overlays }

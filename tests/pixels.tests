@@ -1,6 +1,7 @@
 // Tries the package as a user would, on generated windows that are small enough to check one pixel
 // at a time. What's obstructed is worked out here from the declarations alone.
 
+import random
 import edgebars {
   Area, Corner, Edge, Ignored, Insets, Kind, Layout, Minimum, Mode, Notch, Piece, Radii, Rect, Span,
   Window, arrange,
@@ -81,11 +82,9 @@ fn Scene.pieces(self) -> List<Piece> {
   pieces
 }
 
-fn Scene.arrange_only(self, pieces: [Piece]) -> Layout {
-  arrange(@window(), pieces, Minimum { width: @minimum.0, height: @minimum.1 })
-}
+fn Scene.minimum_size(self) -> Minimum { Minimum { width: @minimum.0, height: @minimum.1 } }
 
-fn Scene.layout(self) -> Layout { @arrange_only(@pieces()) }
+fn Scene.layout(self) -> Layout { arrange(@window(), @pieces(), @minimum_size()) }
 
 fn SmallBox.frame(self) -> Rect {
   Rect(@left - 3, @top - 3, @left - 3 + @width, @top - 3 + @height)
@@ -183,17 +182,77 @@ test "a child that ignores what its parent did has no padding, wherever it is" (
   expect area.nest(child.frame(), parent.ignored()).padding() == Insets {}
 }
 
-test "hiding is the same as leaving out the lowest piece until the rest fit" (scene: Scene) {
-  var kept = scene.pieces(), left_out = List<Text>()
-  while scene.arrange_only(all_required(kept)).is_cramped() {
-    lowest = kept.filter(piece => piece.is_optional).map(piece => piece.priority).min() else break
-    at = kept.find_last_where(piece => piece.is_optional and piece.priority == lowest)
-    left_out.push(kept.remove(at else panic("a piece has that priority")).name)
-  }
+// A slow model of hiding. Each step leaves out the lowest optional piece, and makes the rest
+// required.
+data Step { hidden: List<Text>, layout: Layout }
 
-  layout = scene.layout()
-  expect layout.hidden == left_out
-  expect rects(layout) == rects(scene.arrange_only(all_required(kept)))
+fn steps_of(window: Window, pieces: [Piece], minimum: Minimum) -> List<Step> {
+  var kept = copy pieces, hidden = List<Text>(), steps = List<Step>()
+  loop {
+    steps.push(Step { hidden, layout: arrange(window, all_required(kept), minimum) })
+    lowest =
+      kept.filter(piece => piece.is_optional).map(piece => piece.priority).min() else return steps
+    at = kept.find_last_where(piece => piece.is_optional and piece.priority == lowest)
+    hidden.push(kept.remove(at else panic("a piece has that priority")).name)
+  }
+}
+
+fn Step.squeezed(self) -> List<Text> {
+  @layout.bars.filter(bar => bar.is_squeezed()).map(bar => bar.piece.name)
+}
+
+fn Step.content_is_large_enough(self) -> Bool {
+  clear = @layout.content.clear
+  not pixels(clear).is_empty()
+    and clear.width() >= @layout.minimum.width
+    and clear.height() >= @layout.minimum.height
+}
+
+fn Step.fits(self) -> Bool { @content_is_large_enough() and @squeezed().is_empty() }
+
+fn expect_the_models_step(window: Window, pieces: [Piece], minimum: Minimum) {
+  steps = steps_of(window, pieces, minimum)
+  last = steps[steps.size - 1]
+  chosen = steps.first_where(step => step.fits())
+    else steps.first_where(
+      step => step.content_is_large_enough()
+        and step.squeezed().all(name => last.squeezed().has(name))
+    )
+    else last
+
+  layout = arrange(window, pieces, minimum)
+  expect layout.hidden == chosen.hidden
+  expect rects(layout) == rects(chosen.layout)
+  expect layout.is_cramped() == not chosen.fits()
+}
+
+test "hiding stops at the step that the model does" (scene: Scene) {
+  expect_the_models_step(scene.window(), scene.pieces(), scene.minimum_size())
+}
+
+// These are drawn from a seed, since a generated scene seldom has a squeezed bar and room to spare.
+test "hiding stops at the model's step where bars lie across hinges" (seed: u32) {
+  var rng = random.new(seed)
+  for _ in 0..20 {
+    var window = Window { width: 20, height: 8 }, pieces = List<Piece>()
+    for _ in 0..=rng.below(3) {
+      start = rng.below(8)
+      window.notches.push(Notch { edge: :top, depth: 8, span: Span { start, end: start + 1 } })
+    }
+
+    for at in 0..=rng.below(7) {
+      pieces.push(Piece {
+        name: "{at}",
+        edge: if rng.below(2) == 0 { :left } else { Edge.all[rng.below(4)] },
+        thickness: 1 + rng.below(3),
+        priority: rng.below(3),
+        mode: if rng.below(6) == 0 { :floats } else { :reserves },
+        is_optional: rng.below(2) == 0,
+      })
+    }
+
+    expect_the_models_step(window, pieces, Minimum { width: rng.below(12), height: rng.below(7) })
+  }
 }
 
 fn all_required(pieces: [Piece]) -> List<Piece> {
