@@ -1,7 +1,7 @@
 # Notes
 
 ## Open questions
-- **Should a piece be spared if hiding it doesn't help?** The spec says that pieces are hidden in order of priority, so the order is strict. A window that's too narrow loses a low-priority banner or overlay before the side rail that's in the way. A required bar that stays squeezed, such as a divider under a hinge, hides every optional piece, however large the center is.
+- **Should a piece be spared if hiding it doesn't help?** The spec says that pieces are hidden in order of priority, so the order is strict. A window that's too narrow loses a low-priority banner or overlay before the side rail that's in the way.
 - **Should one priority settle everything?** The spec gives a piece only one, so a higher priority is nearer the window's edge, wins corners and is hidden later.
 - **Should a child that sticks out of its parent pad for what the parent is clear of?** It doesn't, since a list's rows would then pad for the keyboard again. That goes even for an obstruction that never reached the parent, so a text field's menu can lie under the keyboard. A box that escapes its parent has to be nested in the layout itself.
 - **Should the part of a box that's outside the window count as free?** It does, so that a long list isn't padded for its length. But a sheet that's half under the keyboard and half below the window gets a `clear` that's wholly off the screen. The alternative is for each `Area` to know the window, and prefer room that can be seen.
@@ -15,6 +15,7 @@
 6. Nothing is hidden while there's room for it, and I'm told if hiding wasn't enough.
 7. If my content has no pixels, the layout is called cramped, and no optional piece is still shown.
 8. A hinge never makes a piece's frame deeper, and nothing that I draw inside padding lies under a hinge that I didn't ignore. For a child, that has the same limit as rule 2.
+9. Pieces are hidden only while the content is too small, or while a bar is squeezed that hiding can cure.
 
 ## Other rules
 - An overlay never covers a bar or owns a corner, whatever its priority. For a modal drawer over the whole window, arrange it in a layout of its own.

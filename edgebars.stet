@@ -3,7 +3,7 @@
 
 pub module
 
-part guarantees
+part guarantees, src/proofs/hiding
 
 must only panic explicitly
 
@@ -70,9 +70,13 @@ pub type Layout {
   claim are_outermost_first(@bars) and are_outermost_first(@overlays)
 
 // Places the pieces. While the layout would be cramped, it hides optional ones, lowest priority
-// first.
+// first. If no amount of that is enough, it stops once the content fits and each squeezed bar is a
+// required one that hiding them all would leave squeezed.
 pub fn arrange(window: Window, pieces: [Piece], minimum: Minimum = Minimum {}) -> Layout
     fails DuplicateName {
+  spec ranks = ranking.highest_first(pieces)
+  spec bare = lay_out(window, hide_from(ranks, 0), minimum)
+
   claim fails == not have_distinct_names(pieces)
   claim if fails DuplicateName { name } { ranking.is_used_twice(name, pieces) }
   claim if succeeds { result.window == window and result.minimum == minimum }
@@ -92,8 +96,17 @@ pub fn arrange(window: Window, pieces: [Piece], minimum: Minimum = Minimum {}) -
       and ranking.are_named_lowest_first(result.hidden, pieces)
   }
 
+  // It's cramped only if every step of hiding is.
   claim if succeeds and result.is_cramped() {
-    every one in result.placed() { not one.piece.is_optional }
+    bare.is_cramped() and every at, piece in ranks {
+      if piece.is_optional {
+        lay_out(window, hide_from(ranks, at + 1), minimum).is_cramped()
+      }
+    }
+  }
+
+  claim if succeeds and result.is_cramped() {
+    result.is_beyond_help(bare) or every one in result.placed() { not one.piece.is_optional }
   }
 
   // The content never vanishes unannounced, or for the sake of an optional piece.
@@ -103,31 +116,27 @@ pub fn arrange(window: Window, pieces: [Piece], minimum: Minimum = Minimum {}) -
 
   // Nothing is hidden while there's room for it.
   claim if succeeds {
-    every at, piece in ranking.highest_first(pieces) {
+    every at, piece in ranks {
       if result.hidden.has(piece.name) {
-        lay_out(window, hide_from(ranking.highest_first(pieces), at + 1), minimum).is_cramped()
+        lay_out(window, hide_from(ranks, at + 1), minimum).is_cramped()
       }
     }
   }
 
-  // Nor is anything hidden for a squeeze that hiding can't cure.
-  claim if succeeds {
-    every at, piece in ranking.highest_first(pieces) {
+  // If no step fits, hiding stops at the first that's beyond help.
+  claim if succeeds and result.is_cramped() {
+    every at, piece in ranks {
       if result.hidden.has(piece.name) {
-        lay_out(window, hide_from(ranking.highest_first(pieces), at + 1), minimum)
-          .is_worth_hiding_for(
-            result,
-            lay_out(window, hide_from(ranking.highest_first(pieces), 0), minimum),
-          )
+        not lay_out(window, hide_from(ranks, at + 1), minimum).is_beyond_help(bare)
       }
     }
   }
 
   ranking.check_names(pieces)
   ranked = ranking.highest_first(pieces)
-  cutoff = find_cutoff(window, ranked, minimum)
-  proof ranking.hiding_keeps_the_order(ranked, cutoff, pieces)
-  lay_out(window, hide_from(ranked, cutoff), minimum)
+  step = choose_step(window, ranked, minimum)
+  proof a_step_keeps_the_order(window, pieces, minimum, step.cutoff)
+  step.layout
 }
 
 // Each piece is either placed or named as hidden, and only an optional one is hidden.
@@ -149,11 +158,13 @@ spec fn Layout.hides_in_order(self, pieces: [Piece]) -> Bool {
   }
 }
 
-// Its content is too small, or it squeezes a bar that the chosen layout doesn't, or that the one
-// with no optional pieces doesn't.
-spec fn Layout.is_worth_hiding_for(self, chosen: Layout, bare: Layout) -> Bool {
-  not @content_fits() or any bar in @bars {
-    bar.is_squeezed() and not (chosen.squeezes(bar.piece.name) and bare.squeezes(bar.piece.name))
+// Its content fits, and each squeezed bar is a required one that the layout with no optional pieces
+// squeezes too.
+spec fn Layout.is_beyond_help(self, bare: Layout) -> Bool {
+  opaque
+
+  @content_fits() and every bar in @bars {
+    if bar.is_squeezed() { not bar.piece.is_optional and bare.squeezes(bar.piece.name) }
   }
 }
 
@@ -180,28 +191,90 @@ spec fn Layout.has_exact_depths(self, obstructions: [Obstruction]) -> Bool {
     and are_just_deep_enough(@overlays, @content.frame, obstructions)
 }
 
-// The rank from which optional pieces have to be hidden. It tries each in turn and doesn't bisect,
-// since hiding one piece can move another onto an obstruction, and so leave less room.
-fn find_cutoff(window: Window, ranked: [Piece], minimum: Minimum) -> Size {
+// A step of hiding: the layout without the optional pieces whose rank is `cutoff` or later.
+data Step { cutoff: Size, layout: Layout }
+
+// It tries each step in turn and doesn't bisect, since hiding one piece can move another onto an
+// obstruction, and so leave less room.
+fn choose_step(window: Window, ranked: [Piece], minimum: Minimum) -> Step {
+  spec bare = lay_out(window, hide_from(ranked, 0), minimum)
+
   proved require is_ranked(ranked) and have_distinct_names(ranked)
 
-  claim result <= ranked.size
-  claim result == 0 or not lay_out(window, hide_from(ranked, result), minimum).is_cramped()
+  claim result.cutoff <= ranked.size
+  claim lay_out(window, hide_from(ranked, result.cutoff), minimum) returns _
+  claim identical(result.layout, lay_out(window, hide_from(ranked, result.cutoff), minimum))
+  claim if result.layout.is_cramped() {
+    bare.is_cramped() and (result.cutoff == 0 or result.layout.is_beyond_help(bare))
+  }
 
-  // Each hidden piece wouldn't fit even after all those below it had gone.
-  claim every at in result..ranked.size {
-    if ranked[at].is_optional {
+  // No earlier step fits. If this one doesn't either, none does, and no earlier one is beyond help.
+  claim every at, piece in ranked {
+    if piece.is_optional and (at >= result.cutoff or result.layout.is_cramped()) {
       lay_out(window, hide_from(ranked, at + 1), minimum).is_cramped()
     }
   }
 
-  for at, piece in reverse ranked {
-    if piece.is_optional and not lay_out(window, hide_from(ranked, at + 1), minimum).is_cramped() {
-      return at + 1
+  claim every at in result.cutoff..ranked.size {
+    if ranked[at].is_optional and result.layout.is_cramped() {
+      lay_out(window, hide_from(ranked, at + 1), minimum) returns _
+        and not lay_out(window, hide_from(ranked, at + 1), minimum).is_beyond_help(bare)
     }
   }
 
-  0
+  last = Step { cutoff: 0, layout: lay_out(window, hide_from(ranked, 0), minimum) }
+  incurable = last.layout.squeezed_names()
+
+  // The first step that's beyond help. The search goes on, since a later one may still fit.
+  var fallback: Step? = none
+  for at, piece in reverse ranked {
+    invariant fallback is none or bare.is_cramped()
+    invariant if fallback is some(found) {
+      at < found.cutoff <= ranked.size
+        and lay_out(window, hide_from(ranked, found.cutoff), minimum) returns _
+        and identical(found.layout, lay_out(window, hide_from(ranked, found.cutoff), minimum))
+        and found.layout.is_cramped()
+        and found.layout.is_beyond_help(bare)
+    }
+
+    invariant every tried in at..ranked.size {
+      if ranked[tried].is_optional {
+        other = lay_out(window, hide_from(ranked, tried + 1), minimum)
+        lay_out(window, hide_from(ranked, tried + 1), minimum) returns _
+          and other.is_cramped()
+          and (not other.is_beyond_help(bare) or tried < (fallback?.cutoff else 0))
+      }
+    }
+
+    if not piece.is_optional { continue }
+    step = Step { cutoff: at + 1, layout: lay_out(window, hide_from(ranked, at + 1), minimum) }
+    if not step.layout.is_cramped() { return step }
+    proof what_is_beyond_help(step.layout, bare, incurable)
+    if fallback is none and step.layout.fits_apart_from(incurable) { fallback = step }
+  }
+
+  fallback else last
+}
+
+fn Layout.squeezed_names(self) -> Set<Text> {
+  claim every name in result { @squeezes(name) }
+  claim every bar in @bars {
+    if bar.is_squeezed() { result.has(bar.piece.name) }
+  }
+
+  var names = Set<Text>()
+  for bar in @bars {
+    if bar.is_squeezed() { names.add(bar.piece.name) }
+  }
+
+  names
+}
+
+fn Layout.fits_apart_from(self, names: Set<Text>) -> Bool {
+  @content_fits()
+    and @bars.all(
+      bar => not bar.is_squeezed() or (not bar.piece.is_optional and names.has(bar.piece.name))
+    )
 }
 
 fn lay_out(window: Window, selection: Selection, minimum: Minimum) -> Layout {

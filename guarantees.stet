@@ -61,6 +61,38 @@ pub proof fn no_bar_is_squeezed_for_nothing(
   }
 }
 
+// Its content is too small, or it squeezes a bar that hiding can cure: one that's optional, or has
+// its thickness in the chosen layout or in the one with no optional pieces.
+spec fn Layout.is_worth_hiding_for(self, chosen: Layout, bare: Layout) -> Bool {
+  opaque
+
+  not @content_fits() or any bar in @bars {
+    name = bar.piece.name
+    bar.is_squeezed()
+      and (bar.piece.is_optional or not chosen.squeezes(name) or not bare.squeezes(name))
+  }
+}
+
+pub proof fn nothing_is_hidden_in_vain(
+  window: Window,
+  pieces: [Piece],
+  minimum: Minimum,
+  at: Size,
+) {
+  spec layout = arrange(window, pieces, minimum)
+  spec ranked = ranking.highest_first(pieces)
+  spec before = lay_out(window, hide_from(ranked, at + 1), minimum)
+  spec bare = lay_out(window, hide_from(ranked, 0), minimum)
+
+  require have_distinct_names(pieces), at < ranked.size, layout.hidden.has(ranked[at].name)
+
+  claim before.is_worth_hiding_for(layout, bare)
+
+  prove before.is_cramped()
+  prove not (layout.is_cramped() and before.is_beyond_help(bare))
+  a_cramped_step_has_a_cause(before, layout, bare)
+}
+
 // `arrange` claims that the first bar in the list is the highest.
 pub proof fn the_highest_bar_on_its_edges_owns_a_corner(layout: Layout, corner: Corner) {
   spec highest = layout.bars.find_where(bar => bar.takes_from(corner.across(), corner.down()))
