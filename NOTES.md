@@ -1,14 +1,8 @@
 # Notes
 
-## Open questions
-- **Should a piece be spared if hiding it doesn't help?** The spec says that pieces are hidden in order of priority, so the order is strict. A window that's too narrow loses a low-priority banner or overlay before the side rail that's in the way.
-- **Should one priority settle everything?** The spec gives a piece only one, so a higher priority is nearer the window's edge, wins corners and is hidden later.
-- **Should a child that sticks out of its parent pad for what the parent is clear of?** It doesn't, since a list's rows would then pad for the keyboard again. That goes even for an obstruction that never reached the parent, so a text field's menu can lie under the keyboard. A box that escapes its parent has to be nested in the layout itself.
-- **Should the part of a box that's outside the window count as free?** It does, so that a long list isn't padded for its length. But a sheet that's half under the keyboard and half below the window gets a `clear` that's wholly off the screen. The alternative is for each `Area` to know the window, and prefer room that can be seen.
-
 ## Rules that must always hold
 1. Pieces that reserve room never overlap one another or the content area, and never leave the window.
-2. What I draw inside a box's padding is never under an obstruction, unless I chose to ignore it. For a child, that's promised only of the part that's also inside its ancestors' padding.
+2. What I draw inside a box's padding is never under an obstruction, unless I chose to ignore it. For a child, that's promised only of the part that's also inside its ancestors' padding. A box that's nested in the layout itself has the whole promise.
 3. An obstruction that a parent has cleared is never padded for again by its child.
 4. Optional pieces are hidden lowest priority first, and a required piece is never hidden.
 5. No piece goes missing: each is either placed or named as hidden.
@@ -18,6 +12,10 @@
 9. Pieces are hidden only while the content is too small, or while a bar is squeezed that hiding can cure.
 
 ## Other rules
+- Hiding is in strict order. A low piece goes before a higher one, even if hiding it doesn't help.
+- One priority settles stacking, corners and hiding.
+- The part of a box that's outside the window counts as free. So a sheet that's half under the keyboard and half below the window gets a `clear` that's off the screen.
+- A child that sticks out isn't padded for what an ancestor is clear of, even if that never reached the ancestor. A box that escapes its parent, such as a text field's menu, has to be nested in the layout itself.
 - An overlay never covers a bar or owns a corner, whatever its priority. For a modal drawer over the whole window, arrange it in a layout of its own.
 - An overlay that doesn't fit is squeezed, and never causes hiding.
 - A piece of thickness 0 still covers what obstructs its edge, apart from a hinge, so it can be a backdrop for the notch.

@@ -391,11 +391,11 @@ test "a step that isn't cramped wins, though hiding everything would squeeze the
   expect layout.hidden == ["outline"] and not layout.is_cramped()
 }
 
-// These pin today's answers to open questions in NOTES.md.
-
 test "a child that escapes its parent isn't padded for what never reached the parent" {
-  field = arrange(typing, []).nest(Rect(0, 400, 400, 450))
-  expect field.nest(Rect(0, 450, 400, 700)).padding() == Insets {}
+  layout = arrange(typing, [])
+  menu = Rect(0, 450, 400, 700)
+  expect layout.nest(Rect(0, 400, 400, 450)).nest(menu).padding() == Insets {}
+  expect layout.nest(menu).padding() == Insets { bottom: 200 }
 }
 
 test "the part of a box that's outside the window counts as free" {
