@@ -88,8 +88,6 @@ pub proof fn nothing_is_hidden_in_vain(
 
   claim before.is_worth_hiding_for(layout, bare)
 
-  prove before.is_cramped()
-  prove not (layout.is_cramped() and before.is_beyond_help(bare))
   a_cramped_step_has_a_cause(before, layout, bare)
 }
 
