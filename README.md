@@ -53,7 +53,9 @@ Lengths are whole pixels, from 0 to 2^31 - 1. Every `Rect(left, top, right, bott
 | `is_optional` | Whether it may be hidden. The default is false. |
 | `ignores` | What it may lie under. Tabs that stay behind the keyboard have `Ignored { kinds: [:keyboard] }`. The other kinds are `:notch`, `:rounded_corner`, `:bar` and `:overlay`. |
 
-**Call `arrange` whenever something changes.** The `Layout` has the `bars`, the `overlays`, the `content` and the names that are `hidden`. It hides optional pieces, lowest first, until the content has your `Minimum` inside its padding and each bar has its thickness. Content with no pixels is always too small, even for a minimum of 0. If no step of that is enough, `is_cramped()` is true, and a piece that lost thickness `is_squeezed()`. Hiding then stops at the first step that's *beyond help*: the content is large enough, and each squeezed bar is a required one that would still be squeezed with every optional piece hidden, like a divider under a hinge. If there's no such step, they're all hidden. Ten pieces take about 10 µs, and the time grows with the number of pieces times the number hidden.
+**Call `arrange` whenever something changes.** The `Layout` has the `bars`, the `overlays`, the `content` and the names that are `hidden`. It hides optional pieces, lowest first, until the content has your `Minimum` inside its padding and each bar has its thickness. Content with no pixels is always too small, even for a minimum of 0.
+
+If no step of hiding is enough, `is_cramped()` is true, and a piece that lost thickness `is_squeezed()`. Hiding then stops at the first step that's *beyond help*: the content is large enough, and each squeezed bar is a required one that would still be squeezed with every optional piece hidden, like a divider under a hinge. If there's no such step, they're all hidden. Ten pieces take about 10 µs, and the time grows with the number of pieces times the number hidden. A cramped layout tries every step, so there it's times the number that are optional.
 
 **Draw each `Area`.** Paint its background over `frame`, and keep its contents in `clear`, which is the frame less its `padding()`. `clear` is empty if none of the frame is free. What's outside the window counts as free. `area.nest(frame, ignored)` makes a child, which pads only for what all its ancestors ignored, even if it sticks out of them. For a box that escapes its parent, such as a popover, use `layout.nest(frame, ignored)`, which starts afresh and clears the pieces too. A box that has to search for room among obstructions takes about 40 µs for ten scattered ones, 10 ms for a hundred, and seconds or more for a thousand.
 
