@@ -6,18 +6,23 @@
 3. An obstruction that a parent has cleared is never padded for again by its child.
 4. Optional pieces are hidden lowest priority first, and a required piece is never hidden.
 5. No piece goes missing: each is either placed or named as hidden.
-6. Nothing is hidden while there's room for it, and I'm told if hiding wasn't enough.
+6. Nothing is hidden while there's room for it beside the forms that higher pieces took, and I'm told if hiding wasn't enough.
 7. If my content has no pixels, the layout is called cramped, and no optional piece is still shown.
 8. A hinge never makes a piece's frame deeper, and nothing that I draw inside padding lies under a hinge that I didn't ignore. For a child, that has the same limit as rule 2.
-9. Pieces are hidden only while the content is too small, or while a bar is squeezed that hiding can cure.
+9. Pieces are hidden only while the content is too small, or while a bar is squeezed that hiding or a fallback can cure.
+10. If any way fits, my layout isn't cramped. A way gives each piece one of its forms, or hides it as rule 4 allows.
+11. A piece that's declared as a bar leaves that form only if the layout would be cramped with it, whatever the lower pieces did.
+12. All of these rules hold for each piece in the form that it takes.
 
 ## Other rules
 - Hiding is in strict order. A low piece goes before a higher one, even if hiding it doesn't help.
-- One priority settles stacking, corners and hiding.
+- One priority settles stacking, corners, falling back and hiding. So a low piece is hidden before a higher one falls back.
 - The part of a box that's outside the window counts as free. So a sheet that's half under the keyboard and half below the window gets a `clear` that's off the screen.
 - A child that sticks out isn't padded for what an ancestor is clear of, even if that never reached the ancestor. A box that escapes its parent, such as a text field's menu, has to be nested in the layout itself.
 - An overlay never covers a bar or owns a corner, whatever its priority. For a modal drawer over the whole window, arrange it in a layout of its own.
-- An overlay that doesn't fit is squeezed, and never causes hiding.
+- An overlay that doesn't fit in any of its later floating forms is squeezed. It never moves a bar or causes hiding.
+- A piece that's declared as an overlay becomes a bar only to help a cramped layout, as by pushing another bar off a hinge.
+- The limit of 1,024 counts every piece's forms, even an overlay's or those of a piece that would be hidden. Being hidden isn't a form.
 - A piece of thickness 0 still covers what obstructs its edge, apart from a hinge, so it can be a backdrop for the notch.
 - A box clears an obstruction from the obstruction's own edge, however little that leaves, and takes the roomiest place beside those that run through it. If that leaves nothing, it takes its largest free rectangle. A tie goes to the one that starts farthest left, and then to the upper one.
 - Padding that another side's has made needless is given back: at the left, the right, the top and then the bottom. Places are compared after that, so a camera on one half of a folding screen doesn't count against the other.
