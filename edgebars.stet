@@ -16,6 +16,7 @@ import ./src/ranking {
 import ./src/stacking {
   are_apart, are_just_deep_enough, are_outermost_first, are_stacked, room_left, stack,
 }
+import ./src/ways
 import ./src/window as windows { is_hinge }
 
 pub type Length = geometry.Length
@@ -35,9 +36,11 @@ pub type Area = area.Area
 pub type Ignored = area.Ignored
 
 pub type Piece = stacking.Piece
+pub type Fallback = stacking.Fallback
 pub type Mode = stacking.Mode
 pub type Placed = stacking.Placed
 pub type DuplicateName = ranking.DuplicateName
+pub type TooManyForms = ways.TooManyForms
 
 pub type Corner = top_left | top_right | bottom_left | bottom_right
 
@@ -73,11 +76,12 @@ pub type Layout {
 // first. If no amount of that is enough, it stops once the content fits and each squeezed bar is a
 // required one that hiding them all would leave squeezed.
 pub fn arrange(window: Window, pieces: [Piece], minimum: Minimum = Minimum {}) -> Layout
-    fails DuplicateName {
+    fails DuplicateName | TooManyForms {
   spec ranks = ranking.highest_first(pieces)
   spec bare = lay_out(window, hide_from(ranks, 0), minimum)
 
-  claim fails == not have_distinct_names(pieces)
+  claim fails == not can_be_arranged(pieces)
+  claim if fails TooManyForms(_) { have_distinct_names(pieces) }
   claim if fails DuplicateName { name } { ranking.is_used_twice(name, pieces) }
   claim if succeeds { result.window == window and result.minimum == minimum }
   claim if succeeds { result.avoids(window.obstructions()) }
@@ -133,10 +137,15 @@ pub fn arrange(window: Window, pieces: [Piece], minimum: Minimum = Minimum {}) -
   }
 
   ranking.check_names(pieces)
+  ways.check_forms(pieces)
   ranked = ranking.highest_first(pieces)
   step = choose_step(window, ranked, minimum)
   proof a_step_keeps_the_order(window, pieces, minimum, step.cutoff)
   step.layout
+}
+
+spec fn can_be_arranged(pieces: [Piece]) -> Bool {
+  have_distinct_names(pieces) and ways.combinations(pieces) <= 1024
 }
 
 // Each piece is either placed or named as hidden, and only an optional one is hidden.

@@ -13,7 +13,7 @@ pub proof fn the_contents_child_never_pads_twice(
   spec layout = arrange(window, pieces, minimum)
   spec child = layout.content.nest(frame, ignored)
 
-  require have_distinct_names(pieces)
+  require can_be_arranged(pieces)
 
   claim child.clears(layout.overlays.map(overlay => overlay.obstruction()), ignored)
   claim child.padding() == Insets {}
@@ -32,7 +32,7 @@ pub proof fn a_pieces_child_never_pads_twice(
   spec child = parent.area.nest(frame, ignored)
   spec left_to_child = window.obstructions().filter(one => parent.piece.ignores.has(one))
 
-  require have_distinct_names(pieces), arrange(window, pieces, minimum).placed().has(parent)
+  require can_be_arranged(pieces), arrange(window, pieces, minimum).placed().has(parent)
 
   claim child.clears(left_to_child, ignored)
   claim child.padding() == Insets {} or any one in left_to_child { frame.overlaps(one.rect) }
@@ -52,7 +52,7 @@ pub proof fn no_bar_is_squeezed_for_nothing(
   spec layout = arrange(window, pieces, minimum)
   spec bar = layout.bars[at]
 
-  require have_distinct_names(pieces), at < layout.bars.size
+  require can_be_arranged(pieces), at < layout.bars.size
 
   claim if bar.is_squeezed() and not layout.content.frame.is_empty() {
     bar.is_reached_from_another_edge(window.obstructions()) or bar.is_lost_under_a_hinge(window)
@@ -84,7 +84,7 @@ pub proof fn nothing_is_hidden_in_vain(
   spec before = lay_out(window, hide_from(ranked, at + 1), minimum)
   spec bare = lay_out(window, hide_from(ranked, 0), minimum)
 
-  require have_distinct_names(pieces), at < ranked.size, layout.hidden.has(ranked[at].name)
+  require can_be_arranged(pieces), at < ranked.size, layout.hidden.has(ranked[at].name)
 
   claim before.is_worth_hiding_for(layout, bare)
 

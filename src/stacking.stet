@@ -24,6 +24,35 @@ pub data Piece {
   mode: Mode = :reserves,
   is_optional: Bool = false,
   ignores: Ignored = Ignored {},
+  // Its other forms, in order of preference. The declaration is form 0, and these count from 1.
+  fallbacks: List<Fallback> = [],
+}
+
+// Whatever it leaves out is as in the piece's declaration, and not as in the fallback before it.
+pub data Fallback {
+  edge: Edge? = none,
+  thickness: Length? = none,
+  mode: Mode? = none,
+  ignores: Ignored? = none,
+}
+
+// The piece as if it had been declared in that form, with no fallbacks.
+pub fn Piece.in_form(self, form: Size) -> Piece {
+  require form <= @fallbacks.size
+
+  claim result.name == @name and result.priority == @priority and result.is_optional == @is_optional
+  claim if form == 0 { result == Piece { ..self, fallbacks: [] } }
+
+  if form == 0 { return Piece { ..self, fallbacks: [] } }
+  fallback = @fallbacks[form - 1]
+  Piece {
+    ..self,
+    edge: fallback.edge else @edge,
+    thickness: fallback.thickness else @thickness,
+    mode: fallback.mode else @mode,
+    ignores: fallback.ignores else @ignores,
+    fallbacks: [],
+  }
 }
 
 pub data Placed { piece: Piece, area: Area }

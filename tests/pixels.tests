@@ -4,7 +4,7 @@
 import random
 import edgebars {
   Area, Corner, Edge, Ignored, Insets, Kind, Layout, Minimum, Mode, Notch, Piece, Radii, Rect, Span,
-  Window, arrange,
+  TooManyForms, Window, arrange,
 }
 
 type Thin = Int where 0 <= it <= 5
@@ -296,6 +296,12 @@ test "any sizes at all can be arranged" (
   minimum: Minimum,
   box: Rect,
 ) {
-  layout = arrange(window, List.filled_by(4, at => Piece { ..pieces[at], name: "{at}" }), minimum)
-  expect box.contains(layout.nest(box).clear)
+  named = List.filled_by(4, at => Piece { ..pieces[at], name: "{at}" })
+  var combinations = 1
+  for piece in named { combinations *= piece.fallbacks.size + 1 }
+  if combinations > 1024 {
+    expect arrange(window, named, minimum) fails TooManyForms {}
+  } else {
+    expect box.contains(arrange(window, named, minimum).nest(box).clear)
+  }
 }
