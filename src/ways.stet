@@ -34,3 +34,73 @@ pub fn check_forms(pieces: [Piece]) {
     count *= forms
   }
 }
+
+// Each piece's form, highest piece first, or none if it's hidden.
+pub type Way = List<Size?>
+
+// Only optional pieces are hidden, and none while a lower optional piece is shown.
+pub spec fn is_way(way: [Size?], ranked: [Piece]) -> Bool {
+  way.size == ranked.size and every at, piece in ranked {
+    if way[at] is some(form) {
+      form <= piece.fallbacks.size and (not piece.is_optional or not way[..at].has(none))
+    } else {
+      piece.is_optional
+    }
+  }
+}
+
+// At the highest piece that they treat differently, it has the earlier form, or the other hides it.
+pub spec fn is_better(way: [Size?], other: [Size?]) -> Bool {
+  opaque
+
+  any at in 0..min(way.size, other.size) {
+    way[..at] == other[..at] and is_preferred(way[at], other[at])
+  }
+}
+
+pub spec fn is_preferred(form: Size?, other: Size?) -> Bool {
+  form is some(number) and (if other is some(later) { number < later } else { true })
+}
+
+pub fn best_way(ranked: [Piece]) -> Way {
+  claim is_way(result, ranked)
+  claim every other: Way { not is_better(other, result) }
+
+  List.filled(ranked.size, some(0))
+}
+
+// Counts like an odometer: the lowest piece that can still give way does, and those below it start
+// again. Returns none after the worst way.
+pub fn next_way(way: [Size?], ranked: [Piece]) -> Way? {
+  require way.size == ranked.size
+  proved require is_way(way, ranked)
+
+  claim if result is some(next) { is_way(next, ranked) and is_better(way, next) }
+
+  // No way is skipped.
+  claim every other: Way {
+    if is_way(other, ranked)
+        and (if result is some(next) { is_better(other, next) } else { true }) {
+      other == way or is_better(other, way)
+    }
+  }
+
+  for at, piece in reverse ranked {
+    form = way[at] else continue
+    has_later_form = form < piece.fallbacks.size
+    if not has_later_form and not piece.is_optional { continue }
+
+    var next = copy way[..at]
+    next.push(if has_later_form { form + 1 } else { none })
+    is_hiding = next.has(none)
+    next.append(ranked[at + 1..].map(lower => if is_hiding and lower.is_optional {
+      none
+    } else {
+      some(0)
+    }))
+
+    return next
+  }
+
+  none
+}
