@@ -3,20 +3,19 @@
 
 pub module
 
-part guarantees, src/proofs/hiding
+part guarantees, src/choosing, src/proofs/hiding
 
 must only panic explicitly
 
 import ./src/area
 import ./src/clearing { clear_part, is_clear }
 import ./src/geometry
-import ./src/ranking {
-  Selection, are_highest_first, have_distinct_names, hide_from, is_ranked, outranks,
-}
+import ./src/ranking { Selection, are_named_lowest_first, have_distinct_names, outranks, select }
 import ./src/stacking {
-  are_apart, are_just_deep_enough, are_outermost_first, are_stacked, room_left, stack,
+  Choice, are_apart, are_just_deep_enough, are_outermost_first, are_stacked, choice_of, room_left,
+  stack,
 }
-import ./src/ways
+import ./src/ways { Way, is_bare, is_better, is_way }
 import ./src/window as windows { is_hinge }
 
 pub type Length = geometry.Length
@@ -72,13 +71,12 @@ pub type Layout {
   claim @content.frame == room_left(@window.frame(), @bars)
   claim are_outermost_first(@bars) and are_outermost_first(@overlays)
 
-// Places the pieces. While the layout would be cramped, it hides optional ones, lowest priority
-// first. If no amount of that is enough, it stops once the content fits and each squeezed bar is a
-// required one that hiding them all would leave squeezed.
+// Places the pieces in the best way that isn't cramped. The lowest piece gives way first: it tries
+// its fallbacks in order, and is then hidden if it's optional. README.md says what happens if no
+// way fits.
 pub fn arrange(window: Window, pieces: [Piece], minimum: Minimum = Minimum {}) -> Layout
     fails DuplicateName | TooManyForms {
   spec ranks = ranking.highest_first(pieces)
-  spec bare = lay_out(window, hide_from(ranks, 0), minimum)
 
   claim fails == not can_be_arranged(pieces)
   claim if fails TooManyForms(_) { have_distinct_names(pieces) }
@@ -95,22 +93,20 @@ pub fn arrange(window: Window, pieces: [Piece], minimum: Minimum = Minimum {}) -
   }
 
   claim if succeeds {
-    are_highest_first(result.bars.map(bar => bar.piece), pieces)
-      and are_highest_first(result.overlays.map(overlay => overlay.piece), pieces)
-      and ranking.are_named_lowest_first(result.hidden, pieces)
+    are_named_lowest_first(result.bars.map(bar => bar.piece.name).reversed(), pieces)
+      and are_named_lowest_first(result.overlays.map(one => one.piece.name).reversed(), pieces)
+      and are_named_lowest_first(result.hidden, pieces)
   }
 
-  // It's cramped only if every step of hiding is.
+  // It's cramped only if every way is.
   claim if succeeds and result.is_cramped() {
-    bare.is_cramped() and every at, piece in ranks {
-      if piece.is_optional {
-        lay_out(window, hide_from(ranks, at + 1), minimum).is_cramped()
-      }
+    every way: Way {
+      if is_way(way, ranks) { lay_out(window, select(ranks, way), minimum).is_cramped() }
     }
   }
 
   claim if succeeds and result.is_cramped() {
-    result.is_beyond_help(bare) or every one in result.placed() { not one.piece.is_optional }
+    result.is_beyond_help(ranks) or every one in result.placed() { not one.piece.is_optional }
   }
 
   // The content never vanishes unannounced, or for the sake of an optional piece.
@@ -118,62 +114,36 @@ pub fn arrange(window: Window, pieces: [Piece], minimum: Minimum = Minimum {}) -
     result.is_cramped() and every one in result.placed() { not one.piece.is_optional }
   }
 
-  // Nothing is hidden while there's room for it.
-  claim if succeeds {
-    every at, piece in ranks {
-      if result.hidden.has(piece.name) {
-        lay_out(window, hide_from(ranks, at + 1), minimum).is_cramped()
-      }
-    }
-  }
-
-  // If no step fits, hiding stops at the first that's beyond help.
-  claim if succeeds and result.is_cramped() {
-    every at, piece in ranks {
-      if result.hidden.has(piece.name) {
-        not lay_out(window, hide_from(ranks, at + 1), minimum).is_beyond_help(bare)
-      }
-    }
-  }
-
   ranking.check_names(pieces)
   ways.check_forms(pieces)
   ranked = ranking.highest_first(pieces)
-  step = choose_step(window, ranked, minimum)
-  proof a_step_keeps_the_order(window, pieces, minimum, step.cutoff)
-  step.layout
+  choose_way(window, ranked, minimum).layout
 }
 
 spec fn can_be_arranged(pieces: [Piece]) -> Bool {
   have_distinct_names(pieces) and ways.combinations(pieces) <= 1024
 }
 
-// Each piece is either placed or named as hidden, and only an optional one is hidden.
+// Each piece is either placed in one of its forms or named as hidden, and only an optional one is
+// hidden.
 spec fn Layout.accounts_for(self, pieces: [Piece]) -> Bool {
   @placed().size + @hidden.size == pieces.size and every piece in pieces {
-    is_placed = any one in @placed() { one.piece == piece }
-    if @hidden.has(piece.name) { piece.is_optional and not is_placed } else { is_placed }
+    if @hidden.has(piece.name) {
+      piece.is_optional and every one in @placed() { one.piece.name != piece.name }
+    } else {
+      any one in @placed() { one.is_form_of(piece) }
+    }
   }
 }
 
 // No piece is hidden while an optional one of lower priority is shown, or a later one that ties.
 spec fn Layout.hides_in_order(self, pieces: [Piece]) -> Bool {
   every piece in pieces {
-    every shown in @placed() {
-      if @hidden.has(piece.name) and shown.piece.is_optional {
-        piece.priority <= shown.piece.priority and outranks(shown.piece, piece, pieces)
+    every shown in pieces {
+      if @hidden.has(piece.name) and shown.is_optional and not @hidden.has(shown.name) {
+        piece.priority <= shown.priority and outranks(shown, piece, pieces)
       }
     }
-  }
-}
-
-// Its content fits, and each squeezed bar is a required one that the layout with no optional pieces
-// squeezes too.
-spec fn Layout.is_beyond_help(self, bare: Layout) -> Bool {
-  opaque
-
-  @content_fits() and every bar in @bars {
-    if bar.is_squeezed() { not bar.piece.is_optional and bare.squeezes(bar.piece.name) }
   }
 }
 
@@ -200,105 +170,19 @@ spec fn Layout.has_exact_depths(self, obstructions: [Obstruction]) -> Bool {
     and are_just_deep_enough(@overlays, @content.frame, obstructions)
 }
 
-// A step of hiding: the layout without the optional pieces whose rank is `cutoff` or later.
-data Step { cutoff: Size, layout: Layout }
-
-// It tries each step in turn and doesn't bisect, since hiding one piece can move another onto an
-// obstruction, and so leave less room.
-fn choose_step(window: Window, ranked: [Piece], minimum: Minimum) -> Step {
-  spec bare = lay_out(window, hide_from(ranked, 0), minimum)
-
-  proved require is_ranked(ranked) and have_distinct_names(ranked)
-
-  claim result.cutoff <= ranked.size
-  claim lay_out(window, hide_from(ranked, result.cutoff), minimum) returns _
-  claim identical(result.layout, lay_out(window, hide_from(ranked, result.cutoff), minimum))
-  claim if result.layout.is_cramped() {
-    bare.is_cramped() and (result.cutoff == 0 or result.layout.is_beyond_help(bare))
-  }
-
-  // No earlier step fits. If this one doesn't either, none does, and no earlier one is beyond help.
-  claim every at, piece in ranked {
-    if piece.is_optional and (at >= result.cutoff or result.layout.is_cramped()) {
-      lay_out(window, hide_from(ranked, at + 1), minimum).is_cramped()
-    }
-  }
-
-  claim every at in result.cutoff..ranked.size {
-    if ranked[at].is_optional and result.layout.is_cramped() {
-      lay_out(window, hide_from(ranked, at + 1), minimum) returns _
-        and not lay_out(window, hide_from(ranked, at + 1), minimum).is_beyond_help(bare)
-    }
-  }
-
-  last = Step { cutoff: 0, layout: lay_out(window, hide_from(ranked, 0), minimum) }
-  incurable = last.layout.squeezed_names()
-
-  // The first step that's beyond help. The search goes on, since a later one may still fit.
-  var fallback: Step? = none
-  for at, piece in reverse ranked {
-    invariant fallback is none or bare.is_cramped()
-    invariant if fallback is some(found) {
-      at < found.cutoff <= ranked.size
-        and lay_out(window, hide_from(ranked, found.cutoff), minimum) returns _
-        and identical(found.layout, lay_out(window, hide_from(ranked, found.cutoff), minimum))
-        and found.layout.is_cramped()
-        and found.layout.is_beyond_help(bare)
-    }
-
-    invariant every tried in at..ranked.size {
-      if ranked[tried].is_optional {
-        other = lay_out(window, hide_from(ranked, tried + 1), minimum)
-        lay_out(window, hide_from(ranked, tried + 1), minimum) returns _
-          and other.is_cramped()
-          and (not other.is_beyond_help(bare) or tried < (fallback?.cutoff else 0))
-      }
-    }
-
-    if not piece.is_optional { continue }
-    step = Step { cutoff: at + 1, layout: lay_out(window, hide_from(ranked, at + 1), minimum) }
-    if not step.layout.is_cramped() { return step }
-    proof what_is_beyond_help(step.layout, bare, incurable)
-    if fallback is none and step.layout.fits_apart_from(incurable) { fallback = step }
-  }
-
-  fallback else last
-}
-
-fn Layout.squeezed_names(self) -> Set<Text> {
-  claim every name in result { @squeezes(name) }
-  claim every bar in @bars {
-    if bar.is_squeezed() { result.has(bar.piece.name) }
-  }
-
-  var names = Set<Text>()
-  for bar in @bars {
-    if bar.is_squeezed() { names.add(bar.piece.name) }
-  }
-
-  names
-}
-
-fn Layout.fits_apart_from(self, names: Set<Text>) -> Bool {
-  @content_fits()
-    and @bars.all(
-      bar => not bar.is_squeezed() or (not bar.piece.is_optional and names.has(bar.piece.name))
-    )
-}
-
 fn lay_out(window: Window, selection: Selection, minimum: Minimum) -> Layout {
   claim result.window == window and result.minimum == minimum and result.hidden == selection.hidden
   claim result.avoids(window.obstructions())
   claim result.clears_each_once(window.obstructions())
   claim result.has_exact_depths(window.obstructions().filter(one => not is_hinge(one, window)))
-  claim result.bars.map(bar => bar.piece)
-    == selection.shown.filter(piece => piece.mode == :reserves)
-  claim result.overlays.map(overlay => overlay.piece)
-    == selection.shown.filter(piece => piece.mode == :floats)
+  claim result.bars.map(bar => choice_of(bar))
+    == selection.shown.filter(one => one.piece.mode == :reserves)
+  claim result.overlays.map(overlay => choice_of(overlay))
+    == selection.shown.filter(one => one.piece.mode == :floats)
   claim result.placed().size == selection.shown.size
-  claim every one in result.placed() { selection.shown.has(one.piece) }
-  claim every piece in selection.shown {
-    any one in result.placed() { one.piece == piece }
+  claim every one in result.placed() { selection.shown.has(choice_of(one)) }
+  claim every choice in selection.shown {
+    any one in result.placed() { choice_of(one) == choice }
   }
 
   Selection { shown, hidden } = selection
@@ -306,9 +190,9 @@ fn lay_out(window: Window, selection: Selection, minimum: Minimum) -> Layout {
   obstructions = window.obstructions()
   deepening = obstructions.filter(one => not is_hinge(one, window))
   bars =
-    stack(window.frame(), shown.filter(piece => piece.mode == :reserves), obstructions, deepening)
+    stack(window.frame(), shown.filter(one => one.piece.mode == :reserves), obstructions, deepening)
   overlays =
-    stack(bars.rest, shown.filter(piece => piece.mode == :floats), obstructions, deepening).placed
+    stack(bars.rest, shown.filter(one => one.piece.mode == :floats), obstructions, deepening).placed
   content = content_area(bars.rest, obstructions, overlays)
   Layout { window, minimum, bars: bars.placed, overlays, content, hidden }
 }
@@ -327,10 +211,10 @@ fn content_area(frame: Rect, take obstructions: List<Obstruction>, overlays: [Pl
   Area(frame, obstructions + floating, ignored)
 }
 
-proof fn each_reserves_or_floats(pieces: [Piece]) {
-  claim pieces.size
-    == pieces.filter(piece => piece.mode == :reserves).size
-      + pieces.filter(piece => piece.mode == :floats).size
+proof fn each_reserves_or_floats(shown: [Choice]) {
+  claim shown.size
+    == shown.filter(one => one.piece.mode == :reserves).size
+      + shown.filter(one => one.piece.mode == :floats).size
 }
 
 // Whether the content has no pixels or less than its minimum, or a bar has less than its thickness.

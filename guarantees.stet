@@ -61,34 +61,44 @@ pub proof fn no_bar_is_squeezed_for_nothing(
   }
 }
 
-// Its content is too small, or it squeezes a bar that hiding can cure: one that's optional, or has
-// its thickness in the chosen layout or in the one with no optional pieces.
-spec fn Layout.is_worth_hiding_for(self, chosen: Layout, bare: Layout) -> Bool {
+// Its content is too small, or it squeezes a bar that can be cured: one that's optional, or isn't
+// squeezed in some way of arranging the required pieces.
+spec fn Layout.is_worth_giving_way_for(self, ranked: [Piece]) -> Bool {
   opaque
 
   not @content_fits() or any bar in @bars {
-    name = bar.piece.name
     bar.is_squeezed()
-      and (bar.piece.is_optional or not chosen.squeezes(name) or not bare.squeezes(name))
+      and (bar.piece.is_optional or not is_incurable(bar.piece.name, @window, ranked, @minimum))
   }
 }
 
+// A way's form for a piece is the one that it has in this layout.
+spec fn Layout.gives(self, piece: Piece, form: Size?) -> Bool {
+  if form is some(number) {
+    any one in @placed() { one.piece.name == piece.name and one.form == number }
+  } else {
+    @hidden.has(piece.name)
+  }
+}
+
+// `other` is any way that treats the higher pieces as the layout does, and shows one that it hides.
 pub proof fn nothing_is_hidden_in_vain(
   window: Window,
   pieces: [Piece],
   minimum: Minimum,
   at: Size,
+  other: Way,
 ) {
   spec layout = arrange(window, pieces, minimum)
   spec ranked = ranking.highest_first(pieces)
-  spec before = lay_out(window, hide_from(ranked, at + 1), minimum)
-  spec bare = lay_out(window, hide_from(ranked, 0), minimum)
+  spec instead = lay_out(window, select(ranked, other), minimum)
 
-  require can_be_arranged(pieces), at < ranked.size, layout.hidden.has(ranked[at].name)
+  require can_be_arranged(pieces), at < ranked.size, is_way(other, ranked)
+  require every higher in 0..at { layout.gives(ranked[higher], other[higher]) }
+  require layout.hidden.has(ranked[at].name), other[at] is not none
 
-  claim before.is_worth_hiding_for(layout, bare)
-
-  a_cramped_step_has_a_cause(before, layout, bare)
+  claim instead.is_cramped()
+  claim if layout.is_cramped() { instead.is_worth_giving_way_for(ranked) }
 }
 
 // `arrange` claims that the first bar in the list is the highest.

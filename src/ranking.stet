@@ -2,7 +2,8 @@
 
 must only panic explicitly
 
-import ./stacking { Piece }
+import ./stacking { Choice, Piece, declared_as }
+import ./ways { is_way }
 
 // Pieces are looked up by name, so two can't share one.
 pub data DuplicateName { name: Text }
@@ -87,52 +88,40 @@ pub fn highest_first(pieces: [Piece]) -> List<Piece> {
   ranked
 }
 
-pub data Selection { shown: List<Piece>, hidden: List<Text> }
+pub data Selection { shown: List<Choice>, hidden: List<Text> }
 
-// Hides the optional pieces whose rank is `cutoff` or later, and names the last of them first.
-pub fn hide_from(ranked: [Piece], cutoff: Size) -> Selection {
-  require cutoff <= ranked.size
-  proved require is_ranked(ranked) and have_distinct_names(ranked)
-
-  claim result.shown.size + result.hidden.size == ranked.size
-  claim every at, piece in ranked {
-    result.hidden.has(piece.name) == (piece.is_optional and at >= cutoff)
-  }
-
-  claim every piece in ranked { result.shown.has(piece) != result.hidden.has(piece.name) }
-  claim every piece in ranked {
-    every shown in result.shown {
-      if result.hidden.has(piece.name) and shown.is_optional { piece.priority <= shown.priority }
-    }
-  }
-
-  claim result.shown == ranked[..cutoff] + ranked[cutoff..].filter(piece => not piece.is_optional)
-  claim result.hidden
-    == ranked[cutoff..].filter(piece => piece.is_optional).map(piece => piece.name).reversed()
-  claim if cutoff == 0 {
-    every piece in result.shown { not piece.is_optional }
-  }
-
-  lower = ranked[cutoff..]
-  Selection {
-    shown: ranked[..cutoff] + lower.filter(piece => not piece.is_optional),
-    hidden: lower.filter(piece => piece.is_optional).map(piece => piece.name).reversed(),
-  }
+pub spec fn shown_by(ranked: [Piece], way: [Size?]) -> [Choice] {
+  if ranked.is_empty() or way.is_empty() { return [] }
+  higher = shown_by(ranked[..ranked.size - 1], way[..way.size - 1])
+  form = way[way.size - 1] else return higher
+  higher + [Choice { piece: declared_as(ranked[ranked.size - 1], form), form }]
 }
 
-pub proof fn hiding_keeps_the_order(ranked: [Piece], cutoff: Size, declared: [Piece]) {
-  spec selection = hide_from(ranked, cutoff)
+pub spec fn hidden_by(ranked: [Piece], way: [Size?]) -> [Text] {
+  if ranked.is_empty() or way.is_empty() { return [] }
+  higher = hidden_by(ranked[..ranked.size - 1], way[..way.size - 1])
+  if way[way.size - 1] is none { higher + [ranked[ranked.size - 1].name] } else { higher }
+}
 
-  require cutoff <= ranked.size, is_ranked(ranked), have_distinct_names(ranked)
-  require are_highest_first(ranked, declared), every piece in declared { ranked.has(piece) }
+// Puts each shown piece in its form, and names the lowest of the hidden ones first.
+pub fn select(ranked: [Piece], way: [Size?]) -> Selection {
+  proved require is_way(way, ranked)
 
-  claim are_highest_first(selection.shown, declared)
-  claim are_named_lowest_first(selection.hidden, declared)
-  claim every piece in declared {
-    every shown in selection.shown {
-      if selection.hidden.has(piece.name) and shown.is_optional { outranks(shown, piece, declared) }
+  claim result.shown == shown_by(ranked, way) and result.hidden == hidden_by(ranked, way).reversed()
+
+  var shown = List<Choice>(), hidden = List<Text>()
+  shown.reserve(ranked.size)
+  for at, piece in ranked {
+    invariant shown == shown_by(ranked[..at], way[..at])
+    invariant hidden == hidden_by(ranked[..at], way[..at])
+
+    if way[at] is some(form) {
+      shown.push(Choice { piece: piece.in_form(form), form })
+    } else {
+      hidden.push(piece.name)
     }
   }
 
-  prove are_highest_first(ranked[cutoff..].filter(piece => piece.is_optional), declared)
+  hidden.reverse()
+  Selection { shown, hidden }
 }

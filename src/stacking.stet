@@ -40,22 +40,48 @@ pub data Fallback {
 pub fn Piece.in_form(self, form: Size) -> Piece {
   require form <= @fallbacks.size
 
-  claim result.name == @name and result.priority == @priority and result.is_optional == @is_optional
-  claim if form == 0 { result == Piece { ..self, fallbacks: [] } }
+  claim result == declared_as(self, form)
 
-  if form == 0 { return Piece { ..self, fallbacks: [] } }
-  fallback = @fallbacks[form - 1]
+  // Building it field by field avoids copying the fallbacks.
+  unchanged = Fallback {}
+  fallback = if form == 0 { unchanged } else { @fallbacks[form - 1] }
   Piece {
-    ..self,
+    name: @name,
     edge: fallback.edge else @edge,
     thickness: fallback.thickness else @thickness,
+    priority: @priority,
     mode: fallback.mode else @mode,
+    is_optional: @is_optional,
     ignores: fallback.ignores else @ignores,
-    fallbacks: [],
   }
 }
 
-pub data Placed { piece: Piece, area: Area }
+pub spec fn declared_as(piece: Piece, form: Int) -> Piece {
+  changes = piece.fallbacks.get(form - 1) else Fallback {}
+  Piece {
+    name: piece.name,
+    edge: changes.edge else piece.edge,
+    thickness: changes.thickness else piece.thickness,
+    priority: piece.priority,
+    mode: changes.mode else piece.mode,
+    is_optional: piece.is_optional,
+    ignores: changes.ignores else piece.ignores,
+  }
+}
+
+// A piece in the form that it takes, and that form's number.
+pub data Choice { piece: Piece, form: Size }
+
+// Its `piece` is as if it had been declared in the form that it takes.
+pub data Placed { piece: Piece, area: Area, form: Size = 0 }
+
+pub spec fn choice_of(placed: Placed) -> Choice {
+  Choice { piece: placed.piece, form: placed.form }
+}
+
+pub spec fn Placed.is_form_of(self, declared: Piece) -> Bool {
+  @form <= declared.fallbacks.size and @piece == declared_as(declared, @form)
+}
 
 // Whether its contents got less than the thickness that they need.
 pub fn Placed.is_squeezed(self) -> Bool {
@@ -195,11 +221,11 @@ pub spec fn Placed.is_lost_under_a_hinge(self, window: Window) -> Bool {
 // ones.
 pub fn stack(
   room: Rect,
-  pieces: [Piece],
+  choices: [Choice],
   obstructions: [Obstruction],
   deepening: [Obstruction],
 ) -> Stack {
-  claim result.placed.map(one => one.piece) == pieces
+  claim result.placed.map(one => choice_of(one)) == choices
   claim room.contains(result.rest) and are_apart(result.placed)
   claim every one in result.placed {
     room.contains(one.area.frame) and not one.area.frame.overlaps(result.rest)
@@ -212,13 +238,14 @@ pub fn stack(
   claim result.rest == room_left(room, result.placed)
 
   var placed = List<Placed>(), rest = room
-  for piece in pieces {
+  for choice in choices {
     invariant are_stacked(placed, room) and are_just_deep_enough(placed, room, deepening)
     invariant every one in placed { rest.is_past(one.area.frame, one.piece.edge) }
     invariant rest == room_left(room, placed)
 
+    Choice { piece, form } = choice
     parts = rest.split(piece.edge, obstructed_depth(rest, piece, deepening) + piece.thickness)
-    next = Placed { piece, area: Area(parts.strip, obstructions, piece.ignores) }
+    next = Placed { piece, area: Area(parts.strip, obstructions, piece.ignores), form }
     proof one_more_is_stacked(placed, next, room, deepening)
     placed.push(next)
     rest = parts.rest

@@ -62,6 +62,19 @@ pub spec fn is_preferred(form: Size?, other: Size?) -> Bool {
   form is some(number) and (if other is some(later) { number < later } else { true })
 }
 
+pub spec fn is_bare(way: [Size?], ranked: [Piece]) -> Bool {
+  way.size == ranked.size and every at, piece in ranked { not piece.is_optional or way[at] is none }
+}
+
+pub fn hides_all_optional(way: [Size?], ranked: [Piece]) -> Bool {
+  proved require is_way(way, ranked)
+
+  claim result == is_bare(way, ranked)
+
+  highest = ranked.find_where(piece => piece.is_optional) else return true
+  way[highest] is none
+}
+
 pub fn best_way(ranked: [Piece]) -> Way {
   claim is_way(result, ranked)
   claim every other: Way { not is_better(other, result) }

@@ -1,6 +1,9 @@
 // Tries pieces that have fallbacks, as a user would.
 
-import edgebars { DuplicateName, Fallback, Ignored, Piece, TooManyForms, Window, arrange }
+import edgebars {
+  Corner, DuplicateName, Fallback, Ignored, Layout, Minimum, Notch, Piece, Placed, Rect, Span,
+  TooManyForms, Window, arrange,
+}
 
 const nav = Piece {
   name: "nav",
@@ -13,7 +16,15 @@ const nav = Piece {
   ],
 }
 
+const banner = Piece { name: "banner", edge: :top, thickness: 30, priority: 1, is_optional: true }
+const minimum = Minimum { width: 320, height: 200 }
 const desktop = Window { width: 800, height: 600 }
+
+fn Layout.get(self, name: Str) -> Placed { @find(name) else panic("it isn't placed") }
+
+fn Layout.form_and_frame(self, name: Str) -> (Size, Rect) {
+  (@get(name).form, @get(name).area.frame)
+}
 
 test "what a fallback leaves out is as declared, and not as in the fallback before it" {
   plain = Piece { ..nav, is_optional: true, ignores: Ignored { edges: [:top] }, fallbacks: [] }
@@ -60,4 +71,140 @@ test "a name that's used twice is reported before too many forms" {
   var pieces = toolbars(11)
   pieces[10].name = "3"
   expect arrange(desktop, pieces) fails DuplicateName { name: "3" }
+}
+
+test "a side bar shrinks to a rail, and then becomes tabs, before a banner is lost" {
+  (width, form, frame) = each(
+    (560, 0, Rect(0, 0, 240, 800)),
+    (559, 1, Rect(0, 0, 72, 800)),
+    (392, 1, Rect(0, 0, 72, 800)),
+    (391, 2, Rect(0, 750, 391, 800)),
+  )
+
+  layout = arrange(Window { width, height: 800 }, [nav, banner], minimum)
+  expect layout.form_and_frame("nav") == (form, frame)
+  expect layout.hidden == [] and not layout.is_cramped()
+}
+
+test "a piece has the edge, thickness and corners of the form that it takes" {
+  layout = arrange(Window { width: 391, height: 800 }, [nav, banner], minimum)
+  tabs = layout.get("nav").piece
+  expect tabs.edge == :bottom and tabs.thickness == 50 and tabs.mode == :reserves
+  expect Corner.all.map(corner => "{layout.corner_owner(corner) else "-"}")
+    == ["banner", "banner", "nav", "nav"]
+  expect layout.content.clear == Rect(0, 30, 391, 750)
+}
+
+test "a piece ignores what its form does" {
+  notches = [Notch { edge: :bottom, depth: 34 }]
+  window = Window { width: 390, height: 844, notches, keyboard_height: 300 }
+  reply = Piece { name: "reply", edge: :bottom, thickness: 48, priority: 2 }
+  layout = arrange(window, [nav, reply], minimum)
+  expect layout.form_and_frame("nav") == (2, Rect(0, 760, 390, 844))
+  expect layout.get("reply").area.frame == Rect(0, 496, 390, 760)
+  expect layout.content.clear == Rect(0, 0, 390, 496)
+}
+
+test "lower pieces give way first" {
+  window = Window { width: 700, height: 600 }
+  details = Piece { name: "details", edge: :right, thickness: 300, priority: 1, is_optional: true }
+  hiding = arrange(window, [nav, details], minimum)
+  expect hiding.get("nav").form == 0 and hiding.hidden == ["details"]
+
+  shrinking =
+    arrange(window, [nav, Piece { ..details, fallbacks: [Fallback { thickness: 140 }] }], minimum)
+  expect shrinking.get("nav").form == 0
+  expect shrinking.form_and_frame("details") == (1, Rect(560, 0, 700, 600))
+
+  firm = each(Piece { ..details, is_optional: false }, Piece { ..details, priority: 9 })
+  layout = arrange(window, [nav, firm], minimum)
+  expect layout.get("nav").form == 1 and layout.content.clear == Rect(72, 0, 400, 600)
+}
+
+test "a bar may fall back to an overlay, and is hidden if no form fits" {
+  window = Window { width: 390, height: 844 }
+  list = Piece { name: "list", edge: :left, thickness: 240, priority: 3, is_optional: true }
+  layout =
+    arrange(window, [Piece { ..list, fallbacks: [Fallback { mode: :floats }] }, banner], minimum)
+  expect layout.form_and_frame("list") == (1, Rect(0, 30, 240, 844)) and layout.hidden == []
+  expect layout.overlays.map(one => (one.piece.name, one.piece.mode)) == [("list", :floats)]
+  expect Corner.all.all(corner => (layout.corner_owner(corner) else "-") != "list")
+
+  rail = Piece { ..list, fallbacks: [Fallback { thickness: 72 }] }
+  expect arrange(window, [rail, banner], minimum).hidden == ["banner", "list"]
+}
+
+test "if nothing helps, the content gets the most of its minimum" {
+  (window, form, clear) = each(
+    (Window { width: 844, height: 180 }, 0, Rect(240, 0, 844, 180)),
+    (Window { width: 500, height: 180 }, 1, Rect(72, 0, 500, 180)),
+    (Window { width: 300, height: 180 }, 1, Rect(72, 0, 300, 180)),
+    (Window { width: 300, height: 390, keyboard_height: 250 }, 2, Rect(0, 0, 300, 140)),
+  )
+
+  layout = arrange(window, [nav, banner], minimum)
+  expect layout.get("nav").form == form and layout.content.clear == clear
+  expect layout.is_cramped() and layout.hidden == ["banner"]
+}
+
+test "a minimum of 0 counts as 1, so that the other side still matters" {
+  expect arrange(Window { width: 300, height: 600 }, [nav], Minimum { width: 320 }).get("nav").form
+    == 2
+}
+
+const folding = Window {
+  width: 1000,
+  height: 600,
+  notches: [Notch { edge: :top, depth: 600, span: Span { start: 490, end: 510 } }],
+}
+
+// The divider is all under the hinge.
+fn with_divider(fallbacks: [Fallback]) -> List<Piece> {
+  [
+    Piece { name: "list", edge: :left, thickness: 490 },
+    Piece { name: "divider", edge: :left, thickness: 20, fallbacks },
+    Piece {
+      name: "outline",
+      edge: :right,
+      thickness: 300,
+      priority: -1,
+      is_optional: true,
+      fallbacks: [Fallback { thickness: 200 }],
+    },
+  ]
+}
+
+test "beside a bar that can't be helped, a piece falls back until the content is large enough" {
+  layout = arrange(folding, with_divider([]), Minimum { width: 200 })
+  expect layout.form_and_frame("outline") == (1, Rect(800, 0, 1000, 600))
+  expect layout.get("divider").is_squeezed() and layout.is_cramped()
+}
+
+test "a squeeze that a fallback can cure is cured" {
+  layout = arrange(folding, with_divider([Fallback { edge: :right }]), Minimum { width: 200 })
+  expect layout.get("divider").form == 1 and not layout.is_cramped()
+  expect layout.get("outline").area.frame == Rect(780, 0, 980, 600)
+}
+
+test "an overlay becomes a bar if that's what pushes another off a hinge" {
+  pieces = [
+    Piece {
+      name: "list",
+      edge: :left,
+      thickness: 510,
+      mode: :floats,
+      fallbacks: [Fallback { mode: :reserves, ignores: Ignored { kinds: [:notch] } }],
+    },
+    Piece { name: "page", edge: :left, thickness: 20 },
+  ]
+
+  hinge = Notch { edge: :top, depth: 600, span: Span { start: 0, end: 20 } }
+  layout = arrange(Window { ..folding, notches: [hinge] }, pieces)
+  expect layout.bars.map(bar => bar.form) == [1, 0] and not layout.is_cramped()
+}
+
+test "of ten bars with two forms each, just the lowest three fall back" {
+  layout = arrange(desktop, toolbars(10), Minimum { height: 260 })
+  expect layout.bars.map(bar => bar.form) == [0, 0, 0, 0, 0, 0, 0, 1, 1, 1]
+  expect layout.content.clear == Rect(0, 340, 800, 600)
 }
