@@ -117,7 +117,7 @@ pub fn arrange(window: Window, pieces: [Piece], minimum: Minimum = Minimum {}) -
   ranking.check_names(pieces)
   ways.check_forms(pieces)
   ranked = ranking.highest_first(pieces)
-  choose_way(window, ranked, minimum).layout
+  settle_overlays(window, ranked, minimum, choose_way(window, ranked, minimum)).layout
 }
 
 spec fn can_be_arranged(pieces: [Piece]) -> Bool {

@@ -99,3 +99,46 @@ fn Layout.share_of_minimum(self) -> Int {
   min(@content.clear.width(), max(@minimum.width, 1))
     * min(@content.clear.height(), max(@minimum.height, 1))
 }
+
+// Gives each squeezed overlay, highest first, the first of its later floating forms that fits.
+fn settle_overlays(
+  window: Window,
+  ranked: [Piece],
+  minimum: Minimum,
+  take chosen: Attempt,
+) -> Attempt {
+  var settled = chosen
+  for at, piece in ranked {
+    if not piece.fallbacks.is_empty() and settled.layout.squeezes_overlay(piece.name) {
+      if unsqueeze(window, ranked, minimum, settled.way, at) is some(better) { settled = better }
+    }
+  }
+
+  settled
+}
+
+fn unsqueeze(
+  window: Window,
+  ranked: [Piece],
+  minimum: Minimum,
+  way: [Size?],
+  at: Size,
+) -> Attempt? {
+  require at < ranked.size and way.size == ranked.size
+
+  piece = ranked[at]
+  form = try way[at]
+  for later in form + 1..piece.fallbacks.size + 1 {
+    if piece.in_form(later).mode == :reserves { continue }
+    var other = copy way
+    other[at] = later
+    layout = lay_out(window, select(ranked, other), minimum)
+    if not layout.squeezes_overlay(piece.name) { return Attempt { way: other, layout } }
+  }
+
+  none
+}
+
+fn Layout.squeezes_overlay(self, name: Str) -> Bool {
+  @overlays.any(overlay => overlay.piece.name == name and overlay.is_squeezed())
+}

@@ -1,8 +1,8 @@
 // Tries pieces that have fallbacks, as a user would.
 
 import edgebars {
-  Corner, DuplicateName, Fallback, Ignored, Layout, Minimum, Notch, Piece, Placed, Rect, Span,
-  TooManyForms, Window, arrange,
+  Corner, DuplicateName, Edge, Fallback, Ignored, Layout, Length, Minimum, Notch, Piece, Placed,
+  Rect, Span, TooManyForms, Window, arrange,
 }
 
 const nav = Piece {
@@ -207,4 +207,52 @@ test "of ten bars with two forms each, just the lowest three fall back" {
   layout = arrange(desktop, toolbars(10), Minimum { height: 260 })
   expect layout.bars.map(bar => bar.form) == [0, 0, 0, 0, 0, 0, 0, 1, 1, 1]
   expect layout.content.clear == Rect(0, 340, 800, 600)
+}
+
+fn overlay(name: Str, edge: Edge, thickness: Length, fallbacks: [Fallback]) -> Piece {
+  Piece { name, edge, thickness, mode: :floats, fallbacks }
+}
+
+test "a squeezed side sheet becomes a bottom sheet if that fits, and hides nothing" {
+  (window, form, frame, is_squeezed) = each(
+    (Window { width: 460, height: 600 }, 0, Rect(60, 0, 460, 600), false),
+    (Window { width: 459, height: 600 }, 1, Rect(60, 300, 459, 600), false),
+    (Window { width: 459, height: 299 }, 0, Rect(60, 0, 459, 299), true),
+  )
+
+  layout = arrange(window, [
+    overlay("sheet", :right, 400, [Fallback { edge: :bottom, thickness: 300 }]),
+    Piece { name: "tools", edge: :left, thickness: 60, priority: -1, is_optional: true },
+  ])
+
+  expect layout.form_and_frame("sheet") == (form, frame)
+  expect layout.get("sheet").is_squeezed() == is_squeezed
+  expect layout.hidden == [] and not layout.is_cramped()
+}
+
+test "a squeezed overlay passes over bars, and floating forms that are squeezed too" {
+  sheet = overlay("sheet", :right, 900, [
+    Fallback { thickness: 10, mode: :reserves },
+    Fallback { thickness: 801 },
+    Fallback { thickness: 800 },
+    Fallback { thickness: 10 },
+  ])
+
+  expect arrange(desktop, [sheet]).get("sheet").form == 3
+}
+
+test "a bar that fell back to a squeezed overlay goes on to a later one" {
+  fallbacks = [Fallback { mode: :floats }, Fallback { mode: :floats, thickness: 700 }]
+  list = Piece { name: "list", edge: :left, thickness: 900, fallbacks }
+  expect arrange(desktop, [list]).form_and_frame("list") == (2, Rect(0, 0, 700, 600))
+}
+
+test "an overlay is judged in the room that the higher ones leave once they've fallen back" {
+  smaller = [Fallback { thickness: 100 }]
+  (thickness, form) = each((700, 0), (701, 1))
+  layout = arrange(desktop, [
+    overlay("high", :left, 900, smaller),
+    overlay("low", :right, thickness, smaller),
+  ])
+  expect layout.overlays.map(one => one.form) == [1, form]
 }
