@@ -186,6 +186,14 @@ test "a squeeze that a fallback can cure is cured" {
   expect layout.get("outline").area.frame == Rect(780, 0, 980, 600)
 }
 
+test "a squeeze counts as curable even if its cure leaves the content too small" {
+  layout = arrange(folding, with_divider([Fallback { edge: :right, thickness: 400 }]), Minimum {
+    width: 200,
+  })
+
+  expect layout.get("divider").form == 0 and layout.is_cramped() and layout.hidden == ["outline"]
+}
+
 test "an overlay becomes a bar if that's what pushes another off a hinge" {
   pieces = [
     Piece {

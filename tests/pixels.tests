@@ -3,8 +3,8 @@
 
 import random
 import edgebars {
-  Area, Corner, Edge, Ignored, Insets, Kind, Layout, Minimum, Mode, Notch, Piece, Radii, Rect, Span,
-  TooManyForms, Window, arrange,
+  Area, Corner, Edge, Fallback, Ignored, Insets, Kind, Layout, Length, Minimum, Mode, Notch, Piece,
+  Placed, Radii, Rect, Span, TooManyForms, Window, arrange,
 }
 
 type Thin = Int where 0 <= it <= 5
@@ -21,6 +21,8 @@ data SmallPiece {
   ignores: Ignored?,
 }
 
+data SmallFallback { owner: Extent, edge: Edge?, thickness: Thin?, mode: Mode?, ignores: Ignored? }
+
 data SmallBox { left: Extent, top: Extent, width: Extent, height: Extent, ignores: Ignored? }
 
 // Generated numbers lean toward zero, so the window's size is given as what it lacks of the
@@ -34,6 +36,7 @@ data Scene {
   keyboard_height: Extent,
   minimum: (Extent, Extent),
   declared: [SmallPiece?; 8],
+  fallbacks: [SmallFallback?; 4],
 }
 
 fn SmallNotch.deeper_by(self, extra: Extent) -> Notch {
@@ -76,6 +79,18 @@ fn Scene.pieces(self) -> List<Piece> {
       mode,
       is_optional,
       ignores: ignores else Ignored {},
+    })
+  }
+
+  if pieces.is_empty() { return pieces }
+  for small in @fallbacks.filter_map(fallback => fallback) {
+    SmallFallback { owner, edge, thickness, mode, ignores } = small
+    at = owner % pieces.size
+    pieces[at].fallbacks.push(Fallback {
+      edge,
+      thickness: thickness.map(thin => Length(thin)),
+      mode,
+      ignores,
     })
   }
 
@@ -182,56 +197,123 @@ test "a child that ignores what its parent did has no padding, wherever it is" (
   expect area.nest(child.frame(), parent.ignored()).padding() == Insets {}
 }
 
-// A slow model of hiding. Each step leaves out the lowest optional piece, and makes the rest
-// required.
-data Step { hidden: List<Text>, layout: Layout }
+// A slow model of choosing. It lists every way, and lays each out by declaring just the shown
+// pieces, as required ones with no fallbacks. `forms` is highest piece first.
+data Way { forms: List<Size>, layout: Layout }
 
-fn steps_of(window: Window, pieces: [Piece], minimum: Minimum) -> List<Step> {
-  var kept = copy pieces, hidden = List<Text>(), steps = List<Step>()
-  loop {
-    steps.push(Step { hidden, layout: arrange(window, all_required(kept), minimum) })
-    lowest =
-      kept.filter(piece => piece.is_optional).map(piece => piece.priority).min() else return steps
-    at = kept.find_last_where(piece => piece.is_optional and piece.priority == lowest)
-    hidden.push(kept.remove(at else panic("a piece has that priority")).name)
+// It's after every form.
+const hidden_form = 9999
+
+fn way_of(window: Window, ranked: [Piece], minimum: Minimum, forms: [Size]) -> Way {
+  var shown = List<Piece>()
+  for at, piece in ranked {
+    if forms[at] == hidden_form { continue }
+    var plain = Piece { ..piece, is_optional: false, fallbacks: [] }
+    if piece.fallbacks.get(forms[at] - 1) is some(fallback) {
+      if fallback.edge is some(edge) { plain.edge = edge }
+      if fallback.thickness is some(thickness) { plain.thickness = thickness }
+      if fallback.mode is some(mode) { plain.mode = mode }
+      if fallback.ignores is some(ignores) { plain.ignores = ignores }
+    }
+
+    shown.push(plain)
   }
+
+  Way { forms, layout: arrange(window, shown, minimum) }
 }
 
-fn Step.squeezed(self) -> List<Text> {
-  @layout.bars.filter(bar => bar.is_squeezed()).map(bar => bar.piece.name)
+fn ways_best_first(window: Window, ranked: [Piece], minimum: Minimum) -> List<Way> {
+  var ways: List<List<Size>> = [[]]
+  for piece in ranked {
+    var longer = List<List<Size>>()
+    for way in ways {
+      if piece.is_optional { longer.push(way + [hidden_form]) }
+      if piece.is_optional and way.has(hidden_form) { continue }
+      for form in 0..=piece.fallbacks.size { longer.push(way + [form]) }
+    }
+
+    ways = longer
+  }
+
+  ways.sorted().map(forms => way_of(window, ranked, minimum, forms))
 }
 
-fn Step.content_is_large_enough(self) -> Bool {
+fn squeezed(placed: [Placed]) -> List<Text> {
+  placed.filter(one => one.is_squeezed()).map(one => one.piece.name)
+}
+
+fn Way.content_is_large_enough(self) -> Bool {
   clear = @layout.content.clear
   not pixels(clear).is_empty()
     and clear.width() >= @layout.minimum.width
     and clear.height() >= @layout.minimum.height
 }
 
-fn Step.fits(self) -> Bool { @content_is_large_enough() and @squeezed().is_empty() }
+fn Way.fits(self) -> Bool {
+  @content_is_large_enough() and squeezed(@layout.bars).is_empty()
+}
 
-fn expect_the_models_step(window: Window, pieces: [Piece], minimum: Minimum) {
-  steps = steps_of(window, pieces, minimum)
-  last = steps[steps.size - 1]
-  chosen = steps.first_where(step => step.fits())
-    else steps.first_where(
-      step => step.content_is_large_enough()
-        and step.squeezed().all(name => last.squeezed().has(name))
+fn Way.pixels_of_minimum(self) -> Int {
+  clear = @layout.content.clear
+  pixels(clear).count(
+    ((x, y)) => x - clear.left < max(@layout.minimum.width, 1)
+      and y - clear.top < max(@layout.minimum.height, 1)
+  )
+}
+
+fn the_models_way(window: Window, ranked: [Piece], minimum: Minimum) -> Way {
+  ways = ways_best_first(window, ranked, minimum)
+  bare = ways.filter(
+    way => ranked.all(piece => not piece.is_optional or way.layout.find(piece.name) is none)
+  )
+  most = bare.map(way => way.pixels_of_minimum()).max()
+  var chosen = ways.first_where(way => way.fits())
+    else ways.first_where(
+      way => way.content_is_large_enough()
+        and squeezed(way.layout.bars)
+          .all(name => bare.all(other => squeezed(other.layout.bars).has(name)))
     )
-    else last
+    else bare.first_where(way => way.pixels_of_minimum() == most)
+    else panic("some way hides every optional piece")
 
+  for at, piece in ranked {
+    var forms = copy chosen.forms
+    while squeezed(chosen.layout.overlays).has(piece.name) and forms[at] < piece.fallbacks.size {
+      forms[at] += 1
+      other = way_of(window, ranked, minimum, forms)
+      if other.layout.overlays.any(one => one.piece.name == piece.name and not one.is_squeezed()) {
+        chosen = other
+      }
+    }
+  }
+
+  chosen
+}
+
+fn expect_the_models_way(window: Window, pieces: [Piece], minimum: Minimum) {
+  ranked = pieces.sorted_by(piece => -piece.priority)
+  chosen = the_models_way(window, ranked, minimum)
   layout = arrange(window, pieces, minimum)
-  expect layout.hidden == chosen.hidden
+  expect ranked.map(piece => layout.find(piece.name)?.form else hidden_form) == chosen.forms
+  expect layout.hidden
+    == ranked.map(piece => piece.name).filter(name => chosen.layout.find(name) is none).reversed()
+  expect all_required((layout.bars + layout.overlays).map(one => one.piece))
+    == (chosen.layout.bars + chosen.layout.overlays).map(one => one.piece)
   expect rects(layout) == rects(chosen.layout)
   expect layout.is_cramped() == not chosen.fits()
 }
 
 test "hiding stops at the step that the model does" (scene: Scene) {
-  expect_the_models_step(scene.window(), scene.pieces(), scene.minimum_size())
+  pieces = scene.pieces().map(piece => Piece { ..piece, fallbacks: [] })
+  expect_the_models_way(scene.window(), pieces, scene.minimum_size())
+}
+
+test "pieces take the forms that the model gives them" (scene: Scene) {
+  expect_the_models_way(scene.window(), scene.pieces(), scene.minimum_size())
 }
 
 // These are drawn from a seed, since a generated scene seldom has a squeezed bar and room to spare.
-test "hiding stops at the model's step where bars lie across hinges" (seed: u32) {
+fn expect_the_models_way_across_hinges(seed: u32, most_fallbacks: Size) {
   var rng = random.new(seed)
   for _ in 0..20 {
     var window = Window { width: 20, height: 8 }, pieces = List<Piece>()
@@ -251,8 +333,25 @@ test "hiding stops at the model's step where bars lie across hinges" (seed: u32)
       })
     }
 
-    expect_the_models_step(window, pieces, Minimum { width: rng.below(12), height: rng.below(7) })
+    for _ in 0..rng.below(most_fallbacks + 1) {
+      at = rng.below(pieces.size)
+      pieces[at].fallbacks.push(Fallback {
+        edge: Edge.all.get(rng.below(8)),
+        thickness: Length.of(rng.below(7) - 2),
+        mode: Mode.all.get(rng.below(5)),
+      })
+    }
+
+    expect_the_models_way(window, pieces, Minimum { width: rng.below(12), height: rng.below(7) })
   }
+}
+
+test "hiding stops at the model's step where bars lie across hinges" (seed: u32) {
+  expect_the_models_way_across_hinges(seed, most_fallbacks: 0)
+}
+
+test "pieces take the model's forms where bars lie across hinges" (seed: u32) {
+  expect_the_models_way_across_hinges(seed, most_fallbacks: 5)
 }
 
 fn all_required(pieces: [Piece]) -> List<Piece> {
@@ -267,15 +366,16 @@ fn rects(layout: Layout) -> List<(Rect, Rect)> {
 test "every frame is where it would be with no hinges" (scene: Scene) {
   window = scene.window()
   shallow = window.notches.filter(notch => notch.depth < depth_from(notch.edge, window))
-  pieces = all_required(scene.pieces())
-  expect rects(arrange(window, pieces)).map(((frame, _)) => frame)
+  layout = arrange(window, all_required(scene.pieces()))
+  pieces = (layout.bars + layout.overlays).map(one => one.piece)
+  expect rects(layout).map(((frame, _)) => frame)
     == rects(arrange(Window { ..window, notches: shallow }, pieces)).map(((frame, _)) => frame)
 }
 
-test "a roomy window hides and squeezes nothing" (scene: Scene) {
+test "a roomy window hides, squeezes and changes nothing" (scene: Scene) {
   layout = arrange(Window { ..scene.window(), width: 200, height: 200 }, scene.pieces())
   expect layout.hidden == []
-  expect not (layout.bars + layout.overlays).any(one => one.is_squeezed())
+  expect not (layout.bars + layout.overlays).any(one => one.is_squeezed() or one.form > 0)
 }
 
 test "a corner goes to the highest bar on either of its edges" (scene: Scene, corner: Corner) {
