@@ -3,19 +3,21 @@
 
 pub module
 
-part guarantees, src/choosing, src/proofs/hiding
+part guarantees, src/choosing, src/proofs/choosing
 
 must only panic explicitly
 
 import ./src/area
 import ./src/clearing { clear_part, is_clear }
 import ./src/geometry
-import ./src/ranking { Selection, are_named_lowest_first, have_distinct_names, outranks, select }
+import ./src/ranking {
+  Selection, are_named_lowest_first, are_shown_highest_first, have_distinct_names, outranks, select,
+}
 import ./src/stacking {
   Choice, are_apart, are_just_deep_enough, are_outermost_first, are_stacked, choice_of, room_left,
   stack,
 }
-import ./src/ways { Way, is_bare, is_better, is_way }
+import ./src/ways { Way, differ_only_in_overlays, floats, is_bare, is_better, is_preferred, is_way }
 import ./src/window as windows { is_hinge }
 
 pub type Length = geometry.Length
@@ -93,9 +95,17 @@ pub fn arrange(window: Window, pieces: [Piece], minimum: Minimum = Minimum {}) -
   }
 
   claim if succeeds {
-    are_named_lowest_first(result.bars.map(bar => bar.piece.name).reversed(), pieces)
-      and are_named_lowest_first(result.overlays.map(one => one.piece.name).reversed(), pieces)
+    are_shown_highest_first(result.bars.map(bar => choice_of(bar)), pieces)
+      and are_shown_highest_first(result.overlays.map(overlay => choice_of(overlay)), pieces)
       and are_named_lowest_first(result.hidden, pieces)
+  }
+
+  // Apart from its overlays' forms, it's the way that `choose_way` claims to be the answer.
+  claim if succeeds {
+    chosen = choose_way(window, ranks, minimum).layout
+    result.bars == chosen.bars
+      and result.hidden == chosen.hidden
+      and result.content.clear == chosen.content.clear
   }
 
   // It's cramped only if every way is.
@@ -117,7 +127,12 @@ pub fn arrange(window: Window, pieces: [Piece], minimum: Minimum = Minimum {}) -
   ranking.check_names(pieces)
   ways.check_forms(pieces)
   ranked = ranking.highest_first(pieces)
-  settle_overlays(window, ranked, minimum, choose_way(window, ranked, minimum)).layout
+  chosen = choose_way(window, ranked, minimum)
+  spec chosen_way = chosen.way
+  settled = settle_overlays(window, ranked, minimum, chosen)
+  proof overlays_move_no_bar(window, ranked, minimum, chosen_way, settled.way)
+  proof a_way_keeps_the_order(window, pieces, minimum, settled.way)
+  settled.layout
 }
 
 spec fn can_be_arranged(pieces: [Piece]) -> Bool {

@@ -99,6 +99,31 @@ pub proof fn nothing_is_hidden_in_vain(
 
   claim instead.is_cramped()
   claim if layout.is_cramped() { instead.is_worth_giving_way_for(ranked) }
+
+  the_layout_passed_it_over(window, pieces, minimum, at, other)
+  what_can_be_helped(instead, ranked)
+}
+
+// `other` is any way that treats the higher pieces as the layout does, and leaves this one as
+// declared.
+pub proof fn a_bar_keeps_its_form_while_it_can(
+  window: Window,
+  pieces: [Piece],
+  minimum: Minimum,
+  at: Size,
+  other: Way,
+) {
+  spec layout = arrange(window, pieces, minimum)
+  spec ranked = ranking.highest_first(pieces)
+  spec instead = lay_out(window, select(ranked, other), minimum)
+
+  require can_be_arranged(pieces), at < ranked.size, is_way(other, ranked)
+  require every higher in 0..at { layout.gives(ranked[higher], other[higher]) }
+  require ranked[at].mode == :reserves, other[at] == some(0), not layout.gives(ranked[at], some(0))
+
+  claim instead.is_cramped()
+
+  the_layout_passed_it_over(window, pieces, minimum, at, other)
 }
 
 // `arrange` claims that the first bar in the list is the highest.

@@ -1,9 +1,11 @@
 // Puts pieces in order of priority, and splits them into the shown and the hidden.
 
+part proofs/ranking
+
 must only panic explicitly
 
 import ./stacking { Choice, Piece, declared_as }
-import ./ways { is_way }
+import ./ways { differ_only_in_overlays, is_way }
 
 // Pieces are looked up by name, so two can't share one.
 pub data DuplicateName { name: Text }
@@ -61,19 +63,31 @@ pub spec fn are_highest_first(pieces: [Piece], declared: [Piece]) -> Bool {
   }
 }
 
+pub spec fn is_named_higher(name: Str, other: Str, declared: [Piece]) -> Bool {
+  opaque
+
+  every higher in declared {
+    every lower in declared {
+      if higher.name == name and lower.name == other { outranks(higher, lower, declared) }
+    }
+  }
+}
+
+pub spec fn are_shown_highest_first(shown: [Choice], declared: [Piece]) -> Bool {
+  opaque
+
+  every i in 0..shown.size {
+    every j in 0..i {
+      is_named_higher(shown[j].piece.name, shown[i].piece.name, declared)
+    }
+  }
+}
+
 pub spec fn are_named_lowest_first(names: [Text], declared: [Piece]) -> Bool {
   opaque
 
   every i in 0..names.size {
-    every j in 0..i {
-      every higher in declared {
-        every lower in declared {
-          if higher.name == names[i] and lower.name == names[j] {
-            outranks(higher, lower, declared)
-          }
-        }
-      }
-    }
+    every j in 0..i { is_named_higher(names[i], names[j], declared) }
   }
 }
 

@@ -2,7 +2,7 @@
 
 must only panic explicitly
 
-import ./stacking { Piece }
+import ./stacking { Piece, declared_as }
 
 const max_combinations = 1024
 
@@ -51,15 +51,37 @@ pub spec fn is_way(way: [Size?], ranked: [Piece]) -> Bool {
 
 // At the highest piece that they treat differently, it has the earlier form, or the other hides it.
 pub spec fn is_better(way: [Size?], other: [Size?]) -> Bool {
+  at = first_difference(way, other)
+  at < min(way.size, other.size) and is_preferred(way[at], other[at])
+}
+
+pub spec fn first_difference(way: [Size?], other: [Size?]) -> Int {
   opaque
 
-  any at in 0..min(way.size, other.size) {
-    way[..at] == other[..at] and is_preferred(way[at], other[at])
+  spec size = min(way.size, other.size)
+
+  claim 0 <= result <= size and every at in 0..result { way[at] == other[at] }
+  claim result == size or way[result] != other[result]
+
+  for at in 0..min(way.size, other.size) {
+    if way[at] != other[at] { return at }
   }
+
+  min(way.size, other.size)
 }
 
 pub spec fn is_preferred(form: Size?, other: Size?) -> Bool {
   form is some(number) and (if other is some(later) { number < later } else { true })
+}
+
+pub spec fn floats(piece: Piece, form: Size?) -> Bool {
+  form is some(number) and declared_as(piece, number).mode == :floats
+}
+
+pub spec fn differ_only_in_overlays(way: [Size?], other: [Size?], ranked: [Piece]) -> Bool {
+  way.size == ranked.size and other.size == ranked.size and every at, piece in ranked {
+    way[at] == other[at] or (floats(piece, way[at]) and floats(piece, other[at]))
+  }
 }
 
 pub spec fn is_bare(way: [Size?], ranked: [Piece]) -> Bool {
@@ -89,6 +111,7 @@ pub fn next_way(way: [Size?], ranked: [Piece]) -> Way? {
   proved require is_way(way, ranked)
 
   claim if result is some(next) { is_way(next, ranked) and is_better(way, next) }
+  claim if result is none { is_bare(way, ranked) }
 
   // No way is skipped.
   claim every other: Way {
@@ -99,6 +122,12 @@ pub fn next_way(way: [Size?], ranked: [Piece]) -> Way? {
   }
 
   for at, piece in reverse ranked {
+    invariant every lower in at..ranked.size {
+      if way[lower] is some(form) {
+        form == ranked[lower].fallbacks.size and not ranked[lower].is_optional
+      }
+    }
+
     form = way[at] else continue
     has_later_form = form < piece.fallbacks.size
     if not has_later_form and not piece.is_optional { continue }
@@ -116,4 +145,22 @@ pub fn next_way(way: [Size?], ranked: [Piece]) -> Way? {
   }
 
   none
+}
+
+pub proof fn splicing_makes_a_better_way(
+  chosen: Way,
+  settled: Way,
+  other: Way,
+  at: Size,
+  ranked: [Piece],
+) {
+  spec spliced = chosen[..at] + other[at..]
+
+  require is_way(chosen, ranked), is_way(other, ranked), at < ranked.size
+  require differ_only_in_overlays(chosen, settled, ranked)
+  require every higher in 0..at { settled[higher] == other[higher] }
+  require is_preferred(other[at], chosen[at])
+
+  claim is_way(spliced, ranked) and is_better(spliced, chosen)
+  claim differ_only_in_overlays(spliced, other, ranked)
 }

@@ -1,3 +1,0 @@
-// Lemmas about the ways of hiding.
-
-part of edgebars
