@@ -1,15 +1,19 @@
-// Arranges one chat app on three windows, and draws each in the terminal.
+// Arranges one chat app on four windows, and draws each in the terminal.
 
-import edgebars { Corner, Ignored, Layout, Minimum, Notch, Piece, Radii, Span, Window }
+import edgebars { Corner, Fallback, Ignored, Layout, Minimum, Notch, Piece, Radii, Span, Window }
 
 const pieces: List<Piece> = [
   Piece { name: "title", edge: :top, thickness: 44, priority: 9 },
+  // A side bar, which shrinks to a rail, and then becomes tabs that stay behind the keyboard.
   Piece {
     name: "nav",
-    edge: :bottom,
-    thickness: 50,
+    edge: :left,
+    thickness: 240,
     priority: 8,
-    ignores: Ignored { kinds: [:keyboard] },
+    fallbacks: [
+      Fallback { thickness: 72 },
+      Fallback { edge: :bottom, thickness: 50, ignores: Ignored { kinds: [:keyboard] } },
+    ],
   },
   Piece { name: "banner", edge: :top, thickness: 60, priority: 3, is_optional: true },
   Piece { name: "chats", edge: :left, thickness: 200, priority: 2, is_optional: true },
@@ -37,6 +41,7 @@ fn main() {
   )
   Console.print("Capitals are a piece's contents, and small letters are its padding.")
   show("A desktop window", Window { width: 900, height: 540 })
+  show("A narrow window", Window { width: 540, height: 540 })
   show("A phone", phone)
   show("The phone with its keyboard up", Window { ..phone, keyboard_height: 360 })
 }
@@ -59,6 +64,10 @@ fn show(title: Str, window: Window) {
 
   owners = Corner.all.map(corner => "{corner.name}={layout.corner_owner(corner) else "content"}")
   Console.print("corners: {owners.join(" ")}")
+  if layout.find("nav") is some(nav) {
+    Console.print("nav: form {nav.form}, {nav.piece.thickness} thick at the {nav.piece.edge.name}")
+  }
+
   Console.print("hidden: {layout.hidden}")
   Console.print("the list's padding: {messages.padding()}")
 }

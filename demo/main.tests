@@ -1,10 +1,16 @@
 import system { FakeLog, FakeStdout }
 
-test "the chat app sheds pieces as its room shrinks" {
+test "the chat app sheds pieces and changes its navigation as its room shrinks" {
   var stdout = FakeStdout.new()
   code = with Console = edit stdout, Log = FakeLog.new() { main() }
   expect code == 0
   printed = stdout.out.utf8_lossy()
   expect printed.lines().filter(line => line.starts_with("hidden"))
-    == [`hidden: []`, `hidden: ["chats"]`, `hidden: ["chats", "banner"]`]
+    == [`hidden: []`, `hidden: ["chats"]`, `hidden: ["chats"]`, `hidden: ["chats", "banner"]`]
+  expect printed.lines().filter(line => line.starts_with("nav")) == [
+    "nav: form 0, 240 thick at the left",
+    "nav: form 1, 72 thick at the left",
+    "nav: form 2, 50 thick at the bottom",
+    "nav: form 2, 50 thick at the bottom",
+  ]
 }
