@@ -1,5 +1,5 @@
 # edgebars
-A Stet package that arranges bars, drawers and overlays along a window's edges. It settles who owns each corner, hides optional pieces when the center gets too small, and gives any nested box the padding that keeps it clear of notches, rounded corners and the keyboard. It only computes rectangles, so draw them with whatever you like.
+A Stet package that arranges bars, drawers and overlays along a window's edges. It settles who owns each corner, has pieces fall back to other forms or hide when the center gets too small, and gives any nested box the padding that keeps it clear of notches, rounded corners and the keyboard. It only computes rectangles, so draw them with whatever you like.
 
 Add it with `stet add PATH/TO/THIS/FOLDER ui/edgebars`. demo/main.stet draws a larger example in the terminal.
 
@@ -45,37 +45,72 @@ Lengths are whole pixels, from 0 to 2^31 - 1. Every `Rect(left, top, right, bott
 
 | Field | Meaning |
 |-|-|
-| `name` | `arrange` fails with `DuplicateName` if two pieces share one. That's its only failure. |
+| `name` | `arrange` fails with `DuplicateName` if two pieces share one. |
 | `edge` | `:top`, `:bottom`, `:left` or `:right`. |
 | `thickness` | What its contents need. Its frame is deeper by whatever obstructs its edge, except a hinge, so a bottom bar rides on the keyboard. |
 | `priority` | A higher one is nearer the edge, wins corners and is hidden later. In a tie, the piece that's declared first is higher. The default is 0. |
 | `mode` | `:reserves`, the default, makes a *bar*, which takes room from the content. `:floats` makes an *overlay*, which stacks above the content, inside the bars. |
 | `is_optional` | Whether it may be hidden. The default is false. |
 | `ignores` | What it may lie under. Tabs that stay behind the keyboard have `Ignored { kinds: [:keyboard] }`. The other kinds are `:notch`, `:rounded_corner`, `:bar` and `:overlay`. |
+| `fallbacks` | Its other forms, in order of preference. The default is none. |
 
-**Call `arrange` whenever something changes.** The `Layout` has the `bars`, the `overlays`, the `content` and the names that are `hidden`. It hides optional pieces, lowest first, until the content has your `Minimum` inside its padding and each bar has its thickness. Content with no pixels is always too small, even for a minimum of 0.
+**Give a piece other forms.** A `Fallback` may change the `edge`, `thickness`, `mode` and `ignores`. Whatever it leaves out is as in the declaration, and not as in the fallback before it. The declaration is form 0, and the fallbacks count from 1. A required piece may fall back too.
 
-If no step of hiding is enough, `is_cramped()` is true, and a piece that lost thickness `is_squeezed()`. Hiding then stops at the first step that's *beyond help*: the content is large enough, and each squeezed bar is a required one that would still be squeezed with every optional piece hidden, like a divider under a hinge. If there's no such step, they're all hidden. Ten pieces take about 10 µs, and the time grows with the number of pieces times the number hidden. A cramped layout tries every step, so there it's times the number that are optional.
+```stet
+nav = Piece {
+  name: "nav",
+  edge: :left,
+  thickness: 240,
+  fallbacks: [
+    Fallback { thickness: 72 },
+    Fallback { edge: :bottom, thickness: 50, ignores: Ignored { kinds: [:keyboard] } },
+  ],
+}
+```
+
+Each `Placed` has the number of its `form`, and its `piece` is `nav.in_form(form)`: the piece as if it had been declared that way, with no fallbacks. If the pieces' numbers of forms, multiplied together, come to more than 1,024, `arrange` fails with `TooManyForms`, whatever the window. Its only other failure is `DuplicateName`, which comes first.
+
+**Call `arrange` whenever something changes.** The `Layout` has the `bars`, the `overlays`, the `content` and the names that are `hidden`. It `is_cramped()` unless the content has your `Minimum` inside its padding and no bar `is_squeezed()`, which means that it lost thickness. Content with no pixels is always too small, even for a minimum of 0.
+
+A *way* gives each piece one of its forms, or hides it. Only optional pieces are hidden, and none while a lower optional piece is shown. Two ways are compared at the highest piece that they treat differently, where an earlier form is better, and any form is better than being hidden. So lower pieces give way first, and one is hidden before a higher one falls back.
+
+1. You get the best way that isn't cramped.
+2. If there's none, you get the best that's *beyond help*: the content is large enough, and each squeezed bar is a required one that's a squeezed bar in every way with no optional pieces, like a divider under a hinge.
+3. If there's none of those, all optional pieces are hidden, and the rest take the forms that give the content the most of its minimum. That's its width times its height, each counted only up to the minimum, or up to 1 for a minimum of 0. A tie goes to the better way.
+
+After that, highest first, an overlay that's squeezed takes the first of its later floating forms that wouldn't be, if it has one.
+
+**What it costs.** `arrange` lays out one way after another, best first, until one fits. Each takes about 5 µs for ten pieces, and grows with their number. So fallbacks cost next to nothing while everything fits as declared, and most when the layout is cramped, since that tries every way. There are up to (the numbers of forms, multiplied together) × (1 + the number of optional pieces) of them. Looking for a bar that's beyond help can double that, and a squeezed overlay adds one for each form that it tries.
+
+| A cramped layout of | Ways | Time |
+|-|-:|-:|
+| 10 pieces, of which 5 are optional | 6 | 25 µs |
+| The same, with three forms for the highest | 18 | 70 µs |
+| 10 required pieces with two forms each | 1,024 | 4 ms |
+| Those 10, and 10 lower optional pieces | 11,264 | 80 ms |
+| Those 10, and 90 lower optional pieces | 93,184 | 2.5 s |
 
 **Draw each `Area`.** Paint its background over `frame`, and keep its contents in `clear`, which is the frame less its `padding()`. `clear` is empty if none of the frame is free. What's outside the window counts as free. `area.nest(frame, ignored)` makes a child, which pads only for what all its ancestors ignored, even if it sticks out of them. For a box that escapes its parent, such as a popover, use `layout.nest(frame, ignored)`, which starts afresh and clears the pieces too. A box that has to search for room among obstructions takes about 40 µs for ten scattered ones, 10 ms for a hundred, and seconds or more for a thousand.
 
 ## What's proved
-These hold for every window and list of pieces. The claims are on the functions and types that they're about, and those that span several calls are in guarantees.stet.
+These hold for every window and list of pieces, and for each piece in the form that it takes. The claims are on the functions and types that they're about, and those that span several calls are in guarantees.stet.
 
 **Placing**
-- `arrange` fails exactly when two pieces share a name, and its failure gives such a name.
+- `arrange` fails exactly when two pieces share a name, or their numbers of forms multiply to more than 1,024. If they share a name, its failure gives such a name.
 - Bars stay in the window, and never overlap one another or the content. With the content, they fill it. Overlays stay in the content's frame, and never overlap one another.
 - Each piece lies against its own edge, along all that the higher pieces of its mode left of it. Its frame is as deep as its thickness plus what obstructs that edge and is neither ignored nor a hinge, or else ends where the room does.
 - Among bars, and among overlays, the higher piece is listed first and is outermost. In a tie, that's the one that was declared first.
 - A corner goes to the highest bar that takes any pixels from either of its edges. `corner_owner` names the bar that covers the corner, and is none only if no bar does. `find` returns the piece with that name whenever it's placed.
 
-**Hiding**
+**Falling back and hiding**
 - A piece is squeezed exactly when its `clear` doesn't hold its thickness. A layout is cramped exactly when a bar is squeezed, or the content's `clear` is empty, or is narrower or shorter than the minimum.
 - If the content has no pixels, the layout is cramped, and no optional piece is shown.
 - A bar is squeezed only if the bars use up the window, an obstruction that it doesn't ignore reaches it from another edge, or it lies across a hinge that it doesn't ignore and its `clear` is empty.
-- Each piece is either placed or named as hidden, and only optional ones are hidden. None is hidden while a lower optional piece is shown, and `hidden` names the lowest first.
-- A piece is hidden only if the layout was still cramped without the optional pieces below it. The content was then too small, or a bar was squeezed that hiding can cure.
-- A layout is cramped only if every step of hiding is. It's then the first step that's beyond help, or has no optional piece left if there's no such step.
+- Each piece is either placed, as declared in the form whose number it has, or named as hidden. Only optional ones are hidden. None is hidden while a lower optional piece is shown, and `hidden` names the lowest first.
+- If any way fits, the layout isn't cramped.
+- Its bars, its hidden pieces and the content's `clear` are those of the way that the three rules above choose. So an overlay that falls back for being squeezed never becomes a bar, moves one or causes hiding.
+- A piece that's declared as a bar leaves that form only if the layout would be cramped with it, beside the forms that higher pieces took and whatever the lower ones did.
+- A piece is hidden only if the same goes for each of its forms. The content would then be too small, or a bar would be squeezed that hiding or a fallback can cure.
 
 **What a box pads for**
 - `window.obstructions()` covers exactly the declared notches, the keyboard and an L in each rounded corner, each with its own kind and edge. The L covers every pixel that the arc cuts into. The hinges are exactly the notches that are at least as deep as the window.
@@ -94,6 +129,7 @@ Nothing overflows.
 A length that's out of range, or a rectangle or span that ends before it starts, is checked where you make it, and panics.
 
 ## What's only tested
+- Which of its floating forms an overlay ends up in. It's compared with a slow model that lists every way.
 - Which rectangle `clear` is where the rules above leave a choice: when two places tie, when giving back needless padding makes another one the roomiest, and when only some of it can be given back. It's compared with a slow model on pixels.
 - That the order of the notches, or of any obstructions, never matters.
 - That a roomy window squeezes no overlay, and no bar that's reached from another edge, as by a rounded corner.
