@@ -200,6 +200,8 @@ fn settle_overlays(
   var settled = chosen
   for at, piece in ranked {
     invariant settled.is_laid_out(window, ranked, minimum)
+
+    // Each turn swaps one floating form for another.
     invariant differ_only_in_overlays((old chosen).way, settled.way, ranked)
 
     if not piece.fallbacks.is_empty() and settled.layout.squeezes_overlay(piece.name) {

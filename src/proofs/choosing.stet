@@ -75,7 +75,6 @@ proof fn an_overlay_floats(window: Window, ranked: [Piece], minimum: Minimum, wa
 
   a_layout_shows_its_way(window, ranked, minimum, way)
   if layout.overlays.first_where(one => one.piece.name == ranked[at].name) is some(overlay) {
-    prove layout.placed().has(overlay)
     prove way[at] == some(overlay.form) and overlay.is_form_of(ranked[at])
   }
 }
@@ -196,7 +195,6 @@ proof fn a_better_way_was_passed_over(
 
   spec better = chosen.way[..at] + other[at..]
   ways.splicing_makes_a_better_way(chosen.way, settled, other, at, ranked)
-  prove lay_out(window, select(ranked, better), minimum) returns _
   overlays_move_no_bar(window, ranked, minimum, better, other)
 }
 
@@ -223,7 +221,6 @@ proof fn the_layout_passed_it_over(
 
   spec chosen = choose_way(window, ranked, minimum)
   spec settled = settle_overlays(window, ranked, minimum, chosen)
-  prove identical(layout, settled.layout)
   a_layout_shows_its_way(window, ranked, minimum, settled.way)
   a_layout_gives_one_form(layout, ranked, settled.way, other, at)
   overlays_move_no_bar(window, ranked, minimum, chosen.way, settled.way)
