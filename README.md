@@ -109,8 +109,8 @@ These hold for every window and list of pieces, and for each piece in the form t
 - Each piece is either placed, as declared in the form whose number it has, or named as hidden. Only optional ones are hidden. None is hidden while a lower optional piece is shown, and `hidden` names the lowest first.
 - If any way fits, the layout isn't cramped.
 - Its bars, its hidden pieces and the content's `clear` are those of the way that the three rules above choose. So an overlay that falls back for being squeezed never becomes a bar, moves one or causes hiding.
-- A piece that's declared as a bar leaves that form only if the layout would be cramped with it, beside the forms that higher pieces took and whatever the lower ones did.
-- A piece is hidden only if the same goes for each of its forms. The content would then be too small, or a bar would be squeezed that hiding or a fallback can cure.
+- A piece that's declared as a bar leaves that form only if the layout would be cramped with it, beside the forms that higher pieces took and whatever the lower ones did. The exception is a piece that's hidden because a higher one is.
+- The highest hidden piece would have cramped the layout in each of its forms, in the same sense. The content would then be too small, or a bar would be squeezed that hiding or a fallback can cure.
 
 **What a box pads for**
 - `window.obstructions()` covers exactly the declared notches, the keyboard and an L in each rounded corner, each with its own kind and edge. The L covers every pixel that the arc cuts into. The hinges are exactly the notches that are at least as deep as the window.

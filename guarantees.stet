@@ -98,6 +98,8 @@ pub proof fn nothing_is_hidden_in_vain(
   require layout.hidden.has(ranked[at].name), other[at] is not none
 
   claim instead.is_cramped()
+
+  // A layout that isn't cramped has cured every squeeze already.
   claim if layout.is_cramped() { instead.is_worth_giving_way_for(ranked) }
 
   the_layout_passed_it_over(window, pieces, minimum, at, other)
