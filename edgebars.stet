@@ -204,10 +204,16 @@ fn lay_out(window: Window, selection: Selection, minimum: Minimum) -> Layout {
   proof each_reserves_or_floats(shown)
   obstructions = window.obstructions()
   deepening = obstructions.filter(one => not is_hinge(one, window))
+  frame = window.frame()
   bars =
-    stack(window.frame(), shown.filter(one => one.piece.mode == :reserves), obstructions, deepening)
-  overlays =
-    stack(bars.rest, shown.filter(one => one.piece.mode == :floats), obstructions, deepening).placed
+    stack(frame, frame, shown.filter(one => one.piece.mode == :reserves), obstructions, deepening)
+  overlays = stack(
+    bars.rest,
+    frame,
+    shown.filter(one => one.piece.mode == :floats),
+    obstructions,
+    deepening,
+  ).placed
   content = content_area(bars.rest, obstructions, overlays)
   Layout { window, minimum, bars: bars.placed, overlays, content, hidden }
 }

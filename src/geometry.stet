@@ -100,6 +100,23 @@ internal fn Rect.split(self, edge: Edge, depth: Size) -> Split {
   }
 }
 
+// The part that has this length along `edge`, and all of the depth. It's as near the middle of
+// `window` as it can be, and is the whole rectangle if that's no longer.
+internal fn Rect.centered_stretch(self, edge: Edge, length: Length, window: Rect) -> Rect {
+  match edge {
+    :top | :bottom => {
+      width = min(length, @width())
+      left = (window.left + (window.width() - width) / 2).clamp(@left, @right - width)
+      Rect { ..self, left, right: left + width }
+    }
+    :left | :right => {
+      height = min(length, @height())
+      top = (window.top + (window.height() - height) / 2).clamp(@top, @bottom - height)
+      Rect { ..self, top, bottom: top + height }
+    }
+  }
+}
+
 // Whether something of this size can be drawn in it.
 pub spec fn Rect.has_room_for(self, width: Int, height: Int) -> Bool {
   @left + width <= @right and @top + height <= @bottom
@@ -132,6 +149,17 @@ pub spec fn Rect.far_side(self, edge: Edge) -> Int {
     :right => -@left
   }
 }
+
+// Where it starts and ends along `edge`, measured from the window's left or top.
+pub spec fn Rect.start(self, edge: Edge) -> Int {
+  if edge is :top | :bottom { @left } else { @top }
+}
+
+pub spec fn Rect.end(self, edge: Edge) -> Int {
+  if edge is :top | :bottom { @right } else { @bottom }
+}
+
+pub spec fn Rect.length(self, edge: Edge) -> Int { @end(edge) - @start(edge) }
 
 // Whether all of it is farther from `edge` than all of `other`.
 pub spec fn Rect.is_past(self, other: Rect, edge: Edge) -> Bool {

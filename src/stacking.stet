@@ -16,8 +16,12 @@ pub type Mode = reserves | floats
 pub data Piece {
   name: Text,
   edge: Edge,
-  // What its contents need. Its frame is deeper by whatever obstructs its own edge, except a hinge.
+  // What its contents need. Its frame is deeper by whatever obstructs its own stretch of the edge,
+  // except a hinge.
   thickness: Length,
+  // How long its frame is along its edge, where it's centered on the window as far as the room
+  // allows. With none, it runs along all that's left of the edge.
+  length: Length? = none,
   // A higher one is nearer the window's edge, wins corners and is hidden later. In a tie, the piece
   // that was declared first is higher.
   priority: Int = 0,
@@ -49,6 +53,7 @@ pub fn Piece.in_form(self, form: Size) -> Piece {
     name: @name,
     edge: fallback.edge else @edge,
     thickness: fallback.thickness else @thickness,
+    length: @length,
     priority: @priority,
     mode: fallback.mode else @mode,
     is_optional: @is_optional,
@@ -62,6 +67,7 @@ pub spec fn declared_as(piece: Piece, form: Int) -> Piece {
     name: piece.name,
     edge: changes.edge else piece.edge,
     thickness: changes.thickness else piece.thickness,
+    length: piece.length,
     priority: piece.priority,
     mode: changes.mode else piece.mode,
     is_optional: piece.is_optional,
@@ -168,15 +174,20 @@ pub spec fn room_left(room: Rect, placed: [Placed]) -> Rect {
   }
 }
 
-// Its frame is against that side of the room, from end to end.
+// Its frame is against that side of the room, and runs from end to end unless its length is less.
 pub spec fn Placed.lies_along_its_edge(self, room: Rect) -> Bool {
   opaque
 
   frame = @area.frame
-  room.contains(frame) and frame.side(@piece.edge) == room.side(@piece.edge) and match @piece.edge {
-    :top | :bottom => frame.left == room.left and frame.right == room.right
-    :left | :right => frame.top == room.top and frame.bottom == room.bottom
-  }
+  edge = @piece.edge
+  room.contains(frame)
+    and frame.side(edge) == room.side(edge)
+    and frame.length(edge)
+      == if @piece.length is some(length) and length < room.length(edge) {
+        length
+      } else {
+        room.length(edge)
+      }
 }
 
 // Its frame ends one thickness past the room's side and all that pushes it in, or sooner if the
@@ -187,14 +198,22 @@ pub spec fn Placed.is_just_deep_enough(self, room: Rect, obstructions: [Obstruct
   edge = @piece.edge
   start = @area.frame.far_side(edge) - @piece.thickness
   is_enough = start >= room.side(edge) and every one in obstructions {
-    if @piece.is_pushed_in_by(one, room) { start >= one.rect.far_side(edge) }
+    if @piece.is_pushed_in_by(one, @stretch_of(room)) { start >= one.rect.far_side(edge) }
   }
 
   is_needed = start <= room.side(edge) or any one in obstructions {
-    @piece.is_pushed_in_by(one, room) and start <= one.rect.far_side(edge)
+    @piece.is_pushed_in_by(one, @stretch_of(room)) and start <= one.rect.far_side(edge)
   }
 
   is_needed and (is_enough or @area.frame.far_side(edge) == room.far_side(edge))
+}
+
+// The part of the room that's between the two ends of its frame.
+pub spec fn Placed.stretch_of(self, room: Rect) -> Rect {
+  match @piece.edge {
+    :top | :bottom => Rect { ..room, left: @area.frame.left, right: @area.frame.right }
+    :left | :right => Rect { ..room, top: @area.frame.top, bottom: @area.frame.bottom }
+  }
 }
 
 pub spec fn Piece.is_pushed_in_by(self, obstruction: Obstruction, room: Rect) -> Bool {
@@ -218,9 +237,10 @@ pub spec fn Placed.is_lost_under_a_hinge(self, window: Window) -> Bool {
 }
 
 // A piece's contents stay clear of all the obstructions, and its frame grows for the `deepening`
-// ones.
+// ones. A piece with a length is centered on `window`.
 pub fn stack(
   room: Rect,
+  window: Rect,
   choices: [Choice],
   obstructions: [Obstruction],
   deepening: [Obstruction],
@@ -244,11 +264,16 @@ pub fn stack(
     invariant rest == room_left(room, placed)
 
     Choice { piece, form } = choice
-    parts = rest.split(piece.edge, obstructed_depth(rest, piece, deepening) + piece.thickness)
-    next = Placed { piece, area: Area(parts.strip, obstructions, piece.ignores), form }
+    stretch =
+      piece.length.map(length => rest.centered_stretch(piece.edge, length, window)) else rest
+    depth = obstructed_depth(stretch, piece, deepening) + piece.thickness
+    frame = stretch.split(piece.edge, depth).strip
+    next = Placed { piece, area: Area(frame, obstructions, piece.ignores), form }
     proof one_more_is_stacked(placed, next, room, deepening)
     placed.push(next)
-    rest = parts.rest
+
+    // A short piece takes its depth from the whole edge, so the room at its ends stays empty.
+    rest = rest.split(piece.edge, depth).rest
   }
 
   Stack { placed, rest }

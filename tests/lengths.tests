@@ -1,0 +1,167 @@
+// Tries pieces that have a length, as a user would.
+
+import edgebars {
+  Corner, Edge, Insets, Layout, Length, Minimum, Mode, Notch, Piece, Placed, Radii, Rect, Span,
+  Window, arrange,
+}
+
+const desktop = Window { width: 1200, height: 800 }
+const side = Piece { name: "side", edge: :left, thickness: 240 }
+const snack = Piece { name: "snack", edge: :bottom, thickness: 48, length: 400, mode: :floats }
+const dock = Piece { name: "dock", edge: :bottom, thickness: 60, length: 500 }
+
+fn Layout.get(self, name: Str) -> Placed { @find(name) else panic("it isn't placed") }
+
+fn Layout.frame_of(self, name: Str) -> Rect { @get(name).area.frame }
+
+fn Layout.owners(self) -> Text {
+  Corner.all.map(corner => "{@corner_owner(corner) else "-"}").join(" ")
+}
+
+test "a short piece is centered on the window, with or without a side bar" {
+  window = Window { ..desktop, width: each(1200, 1201) }
+  expect arrange(window, [side, snack]).frame_of("snack") == Rect(400, 752, 800, 800)
+  expect arrange(window, [snack]).frame_of("snack") == Rect(400, 752, 800, 800)
+}
+
+test "the spare pixel goes to the right of it, or below it" {
+  longer = Piece { ..snack, length: 401 }
+  expect arrange(desktop, [side, longer]).frame_of("snack") == Rect(399, 752, 800, 800)
+  expect arrange(desktop, [Piece { ..longer, edge: :right }]).frame_of("snack")
+    == Rect(1152, 199, 1200, 600)
+}
+
+test "a box is padded for a short overlay only if it overlaps it" {
+  (frame, padding) = each(
+    (Rect(1100, 720, 1180, 790), Insets {}),
+    (Rect(800, 720, 900, 790), Insets {}),
+    (Rect(799, 720, 900, 790), Insets { bottom: 38 }),
+  )
+
+  layout = arrange(desktop, [side, snack])
+  expect layout.content.nest(frame).padding() == padding
+  expect layout.nest(frame).padding() == padding
+}
+
+test "a lower overlay starts past a short one" {
+  hint = Piece { name: "hint", edge: :bottom, thickness: 30, length: 200, mode: :floats }
+  expect arrange(desktop, [side, snack, hint]).frame_of("hint") == Rect(500, 722, 700, 752)
+}
+
+test "the room at the ends of a short bar stays empty" {
+  layout = arrange(desktop, [dock, side])
+  expect layout.frame_of("dock") == Rect(350, 740, 850, 800)
+  expect layout.frame_of("side") == Rect(0, 0, 240, 740)
+  expect layout.content.frame == Rect(240, 0, 1200, 740)
+  expect layout.nest(Rect(850, 700, 1200, 800)).padding() == Insets {}
+}
+
+fn owners_with_a_dock_of(length: Length) -> Text {
+  arrange(desktop, [Piece { ..dock, length }, side]).owners()
+}
+
+test owners_with_a_dock_of {
+  0    => "side - - -"
+  500  => "side - - -"
+  1199 => "side - dock -"
+  1200 => "side - dock dock"
+}
+
+const notched = Window {
+  ..desktop,
+  notches: [Notch { edge: :top, depth: 28, span: Span { start: 0, end: 78 } }],
+}
+
+const search = Piece { name: "search", edge: :top, thickness: 38, length: 1044 }
+
+test "only a notch along its stretch makes a short bar deeper" {
+  (length, frame, padding) = each(
+    (1044, Rect(78, 0, 1122, 38), Insets {}),
+    (1046, Rect(77, 0, 1123, 66), Insets { top: 28 }),
+  )
+
+  area = arrange(notched, [Piece { ..search, length }]).get("search").area
+  expect area.frame == frame and area.padding() == padding
+}
+
+test "a notch beside a short bar is left for the content, or the next bar, to clear" {
+  thin = Piece { ..search, thickness: 20 }
+  content = arrange(notched, [thin]).content
+  expect content.frame == Rect(0, 20, 1200, 800) and content.clear == Rect(0, 28, 1200, 800)
+
+  tabs = Piece { name: "tabs", edge: :top, thickness: 30 }
+  expect arrange(notched, [thin, tabs]).frame_of("tabs") == Rect(0, 20, 1200, 58)
+}
+
+test "rounded corners don't deepen a dock that stops short of them" {
+  area = arrange(Window { ..desktop, corner_radii: Radii(47) }, [dock]).get("dock").area
+  expect area.frame == Rect(350, 740, 850, 800) and area.padding() == Insets {}
+}
+
+const typing = Window { width: 390, height: 844, keyboard_height: 300 }
+
+test "a short piece rides on the keyboard" {
+  area = arrange(typing, [Piece { ..snack, length: 358 }]).get("snack").area
+  expect area.frame == Rect(16, 496, 374, 844) and area.clear == Rect(16, 496, 374, 544)
+}
+
+test "a short rail doesn't move to avoid the keyboard" {
+  rail = Piece { name: "rail", edge: :left, thickness: 72, length: 200 }
+  (keyboard_height, is_squeezed) = each((521, false), (522, true))
+  placed = arrange(Window { ..typing, keyboard_height }, [rail]).get("rail")
+  expect placed.area.frame == Rect(0, 322, 72, 522) and placed.is_squeezed() == is_squeezed
+}
+
+const folding = Window {
+  width: 1000,
+  height: 600,
+  notches: [Notch { edge: :top, depth: 600, span: Span { start: 490, end: 510 } }],
+}
+
+test "a hinge doesn't deepen a short bar, whichever edge it's declared from" {
+  hinge = Notch { ..folding.notches[0], edge: each(Edge.top, Edge.bottom) }
+  layout = arrange(Window { ..folding, notches: [hinge] }, [Piece { ..dock, length: 400 }])
+  expect layout.frame_of("dock") == Rect(300, 540, 700, 600)
+  expect layout.get("dock").area.clear == Rect(300, 540, 490, 600) and not layout.is_cramped()
+}
+
+test "a short bar that's all under a hinge is squeezed" {
+  layout = arrange(folding, [Piece { ..dock, length: each(20, 0) }])
+  expect layout.get("dock").is_squeezed() and layout.is_cramped()
+}
+
+test "a length of 0 gives no pixels, which squeezes any thickness but 0" {
+  thickness = each(0, 60)
+  layout = arrange(typing, [Piece { ..dock, length: 0, thickness }])
+  expect layout.frame_of("dock") == Rect(195, 844 - thickness, 195, 844)
+  expect layout.content.frame == Rect(0, 0, 390, 844 - thickness)
+  expect layout.get("dock").is_squeezed() == (thickness > 0)
+}
+
+test "a short piece moves off center, and then shrinks, only as far as a higher bar forces it" {
+  (edge, thickness, left, right) = each(
+    (Edge.left, 400, 400, 800),
+    (Edge.left, 401, 401, 801),
+    (Edge.left, 800, 800, 1200),
+    (Edge.left, 801, 801, 1200),
+    (Edge.right, 401, 399, 799),
+    (Edge.right, 1199, 0, 1),
+  )
+
+  short = Piece { ..snack, mode: each(Mode.all) }
+  layout = arrange(desktop, [Piece { ..side, edge, thickness }, short])
+  expect layout.frame_of("snack") == Rect(left, 752, right, 800)
+  expect not layout.get("snack").is_squeezed() and not layout.is_cramped()
+}
+
+test "a piece that's moved off center is deepened by what's along the stretch where it ends up" {
+  (start, top) = each((400, 740), (1000, 720))
+  notches = [Notch { edge: :bottom, depth: 20, span: Span { start, end: start + 50 } }]
+  layout = arrange(Window { ..desktop, notches }, [Piece { ..side, thickness: 600 }, dock])
+  expect layout.frame_of("dock") == Rect(600, top, 1100, 800)
+}
+
+test "a piece that's longer than the window stays in it" {
+  long = Piece { ..dock, length: each(1201, 0x7fff_ffff), mode: each(Mode.all) }
+  expect arrange(desktop, [long]).frame_of("dock") == Rect(0, 740, 1200, 800)
+}
