@@ -38,6 +38,7 @@ pub type Ignored = area.Ignored
 
 pub type Piece = stacking.Piece
 pub type Fallback = stacking.Fallback
+pub type NewLength = stacking.NewLength
 pub type Mode = stacking.Mode
 pub type Placed = stacking.Placed
 pub type DuplicateName = ranking.DuplicateName

@@ -36,9 +36,13 @@ pub data Piece {
 pub data Fallback {
   edge: Edge? = none,
   thickness: Length? = none,
+  length: NewLength? = none,
   mode: Mode? = none,
   ignores: Ignored? = none,
 }
+
+// A fallback gives a piece another length, or takes its length away.
+pub type NewLength = pixels(Length) | whole_edge
 
 // The piece as if it had been declared in that form, with no fallbacks.
 pub fn Piece.in_form(self, form: Size) -> Piece {
@@ -53,7 +57,11 @@ pub fn Piece.in_form(self, form: Size) -> Piece {
     name: @name,
     edge: fallback.edge else @edge,
     thickness: fallback.thickness else @thickness,
-    length: @length,
+    length: match fallback.length {
+      some(:pixels(length)) => length
+      some(:whole_edge) => none
+      none => @length
+    },
     priority: @priority,
     mode: fallback.mode else @mode,
     is_optional: @is_optional,
@@ -67,7 +75,11 @@ pub spec fn declared_as(piece: Piece, form: Int) -> Piece {
     name: piece.name,
     edge: changes.edge else piece.edge,
     thickness: changes.thickness else piece.thickness,
-    length: piece.length,
+    length: match changes.length {
+      some(:pixels(length)) => length
+      some(:whole_edge) => none
+      none => piece.length
+    },
     priority: piece.priority,
     mode: changes.mode else piece.mode,
     is_optional: piece.is_optional,

@@ -1,8 +1,8 @@
 // Tries pieces that have a length, as a user would.
 
 import edgebars {
-  Corner, Edge, Insets, Layout, Length, Minimum, Mode, Notch, Piece, Placed, Radii, Rect, Span,
-  Window, arrange,
+  Corner, Edge, Fallback, Insets, Layout, Length, Minimum, Mode, Notch, Piece, Placed, Radii, Rect,
+  Span, Window, arrange,
 }
 
 const desktop = Window { width: 1200, height: 800 }
@@ -164,4 +164,33 @@ test "a piece that's moved off center is deepened by what's along the stretch wh
 test "a piece that's longer than the window stays in it" {
   long = Piece { ..dock, length: each(1201, 0x7fff_ffff), mode: each(Mode.all) }
   expect arrange(desktop, [long]).frame_of("dock") == Rect(0, 740, 1200, 800)
+}
+
+test "a fallback keeps the declared length, takes it away or gives another" {
+  tabs = Fallback { edge: :bottom, thickness: 50 }
+  (width, fallback, form, frame) = each(
+    (392, tabs, 0, Rect(0, 250, 72, 550)),
+    (391, tabs, 1, Rect(45, 750, 345, 800)),
+    (391, Fallback { ..tabs, length: :whole_edge }, 1, Rect(0, 750, 391, 800)),
+    (391, Fallback { ..tabs, length: :pixels(191) }, 1, Rect(100, 750, 291, 800)),
+  )
+
+  tools = Piece { name: "tools", edge: :left, thickness: 72, length: 300, fallbacks: [fallback] }
+  layout = arrange(Window { width, height: 800 }, [tools], Minimum { width: 320 })
+  expect layout.get("tools").form == form and layout.frame_of("tools") == frame
+}
+
+test "a length that's left out is as declared, and not as in the fallback before it" {
+  fallbacks = [Fallback { length: :pixels(0) }, Fallback { length: :whole_edge }, Fallback {}]
+  piece = Piece { ..each(dock, side), fallbacks }
+  expect piece.in_form(0).length == piece.length and piece.in_form(3).length == piece.length
+  expect piece.in_form(1).length == 0 and piece.in_form(2).length is none
+}
+
+test "a longer form cures a squeeze, and the result gives its length" {
+  fallbacks = [Fallback { length: :pixels(400) }]
+  layout = arrange(folding, [Piece { ..dock, length: 20, mode: each(Mode.all), fallbacks }])
+  placed = layout.get("dock")
+  expect placed.form == 1 and placed.piece.length == 400
+  expect not placed.is_squeezed() and not layout.is_cramped()
 }
