@@ -3,8 +3,8 @@
 
 import random
 import edgebars {
-  Area, Corner, Edge, Fallback, Ignored, Insets, Kind, Layout, Length, Minimum, Mode, Notch, Piece,
-  Placed, Radii, Rect, Span, TooManyForms, Window, arrange,
+  Area, Corner, Edge, Fallback, Ignored, Insets, Kind, Layout, Length, Minimum, Mode, NewLength,
+  Notch, Piece, Placed, Radii, Rect, Span, TooManyForms, Window, arrange,
 }
 
 type Thin = Int where 0 <= it <= 5
@@ -15,13 +15,23 @@ data SmallNotch { edge: Edge, depth: Thin, span: (Extent, Thin)? }
 data SmallPiece {
   edge: Edge,
   thickness: Thin,
+  length: Extent?,
   priority: Thin,
   mode: Mode,
   is_optional: Bool,
   ignores: Ignored?,
 }
 
-data SmallFallback { owner: Extent, edge: Edge?, thickness: Thin?, mode: Mode?, ignores: Ignored? }
+type SmallNewLength = pixels(Extent) | whole_edge
+
+data SmallFallback {
+  owner: Extent,
+  edge: Edge?,
+  thickness: Thin?,
+  length: SmallNewLength?,
+  mode: Mode?,
+  ignores: Ignored?,
+}
 
 data SmallBox { left: Extent, top: Extent, width: Extent, height: Extent, ignores: Ignored? }
 
@@ -70,11 +80,12 @@ fn depth_from(edge: Edge, window: Window) -> Int {
 fn Scene.pieces(self) -> List<Piece> {
   var pieces = List<Piece>()
   for at, small in @declared.filter_map(piece => piece) {
-    SmallPiece { edge, thickness, priority, mode, is_optional, ignores } = small
+    SmallPiece { edge, thickness, length, priority, mode, is_optional, ignores } = small
     pieces.push(Piece {
       name: "{at}",
       edge,
       thickness,
+      length: length.map(extent => Length(extent)),
       priority,
       mode,
       is_optional,
@@ -84,17 +95,34 @@ fn Scene.pieces(self) -> List<Piece> {
 
   if pieces.is_empty() { return pieces }
   for small in @fallbacks.filter_map(fallback => fallback) {
-    SmallFallback { owner, edge, thickness, mode, ignores } = small
+    SmallFallback { owner, edge, thickness, length, mode, ignores } = small
     at = owner % pieces.size
     pieces[at].fallbacks.push(Fallback {
       edge,
       thickness: thickness.map(thin => Length(thin)),
+      length: length.map(change => match change {
+        :pixels(extent) => NewLength.pixels(extent)
+        :whole_edge => NewLength.whole_edge
+      }),
       mode,
       ignores,
     })
   }
 
   pieces
+}
+
+fn without_lengths(pieces: [Piece]) -> List<Piece> {
+  pieces.map(piece => Piece {
+    ..piece,
+    length: none,
+    fallbacks: piece.fallbacks.map(fallback => Fallback { ..fallback, length: none }),
+  })
+}
+
+// A piece that's declared with a length of 0 is squeezed in any window, so this gives it 1.
+fn with_some_pixels(pieces: [Piece]) -> List<Piece> {
+  pieces.map(piece => if piece.length == 0 { Piece { ..piece, length: 1 } } else { piece })
 }
 
 fn Scene.minimum_size(self) -> Minimum { Minimum { width: @minimum.0, height: @minimum.1 } }
@@ -148,8 +176,8 @@ fn is_obstructed(window: Window, x: Int, y: Int, ignored: Ignored = Ignored {}) 
     )
 }
 
-test "each pixel belongs to exactly one bar, or to the content" (scene: Scene) {
-  layout = scene.layout()
+test "without lengths, each pixel belongs to exactly one bar, or to the content" (scene: Scene) {
+  layout = arrange(scene.window(), without_lengths(scene.pieces()), scene.minimum_size())
   frames = layout.bars.map(bar => bar.area.frame) + [layout.content.frame]
   expect frames.flat_map(frame => pixels(frame)).sorted() == pixels(scene.window().frame())
 }
@@ -197,6 +225,75 @@ test "a child that ignores what its parent did has no padding, wherever it is" (
   expect area.nest(child.frame(), parent.ignored()).padding() == Insets {}
 }
 
+test "a box is padded as if the pieces that it doesn't overlap weren't there" (
+  scene: Scene,
+  box: SmallBox,
+) {
+  layout = scene.layout()
+  frame = box.frame()
+  bars = layout.bars.map(one => one.obstruction()).filter(one => one.rect.overlaps(frame))
+  overlays = layout.overlays.map(one => one.obstruction()).filter(one => one.rect.overlaps(frame))
+  expect layout.content.nest(frame, box.ignored()).clear
+    == Area(frame, overlays, box.ignored()).clear
+  expect layout.nest(frame, box.ignored()).clear
+    == Area(frame, scene.window().obstructions() + bars + overlays, box.ignored()).clear
+}
+
+// A slow model of placing. It gives the rectangle that's between `start` and `end` along one side
+// of the room, and between `near` and `far` pixels in from that side.
+fn part_of(room: Rect, edge: Edge, start: Int, end: Int, near: Int, far: Int) -> Rect {
+  match edge {
+    :top => Rect(start, room.top + near, end, room.top + far)
+    :bottom => Rect(start, room.bottom - far, end, room.bottom - near)
+    :left => Rect(room.left + near, start, room.left + far, end)
+    :right => Rect(room.right - far, start, room.right - near, end)
+  }
+}
+
+// Returns the piece's frame, and the room that it leaves.
+fn the_models_frame(window: Window, room: Rect, piece: Piece) -> (Rect, Rect) {
+  edge = piece.edge
+  (first, last, window_length, room_depth) = match edge {
+    :top | :bottom => (room.left, room.right, window.width, room.height())
+    :left | :right => (room.top, room.bottom, window.height, room.width())
+  }
+
+  // Of the places where it fits, it takes the first whose two gaps are the most nearly equal.
+  length = min(piece.length else last - first, last - first)
+  start = List
+      .filled_by(last - first - length + 1, at => first + at)
+      .min_by(at => (at - (window_length - at - length)).abs())
+    else panic("it fits at the start")
+
+  shallow = window.notches.filter(notch => notch.depth < depth_from(notch.edge, window))
+  deepening = Window { ..window, notches: shallow }.obstructions()
+    .filter(one => one.edge == edge and heeds(piece.ignores, one.kind, edge))
+  var obstructed = 0
+  for row in 0..room_depth {
+    for (x, y) in pixels(part_of(room, edge, start, start + length, row, row + 1)) {
+      if deepening.any(one => one.rect.has_pixel(x, y)) { obstructed = row + 1 }
+    }
+  }
+
+  depth = min(obstructed + piece.thickness, room_depth)
+  (
+    part_of(room, edge, start, start + length, 0, depth),
+    part_of(room, edge, first, last, depth, room_depth),
+  )
+}
+
+test "each frame is where the model puts it" (scene: Scene) {
+  window = scene.window()
+  layout = arrange(window, all_required(scene.pieces()))
+  var room = window.frame()
+  for at, one in layout.bars + layout.overlays {
+    (frame, rest) = the_models_frame(window, room, one.piece)
+    expect one.area.frame == frame
+    room = rest
+    if at + 1 == layout.bars.size { expect layout.content.frame == room }
+  }
+}
+
 // A slow model of choosing. It lists every way, and lays each out by declaring just the shown
 // pieces, as required ones with no fallbacks. `forms` is highest piece first.
 data Way { forms: List<Size>, layout: Layout }
@@ -212,6 +309,8 @@ fn way_of(window: Window, ranked: [Piece], minimum: Minimum, forms: [Size]) -> W
     if piece.fallbacks.get(forms[at] - 1) is some(fallback) {
       if fallback.edge is some(edge) { plain.edge = edge }
       if fallback.thickness is some(thickness) { plain.thickness = thickness }
+      if fallback.length is some(:pixels(length)) { plain.length = length }
+      if fallback.length is some(:whole_edge) { plain.length = none }
       if fallback.mode is some(mode) { plain.mode = mode }
       if fallback.ignores is some(ignores) { plain.ignores = ignores }
     }
@@ -313,7 +412,7 @@ test "pieces take the forms that the model gives them" (scene: Scene) {
 }
 
 // These are drawn from a seed, since a generated scene seldom has a squeezed bar and room to spare.
-fn expect_the_models_way_across_hinges(seed: u32, most_fallbacks: Size) {
+fn expect_the_models_way_across_hinges(seed: u32, most_fallbacks: Size, has_lengths: Bool = false) {
   var rng = random.new(seed)
   for _ in 0..20 {
     var window = Window { width: 20, height: 8 }, pieces = List<Piece>()
@@ -342,6 +441,16 @@ fn expect_the_models_way_across_hinges(seed: u32, most_fallbacks: Size) {
       })
     }
 
+    if has_lengths {
+      for edit piece in pieces {
+        piece.length = Length.of(rng.below(12) - 4)
+        for edit fallback in piece.fallbacks {
+          changes: List<NewLength> = [:pixels(rng.below(8)), :whole_edge]
+          fallback.length = changes.get(rng.below(3))
+        }
+      }
+    }
+
     expect_the_models_way(window, pieces, Minimum { width: rng.below(12), height: rng.below(7) })
   }
 }
@@ -352,6 +461,10 @@ test "hiding stops at the model's step where bars lie across hinges" (seed: u32)
 
 test "pieces take the model's forms where bars lie across hinges" (seed: u32) {
   expect_the_models_way_across_hinges(seed, most_fallbacks: 5)
+}
+
+test "short pieces take the model's forms where bars lie across hinges" (seed: u32) {
+  expect_the_models_way_across_hinges(seed, most_fallbacks: 5, has_lengths: true)
 }
 
 fn all_required(pieces: [Piece]) -> List<Piece> {
@@ -373,20 +486,26 @@ test "every frame is where it would be with no hinges" (scene: Scene) {
 }
 
 test "a roomy window hides, squeezes and changes nothing" (scene: Scene) {
-  layout = arrange(Window { ..scene.window(), width: 200, height: 200 }, scene.pieces())
+  layout =
+    arrange(Window { ..scene.window(), width: 200, height: 200 }, with_some_pixels(scene.pieces()))
   expect layout.hidden == []
   expect not (layout.bars + layout.overlays).any(one => one.is_squeezed() or one.form > 0)
 }
 
-test "a corner goes to the highest bar on either of its edges" (scene: Scene, corner: Corner) {
+test "a corner goes to the highest bar on either of its edges, unless that stops short of it" (
+  scene: Scene,
+  corner: Corner,
+) {
+  pieces = each(without_lengths(scene.pieces()), with_some_pixels(scene.pieces()))
   var winner: Piece? = none
-  for piece in scene.pieces() {
+  for piece in pieces {
     competes =
       piece.mode == :reserves and piece.thickness > 0 and corner.name.contains(piece.edge.name)
     if competes and piece.priority > (winner?.priority else -1) { winner = piece }
   }
 
-  layout = arrange(Window { width: 200, height: 100 }, scene.pieces())
+  layout = arrange(Window { width: 200, height: 100 }, pieces)
+  if winner?.length is not none { winner = none }
   expect (layout.corner_owner(corner) else "-") == (winner?.name else "-")
 }
 
