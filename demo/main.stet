@@ -18,7 +18,7 @@ const pieces: List<Piece> = [
   Piece { name: "banner", edge: :top, thickness: 60, priority: 3, is_optional: true },
   Piece { name: "chats", edge: :left, thickness: 200, priority: 2, is_optional: true },
   Piece { name: "reply", edge: :bottom, thickness: 48, priority: 1 },
-  Piece { name: "undo", edge: :bottom, thickness: 40, mode: :floats },
+  Piece { name: "undo", edge: :bottom, thickness: 40, length: 240, mode: :floats },
 ]
 
 const phone = Window {

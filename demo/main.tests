@@ -14,3 +14,16 @@ test "the chat app sheds pieces and changes its navigation as its room shrinks" 
     "nav: form 2, 50 thick at the bottom",
   ]
 }
+
+test "undo is 240 long in every window, and is centered unless the chats are in its way" {
+  var stdout = FakeStdout.new()
+  _ = with Console = edit stdout, Log = FakeLog.new() { main() }
+  rows = stdout.out.utf8_lossy().lines().filter(line => line.contains("UU")).map(line => "{line}")
+  expect rows == [
+    "|NNNNNNNNNNNNNNNNCCCCCCCCCCCCCUUUUUUUUUUUUUUUU               |",
+    "|NNNNN     UUUUUUUUUUUUUUUU          |",
+    "|     UUUUUUUUUUUUUUUU     |",
+    "|     UUUUUUUUUUUUUUUU     |",
+    "|     UUUUUUUUUUUUUUUU     |",
+  ]
+}
