@@ -8,14 +8,14 @@ part guarantees, src/choosing, src/proofs/choosing
 must only panic explicitly
 
 import ./src/area
-import ./src/clearing { clear_part, is_clear }
+import ./src/clearing { clear_part, is_clear, pads_only_for_overlaps }
 import ./src/geometry
 import ./src/ranking {
   Selection, are_named_lowest_first, are_shown_highest_first, have_distinct_names, outranks, select,
 }
 import ./src/stacking {
-  Choice, are_apart, are_just_deep_enough, are_outermost_first, are_stacked, choice_of, room_left,
-  stack,
+  Choice, are_apart, are_centered, are_just_deep_enough, are_outermost_first, are_stacked,
+  choice_of, room_left, stack,
 }
 import ./src/ways { Way, differ_only_in_overlays, floats, is_bare, is_better, is_preferred, is_way }
 import ./src/window as windows { is_hinge }
@@ -71,6 +71,8 @@ pub type Layout {
   claim every bar in @bars { bar.piece.mode == :reserves }
   claim every overlay in @overlays { overlay.piece.mode == :floats }
   claim are_stacked(@bars, @window.frame()) and are_stacked(@overlays, @content.frame)
+  claim are_centered(@bars, @window.frame(), @window.frame())
+  claim are_centered(@overlays, @content.frame, @window.frame())
   claim @content.frame == room_left(@window.frame(), @bars)
   claim are_outermost_first(@bars) and are_outermost_first(@overlays)
 
@@ -268,8 +270,13 @@ pub fn Layout.find(self, name: Str) -> read Placed? {
 // Places a box whose only parent is the window, such as a popover, or a list that scrolls under the
 // bars. It clears the pieces as well as the window's own obstructions.
 pub fn Layout.nest(self, frame: Rect, ignored: Ignored = Ignored {}) -> Area {
+  spec everything = @window.obstructions() + @placed().map(one => one.obstruction())
+
   claim result.frame == frame
-  claim result.clears(@window.obstructions() + @placed().map(one => one.obstruction()), ignored)
+  claim result.clears(everything, ignored)
+
+  // It isn't padded for a piece that it's only beside.
+  claim pads_only_for_overlaps(result.clear, frame, everything)
 
   // What's drawn in it is under nothing, apart from what it ignores.
   claim every obstruction in @window.obstructions() {
@@ -283,7 +290,7 @@ pub fn Layout.nest(self, frame: Rect, ignored: Ignored = Ignored {}) -> Area {
   var obstructions = @window.obstructions()
   for bar in @bars { obstructions.push(bar.obstruction()) }
   for overlay in @overlays { obstructions.push(overlay.obstruction()) }
-  prove obstructions == @window.obstructions() + @placed().map(one => one.obstruction())
+  prove obstructions == everything
   Area(frame, obstructions, ignored)
 }
 
@@ -306,9 +313,7 @@ pub fn Layout.corner_owner(self, corner: Corner) -> Str? {
 }
 
 spec fn Layout.is_in_corner(self, rect: Rect, corner: Corner) -> Bool {
-  not rect.is_empty()
-    and rect.side(corner.across()) == @window.frame().side(corner.across())
-    and rect.side(corner.down()) == @window.frame().side(corner.down())
+  rect.is_in_corner_of(@window.frame(), corner.across(), corner.down())
 }
 
 // The two edges that meet at a corner.

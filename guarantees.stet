@@ -42,7 +42,7 @@ pub proof fn a_pieces_child_never_pads_twice(
 }
 
 // A bar loses thickness only if the bars use up the window, something reaches it from another edge,
-// or a hinge leaves it no pixels.
+// or a hinge or a length of 0 leaves it no pixels.
 pub proof fn no_bar_is_squeezed_for_nothing(
   window: Window,
   pieces: [Piece],
@@ -54,10 +54,34 @@ pub proof fn no_bar_is_squeezed_for_nothing(
 
   require can_be_arranged(pieces), at < layout.bars.size
 
-  claim if bar.is_squeezed() and not layout.content.frame.is_empty() {
+  claim if bar.is_squeezed() and not layout.content.frame.is_empty() and bar.piece.length != 0 {
     bar.is_reached_from_another_edge(window.obstructions()) or bar.is_lost_under_a_hinge(window)
   } by {
     stacking.a_squeeze_has_a_cause(layout.bars, window, at)
+  }
+}
+
+pub proof fn only_what_touches_a_frame_deepens_it(
+  window: Window,
+  pieces: [Piece],
+  minimum: Minimum,
+  at: Size,
+) {
+  spec layout = arrange(window, pieces, minimum)
+
+  require can_be_arranged(pieces), at < layout.placed().size
+
+  claim layout.placed()[at].grows_only_for_what_it_touches(window.obstructions())
+
+  if at < layout.bars.size {
+    stacking.a_depth_has_a_cause(layout.bars, window.frame(), window, at)
+  } else {
+    stacking.a_depth_has_a_cause(
+      layout.overlays,
+      layout.content.frame,
+      window,
+      at - layout.bars.size,
+    )
   }
 }
 
@@ -128,16 +152,23 @@ pub proof fn a_bar_keeps_its_form_while_it_can(
   the_layout_passed_it_over(window, pieces, minimum, at, other)
 }
 
-// `arrange` claims that the first bar in the list is the highest.
+// `arrange` claims that the first bar in the list is the highest. If that one has a length and
+// stops short of the corner, no other bar gets it.
 pub proof fn the_highest_bar_on_its_edges_owns_a_corner(layout: Layout, corner: Corner) {
   spec highest = layout.bars.find_where(bar => bar.takes_from(corner.across(), corner.down()))
 
-  claim if highest is some(at) {
-    layout.corner_owner(corner) is some(name) and name == layout.bars[at].piece.name
+  claim if highest is some(at)
+      and not room_left(layout.window.frame(), layout.bars[..at]).is_empty() {
+    bar = layout.bars[at]
+    if bar.piece.length is none or layout.is_in_corner(bar.area.frame, corner) {
+      layout.corner_owner(corner) is some(name) and name == bar.piece.name
+    } else {
+      layout.corner_owner(corner) is none
+    }
   }
 
-  if highest is some(at) {
-    stacking.the_first_reaches_the_corner(
+  if highest is some(at) and not room_left(layout.window.frame(), layout.bars[..at]).is_empty() {
+    stacking.only_the_first_reaches_the_corner(
       layout.bars,
       layout.window.frame(),
       at,
@@ -147,11 +178,12 @@ pub proof fn the_highest_bar_on_its_edges_owns_a_corner(layout: Layout, corner: 
   }
 }
 
+// That's apart from the room at the ends of a bar that has a length.
 pub proof fn bars_and_content_fill_the_window(layout: Layout, x: Length, y: Length) {
   require x < layout.window.width, y < layout.window.height
 
   claim layout.content.frame.has_pixel(x, y)
-    or any bar in layout.bars { bar.area.frame.has_pixel(x, y) }
+    or any bar in layout.bars { bar.area.frame.has_pixel(x, y) or bar.keeps_empty(x, y) }
 
   stacking.no_pixel_is_left_out(layout.bars, layout.window.frame(), x, y)
 }

@@ -2,7 +2,7 @@
 
 must only panic explicitly
 
-import ./clearing { clear_part, is_clear, is_tight }
+import ./clearing { clear_part, is_clear, is_tight, pads_only_for_overlaps }
 import ./geometry { Edge, Insets, Rect }
 import ./window { Kind, Obstruction }
 
@@ -46,6 +46,7 @@ pub fn Area.new(frame: Rect, obstructions: [Obstruction], ignored: Ignored) -> A
   claim result.frame == frame and result.clear == clear_part(frame, avoided)
   claim result.uncleared == obstructions.filter(obstruction => ignored.has(obstruction))
   claim result.clears(obstructions, ignored)
+  claim pads_only_for_overlaps(result.clear, frame, obstructions)
 
   Area {
     frame,
@@ -75,6 +76,7 @@ pub fn Area.nest(self, frame: Rect, ignored: Ignored = Ignored {}) -> Area {
 
   claim result.frame == frame and is_clear(result.clear, avoided)
   claim result.clears(@uncleared, ignored)
+  claim pads_only_for_overlaps(result.clear, frame, @uncleared)
   claim if is_clear(frame, avoided) { result.clear == frame }
   claim result.clear.is_empty() or every edge: Edge { is_tight(result.clear, edge, frame, avoided) }
   claim result.uncleared == @uncleared.filter(obstruction => ignored.has(obstruction))

@@ -21,6 +21,21 @@ pub spec fn is_tight(clear: Rect, edge: Edge, box: Rect, obstructions: [Obstruct
     or any obstruction in obstructions { clear.is_against(obstruction.rect, edge) }
 }
 
+// Each side that has moved in is against an obstruction that overlaps the box. If nothing is left,
+// such obstructions cover all of the box.
+pub spec fn pads_only_for_overlaps(clear: Rect, box: Rect, obstructions: [Obstruction]) -> Bool {
+  opaque
+
+  if clear.is_empty() {
+    every room: Rect { not is_free(room, box, obstructions) }
+  } else {
+    every edge: Edge {
+      clear.side(edge) == box.side(edge)
+        or any one in obstructions { box.overlaps(one.rect) and clear.is_against(one.rect, edge) }
+    }
+  }
+}
+
 // Whether clearing it from its own edge would leave nothing of the box.
 pub spec fn runs_through(obstruction: Obstruction, box: Rect) -> Bool {
   box.overlaps(obstruction.rect)

@@ -161,6 +161,13 @@ pub spec fn Rect.end(self, edge: Edge) -> Int {
 
 pub spec fn Rect.length(self, edge: Edge) -> Int { @end(edge) - @start(edge) }
 
+// Whether it has the pixel of `outer` where two of its edges meet.
+pub spec fn Rect.is_in_corner_of(self, outer: Rect, edge: Edge, other_edge: Edge) -> Bool {
+  not @is_empty()
+    and @side(edge) == outer.side(edge)
+    and @side(other_edge) == outer.side(other_edge)
+}
+
 // Whether all of it is farther from `edge` than all of `other`.
 pub spec fn Rect.is_past(self, other: Rect, edge: Edge) -> Bool {
   other.far_side(edge) <= @side(edge)

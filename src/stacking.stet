@@ -160,6 +160,12 @@ pub spec fn are_stacked(placed: [Placed], room: Rect) -> Bool {
   every at, one in placed { one.lies_along_its_edge(room_left(room, placed[..at])) }
 }
 
+pub spec fn are_centered(placed: [Placed], room: Rect, window: Rect) -> Bool {
+  opaque
+
+  every at, one in placed { one.is_centered(room_left(room, placed[..at]), window) }
+}
+
 pub spec fn are_just_deep_enough(
   placed: [Placed],
   room: Rect,
@@ -202,6 +208,19 @@ pub spec fn Placed.lies_along_its_edge(self, room: Rect) -> Bool {
       }
 }
 
+// The gap after it is as large as the gap before it, or a pixel larger. It's off center only if
+// it's against the end of the room that keeps it from moving back.
+pub spec fn Placed.is_centered(self, room: Rect, window: Rect) -> Bool {
+  opaque
+
+  frame = @area.frame
+  edge = @piece.edge
+  before = frame.start(edge) - window.start(edge)
+  after = window.end(edge) - frame.end(edge)
+  (before <= after or frame.start(edge) == room.start(edge))
+    and (after <= before + 1 or frame.end(edge) == room.end(edge))
+}
+
 // Its frame ends one thickness past the room's side and all that pushes it in, or sooner if the
 // room ends there.
 pub spec fn Placed.is_just_deep_enough(self, room: Rect, obstructions: [Obstruction]) -> Bool {
@@ -233,7 +252,24 @@ pub spec fn Piece.is_pushed_in_by(self, obstruction: Obstruction, room: Rect) ->
 }
 
 pub spec fn Placed.takes_from(self, edge: Edge, other_edge: Edge) -> Bool {
-  not @area.frame.is_empty() and (@piece.edge == edge or @piece.edge == other_edge)
+  @area.frame.depth(@piece.edge) > 0 and (@piece.edge == edge or @piece.edge == other_edge)
+}
+
+// Whether it has a length, and the pixel is in the rows or columns that it takes from its edge.
+pub spec fn Placed.keeps_empty(self, x: Int, y: Int) -> Bool {
+  @piece.length is not none and match @piece.edge {
+    :top | :bottom => @area.frame.top <= y < @area.frame.bottom
+    :left | :right => @area.frame.left <= x < @area.frame.right
+  }
+}
+
+// Its frame is no deeper than its thickness, or ends within that of something that it touches.
+pub spec fn Placed.grows_only_for_what_it_touches(self, obstructions: [Obstruction]) -> Bool {
+  frame = @area.frame
+  edge = @piece.edge
+  frame.depth(edge) <= @piece.thickness or any one in obstructions {
+    frame.overlaps(one.rect) and frame.far_side(edge) <= one.rect.far_side(edge) + @piece.thickness
+  }
 }
 
 pub spec fn Placed.is_reached_from_another_edge(self, obstructions: [Obstruction]) -> Bool {
@@ -257,6 +293,8 @@ pub fn stack(
   obstructions: [Obstruction],
   deepening: [Obstruction],
 ) -> Stack {
+  proved require window.contains(room)
+
   claim result.placed.map(one => choice_of(one)) == choices
   claim room.contains(result.rest) and are_apart(result.placed)
   claim every one in result.placed {
@@ -266,12 +304,13 @@ pub fn stack(
   claim every one in result.placed { one.avoids(obstructions) }
   claim every one in result.placed { one.area.clears(obstructions, one.piece.ignores) }
   claim are_stacked(result.placed, room) and are_just_deep_enough(result.placed, room, deepening)
-  claim are_outermost_first(result.placed)
+  claim are_outermost_first(result.placed) and are_centered(result.placed, room, window)
   claim result.rest == room_left(room, result.placed)
 
   var placed = List<Placed>(), rest = room
   for choice in choices {
     invariant are_stacked(placed, room) and are_just_deep_enough(placed, room, deepening)
+    invariant are_centered(placed, room, window)
     invariant every one in placed { rest.is_past(one.area.frame, one.piece.edge) }
     invariant rest == room_left(room, placed)
 
@@ -281,7 +320,7 @@ pub fn stack(
     depth = obstructed_depth(stretch, piece, deepening) + piece.thickness
     frame = stretch.split(piece.edge, depth).strip
     next = Placed { piece, area: Area(frame, obstructions, piece.ignores), form }
-    proof one_more_is_stacked(placed, next, room, deepening)
+    proof one_more_is_stacked(placed, next, room, window, deepening)
     placed.push(next)
 
     // A short piece takes its depth from the whole edge, so the room at its ends stays empty.

@@ -6,14 +6,16 @@ proof fn one_more_is_stacked(
   placed: [Placed],
   next: Placed,
   room: Rect,
+  window: Rect,
   obstructions: [Obstruction],
 ) {
   spec left = room_left(room, placed)
 
   require are_stacked(placed, room) and are_just_deep_enough(placed, room, obstructions)
   require next.lies_along_its_edge(left), next.is_just_deep_enough(left, obstructions)
+  require are_centered(placed, room, window), next.is_centered(left, window)
 
-  claim are_stacked(placed + [next], room)
+  claim are_stacked(placed + [next], room) and are_centered(placed + [next], room, window)
   claim are_just_deep_enough(placed + [next], room, obstructions)
 }
 
@@ -21,23 +23,34 @@ pub proof fn no_pixel_is_left_out(placed: [Placed], room: Rect, x: Coordinate, y
   require are_stacked(placed, room), room.has_pixel(x, y)
 
   claim room_left(room, placed).has_pixel(x, y)
-    or any one in placed { one.area.frame.has_pixel(x, y) }
+    or any one in placed { one.area.frame.has_pixel(x, y) or one.keeps_empty(x, y) }
 
   if not placed.is_empty() { no_pixel_is_left_out(placed[..placed.size - 1], room, x, y) }
 }
 
-// A side of the room stays where it is until a piece takes some pixels from it.
+// A side of the room stays where it is until a piece takes some depth from it.
 proof fn an_unused_side_stays(placed: [Placed], room: Rect, edge: Edge) {
   require are_stacked(placed, room), not room_left(room, placed).is_empty()
-  require every one in placed { one.piece.edge != edge or one.area.frame.is_empty() }
+  require every one in placed { one.piece.edge != edge or one.area.frame.depth(edge) == 0 }
 
   claim room_left(room, placed).side(edge) == room.side(edge)
 
   if not placed.is_empty() { an_unused_side_stays(placed[..placed.size - 1], room, edge) }
 }
 
-// The first piece to take some pixels from either of two edges reaches the corner where they meet.
-pub proof fn the_first_reaches_the_corner(
+proof fn the_room_is_past_them_all(placed: [Placed], room: Rect) {
+  require are_stacked(placed, room)
+
+  claim every one in placed {
+    room_left(room, placed).is_past(one.area.frame, one.piece.edge)
+  }
+
+  if not placed.is_empty() { the_room_is_past_them_all(placed[..placed.size - 1], room) }
+}
+
+// The first piece to take some room from either of two edges reaches the corner where they meet,
+// unless it has a length. Either way, no other piece does.
+pub proof fn only_the_first_reaches_the_corner(
   placed: [Placed],
   room: Rect,
   at: Size,
@@ -46,16 +59,32 @@ pub proof fn the_first_reaches_the_corner(
 ) {
   spec frame = placed[at].area.frame
 
-  require at < placed.size, are_stacked(placed, room)
+  require at < placed.size, are_stacked(placed, room), are_outermost_first(placed)
+  require not room_left(room, placed[..at]).is_empty()
   require across is :top | :bottom, down is :left | :right
   require placed[at].takes_from(across, down)
   require every i in 0..at { not placed[i].takes_from(across, down) }
 
-  claim frame.side(across) == room.side(across) and frame.side(down) == room.side(down)
+  claim placed[at].piece.length is not none or frame.is_in_corner_of(room, across, down)
+  claim every i, other in placed {
+    i == at or not other.area.frame.is_in_corner_of(room, across, down)
+  }
 
   // Neither side had moved when this piece was cut.
   an_unused_side_stays(placed[..at], room, across)
   an_unused_side_stays(placed[..at], room, down)
+  the_room_is_past_them_all(placed[..at], room)
+}
+
+pub proof fn a_depth_has_a_cause(placed: [Placed], room: Rect, window: Window, at: Size) {
+  spec obstructions = window.obstructions()
+
+  require at < placed.size, window.frame().contains(room), are_stacked(placed, room)
+  require are_just_deep_enough(placed, room, obstructions.filter(one => not is_hinge(one, window)))
+
+  claim placed[at].grows_only_for_what_it_touches(obstructions)
+
+  the_room_only_shrinks(placed[..at], room, 0)
 }
 
 pub proof fn a_squeeze_has_a_cause(placed: [Placed], window: Window, at: Size) {
@@ -67,7 +96,7 @@ pub proof fn a_squeeze_has_a_cause(placed: [Placed], window: Window, at: Size) {
     are_stacked(placed, room),
     are_just_deep_enough(placed, room, obstructions.filter(one => not is_hinge(one, window)))
   require placed[at].area.clears(obstructions, placed[at].piece.ignores)
-  require not room_left(room, placed).is_empty()
+  require not room_left(room, placed).is_empty(), placed[at].piece.length != 0
 
   claim placed[at].has_its_thickness()
     or placed[at].is_reached_from_another_edge(obstructions)
@@ -97,7 +126,7 @@ proof fn a_whole_frame_holds_the_thickness(one: Placed, room: Rect, window: Wind
   require one.lies_along_its_edge(room), one.is_just_deep_enough(room, deepening)
   require one.area.clears(obstructions, one.piece.ignores)
   require window.frame().contains(room)
-  require not room.is_empty(), frame.far_side(edge) < room.far_side(edge)
+  require not room.is_empty(), one.piece.length != 0, frame.far_side(edge) < room.far_side(edge)
 
   claim one.has_its_thickness()
     or one.is_reached_from_another_edge(obstructions)
