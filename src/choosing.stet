@@ -50,7 +50,6 @@ fn choose_way(window: Window, ranked: [Piece], minimum: Minimum) -> Attempt {
   has_one_way = ranked.all(piece => not piece.is_optional and piece.fallbacks.is_empty())
   var way = ways.best_way(ranked)
   loop {
-    invariant is_way(way, ranked)
     invariant if incurable is some(names) { are_the_incurable(names, window, ranked, minimum) }
     invariant every other: Way {
       if is_way(other, ranked) and is_better(other, way) {

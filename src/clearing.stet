@@ -242,6 +242,7 @@ fn largest(parts: [Rect]) -> Rect? {
   claim every room: Rect {
     if is_within(room, parts) { result is some(found) and found.pixels() >= room.pixels() }
   } by {
+    // The room is no larger than the part that it's in, and no part is larger than the result.
     prove every part in parts {
       if part.contains(room) { room.pixels() <= part.pixels() }
     } by {
@@ -257,7 +258,11 @@ fn give_back(padded: Rect, box: Rect, obstructions: [Obstruction]) -> Rect {
   proved require is_free(padded, box, obstructions)
 
   claim is_free(result, box, obstructions) and result.contains(padded)
-  claim result.pixels() >= padded.pixels() by { a_part_is_no_larger(padded, result) }
+  claim result.pixels() >= padded.pixels() by {
+    // Widening only adds pixels.
+    a_part_is_no_larger(padded, result)
+  }
+
   claim every edge: Edge { is_tight(result, edge, box, obstructions) }
 
   var clear = widen(padded, :left, box, obstructions)

@@ -122,6 +122,7 @@ pub fn next_way(way: [Size?], ranked: [Piece]) -> Way? {
   }
 
   for at, piece in reverse ranked {
+    // None of the lower pieces can give way any further.
     invariant every lower in at..ranked.size {
       if way[lower] is some(form) {
         form == ranked[lower].fallbacks.size and not ranked[lower].is_optional
