@@ -37,7 +37,7 @@ fn main() {
 ```
 
 ## How to use it
-Lengths are whole pixels, from 0 to 2^31 - 1. Every `Rect(left, top, right, bottom)` is measured from the window's top left corner.
+Sizes are whole pixels, from 0 to 2^31 - 1. Every `Rect(left, top, right, bottom)` is measured from the window's top left corner.
 
 **Describe the `Window`.** It may have `notches`, a `keyboard_height` and `corner_radii`, such as `Radii(47)` or `Radii { top_left: 10 }`. A `Notch` is anything fixed that reaches in from an edge. It runs along the whole edge unless you give it a `span: Span { start: 115, end: 275 }`. A notch that's at least as deep as the window is a *hinge*. Frames run across it, and contents stay beside it.
 
@@ -47,14 +47,22 @@ Lengths are whole pixels, from 0 to 2^31 - 1. Every `Rect(left, top, right, bott
 |-|-|
 | `name` | `arrange` fails with `DuplicateName` if two pieces share one. |
 | `edge` | `:top`, `:bottom`, `:left` or `:right`. |
-| `thickness` | What its contents need. Its frame is deeper by whatever obstructs its edge, except a hinge, so a bottom bar rides on the keyboard. |
+| `thickness` | What its contents need. Its frame is deeper by whatever obstructs its stretch of the edge, except a hinge, so a bottom bar rides on the keyboard. |
+| `length` | How long its frame is along its edge. The default is none, and it then runs along all that's left of the edge. |
 | `priority` | A higher one is nearer the edge, wins corners and is hidden later. In a tie, the piece that's declared first is higher. The default is 0. |
 | `mode` | `:reserves`, the default, makes a *bar*, which takes room from the content. `:floats` makes an *overlay*, which stacks above the content, inside the bars. |
 | `is_optional` | Whether it may be hidden. The default is false. |
 | `ignores` | What it may lie under. Tabs that stay behind the keyboard have `Ignored { kinds: [:keyboard] }`. The other kinds are `:notch`, `:rounded_corner`, `:bar` and `:overlay`. |
 | `fallbacks` | Its other forms, in order of preference. The default is none. |
 
-**Give a piece other forms.** A `Fallback` may change the `edge`, `thickness`, `mode` and `ignores`. Whatever it leaves out is as in the declaration, and not as in the fallback before it. The declaration is form 0, and the fallbacks count from 1. A required piece may fall back too.
+**Give a piece a length** to make a snackbar, a dock or a short rail, as in `Piece { name: "dock", edge: :bottom, thickness: 60, length: 500 }`.
+
+- It's centered on the window, so it doesn't jump when a side bar opens. A spare pixel goes to the right of it, or below it.
+- If other pieces have taken part of that stretch, it moves off center by as little as it can. If less than its length is left of the edge, it takes all that's left, and isn't squeezed for that.
+- It stacks like any other piece. Lower pieces of its mode start past its whole depth, and so does the content if it's a bar. The room at its ends stays empty, so a bar that stops short of a corner leaves it with no owner.
+- Its padding, whether it's squeezed and what other boxes pad for all go by the shorter frame. A length of 0 gives a frame with no pixels, which is squeezed unless its thickness is 0.
+
+**Give a piece other forms.** A `Fallback` may change the `edge`, `thickness`, `length`, `mode` and `ignores`. Write `length: :pixels(191)` to give another length, or `length: :whole_edge` to take it away. Whatever it leaves out is as in the declaration, even a length on another edge, and not as in the fallback before it. The declaration is form 0, and the fallbacks count from 1. A required piece may fall back too.
 
 ```stet
 nav = Piece {
@@ -97,15 +105,16 @@ These hold for every window and list of pieces, and for each piece in the form t
 
 **Placing**
 - `arrange` fails exactly when two pieces share a name, or their numbers of forms multiply to more than 1,024. If they share a name, its failure gives such a name.
-- Bars stay in the window, and never overlap one another or the content. With the content, they fill it. Overlays stay in the content's frame, and never overlap one another.
-- Each piece lies against its own edge, along all that the higher pieces of its mode left of it. Its frame is as deep as its thickness plus what obstructs that edge and is neither ignored nor a hinge, or else ends where the room does.
+- Bars stay in the window, and never overlap one another or the content. With the content, they fill it, apart from the room at the ends of bars that have a length. Overlays stay in the content's frame, and never overlap one another.
+- Each piece lies against its own edge, along all that the higher pieces of its mode left of it, or for just its length if that's less. It's as near the window's center as that room allows, and a spare pixel goes to its right or below it. The room that it leaves starts past its whole depth.
+- A frame is as deep as its thickness plus what obstructs its stretch of that edge and is neither ignored nor a hinge, or else ends where the room does. An obstruction that doesn't touch it never makes it deeper.
 - Among bars, and among overlays, the higher piece is listed first and is outermost. In a tie, that's the one that was declared first.
-- A corner goes to the highest bar that takes any pixels from either of its edges. `corner_owner` names the bar that covers the corner, and is none only if no bar does. `find` returns the piece with that name whenever it's placed.
+- A corner goes to the highest bar that takes any room from either of its edges. If that bar has a length and stops short of the corner, no bar gets it. `corner_owner` names the bar that covers the corner, and is none only if no bar does. `find` returns the piece with that name whenever it's placed.
 
 **Falling back and hiding**
 - A piece is squeezed exactly when its `clear` doesn't hold its thickness. A layout is cramped exactly when a bar is squeezed, or the content's `clear` is empty, or is narrower or shorter than the minimum.
 - If the content has no pixels, the layout is cramped, and no optional piece is shown.
-- A bar is squeezed only if the bars use up the window, an obstruction that it doesn't ignore reaches it from another edge, or it lies across a hinge that it doesn't ignore and its `clear` is empty.
+- A bar is squeezed only if its length is 0, the bars use up the window, an obstruction that it doesn't ignore reaches it from another edge, or it lies across a hinge that it doesn't ignore and its `clear` is empty.
 - Each piece is either placed, as declared in the form whose number it has, or named as hidden. Only optional ones are hidden. None is hidden while a lower optional piece is shown, and `hidden` names the lowest first.
 - If any way fits, the layout isn't cramped.
 - Its bars, its hidden pieces and the content's `clear` are those of the way that the three rules above choose. So an overlay that falls back for being squeezed never becomes a bar, moves one or causes hiding.
@@ -118,7 +127,8 @@ These hold for every window and list of pieces, and for each piece in the form t
 - A box from `layout.nest` clears those and all the placed pieces, and one from `area.nest` clears what its parent left to it, apart from what each ignores. Each leaves its children just what it ignored, so nothing that was cleared is padded for again.
 
 **How it pads.** An obstruction *runs through* a box if clearing it from its own edge would leave nothing of the box, as a notch does with a status bar that's no taller than it.
-- A box that nothing reaches has no padding. Unless `clear` is empty, no side's padding could be a pixel less.
+- A box that nothing reaches has no padding. Each padded side ends at something that overlaps the box, unless such things cover all of it, so it's never padded for a piece that it's only beside.
+- Unless `clear` is empty, no side's padding could be a pixel less.
 - If clearing each obstruction from its own edge leaves any room, `clear` has all of that room. A side is then padded only if something reaches the box from that edge, and by no more than it reaches.
 - However many obstructions run through the box, `clear` is at least as large as any rectangle beside those which clears the others from their own edges. If there's no such rectangle, it's as large as any that's free.
 - `clear` is empty only if every pixel of the box is under something that it pads for.
@@ -126,10 +136,11 @@ These hold for every window and list of pieces, and for each piece in the form t
 Nothing overflows.
 
 ## What's checked at run time
-A length that's out of range, or a rectangle or span that ends before it starts, is checked where you make it, and panics.
+A size that's out of range, or a rectangle or span that ends before it starts, is checked where you make it, and panics.
 
 ## What's only tested
 - Which of its floating forms an overlay ends up in. It's compared with a slow model that lists every way.
 - Which rectangle `clear` is where the rules above leave a choice: when two places tie, when giving back needless padding makes another one the roomiest, and when only some of it can be given back. It's compared with a slow model on pixels.
+- That a piece which a box doesn't overlap has no say in that choice either.
 - That the order of the notches, or of any obstructions, never matters.
-- That a roomy window squeezes no overlay, and no bar that's reached from another edge, as by a rounded corner.
+- That a roomy window squeezes no overlay, and no bar that's reached from another edge, as by a rounded corner, unless its length is 0.
