@@ -106,20 +106,22 @@ These hold for every window and list of pieces, and for each piece in the form t
 **Placing**
 - `arrange` fails exactly when two pieces share a name, or their numbers of forms multiply to more than 1,024. If they share a name, its failure gives such a name.
 - Bars stay in the window, and never overlap one another or the content. With the content, they fill it, apart from the room at the ends of bars that have a length. Overlays stay in the content's frame, and never overlap one another.
-- Each piece lies against its own edge, along all that the higher pieces of its mode left of it, or for just its length if that's less. It's as near the window's center as that room allows, and a spare pixel goes to its right or below it. The room that it leaves starts past its whole depth.
-- A frame is as deep as its thickness plus what obstructs its stretch of that edge and is neither ignored nor a hinge, or else ends where the room does. An obstruction that doesn't touch it never makes it deeper.
+- A bar's *room* is what the higher bars leave, and an overlay's is what all the bars and the higher overlays leave. Even a short piece takes its depth from a whole side of the room.
+- Each piece lies along its own edge of its room, from end to end, or for just its length if that's less. It's as near the window's center as the room allows, and a spare pixel goes to its right or below it.
+- A frame is as deep as its thickness plus what obstructs its stretch of the edge, unless the room ends first. It's never deeper for a hinge, for what it ignores or for what doesn't touch it.
 - Among bars, and among overlays, the higher piece is listed first and is outermost. In a tie, that's the one that was declared first.
 - A corner goes to the highest bar that takes any room from either of its edges. If that bar has a length and stops short of the corner, no bar gets it. `corner_owner` names the bar that covers the corner, and is none only if no bar does. `find` returns the piece with that name whenever it's placed.
 
-**Falling back and hiding**
-- A piece is squeezed exactly when its `clear` doesn't hold its thickness. A layout is cramped exactly when a bar is squeezed, or the content's `clear` is empty, or is narrower or shorter than the minimum.
+**Falling back and hiding.** A way *fits* if it isn't cramped. That's judged by each `clear`, which is chosen without looking at the minimum or a thickness. So on a folding screen, a piece can be hidden, or the layout cramped, though the other half would have met the minimum.
+- A piece is squeezed exactly when its `clear` doesn't hold its thickness. One pixel of length is enough, whatever length it asked for.
+- A layout is cramped exactly when a bar is squeezed, or the content's `clear` is empty, or is narrower or shorter than the minimum.
 - If the content has no pixels, the layout is cramped, and no optional piece is shown.
 - A bar is squeezed only if its length is 0, the bars use up the window, an obstruction that it doesn't ignore reaches it from another edge, or it lies across a hinge that it doesn't ignore and its `clear` is empty.
 - Each piece is either placed, as declared in the form whose number it has, or named as hidden. Only optional ones are hidden. None is hidden while a lower optional piece is shown, and `hidden` names the lowest first.
 - If any way fits, the layout isn't cramped.
 - Its bars, its hidden pieces and the content's `clear` are those of the way that the three rules above choose. So an overlay that falls back for being squeezed never becomes a bar, moves one or causes hiding.
-- A piece that's declared as a bar leaves that form only if the layout would be cramped with it, beside the forms that higher pieces took and whatever the lower ones did. The exception is a piece that's hidden because a higher one is.
-- The highest hidden piece would have cramped the layout in each of its forms, in the same sense. The content would then be too small, or a bar would be squeezed that hiding or a fallback can cure.
+- A piece that's declared as a bar leaves that form only if every way that keeps it is cramped, given the forms that higher pieces took. The exception is a piece that's hidden because a higher one is.
+- Every way that shows the highest hidden piece is cramped, given the forms that higher pieces took. Either the content is too small, or a bar is squeezed that hiding or a fallback can cure. Hiding may still not help, since a cure counts even if it would leave the content too small.
 
 **What a box pads for**
 - `window.obstructions()` covers exactly the declared notches, the keyboard and an L in each rounded corner, each with its own kind and edge. The L covers every pixel that the arc cuts into. The hinges are exactly the notches that are at least as deep as the window.
@@ -130,17 +132,17 @@ These hold for every window and list of pieces, and for each piece in the form t
 - A box that nothing reaches has no padding. Each padded side ends at something that overlaps the box, unless such things cover all of it, so it's never padded for a piece that it's only beside.
 - Unless `clear` is empty, no side's padding could be a pixel less.
 - If clearing each obstruction from its own edge leaves any room, `clear` has all of that room. A side is then padded only if something reaches the box from that edge, and by no more than it reaches.
-- However many obstructions run through the box, `clear` is at least as large as any rectangle beside those which clears the others from their own edges. If there's no such rectangle, it's as large as any that's free.
+- Take any rectangle in the box that's beside the obstructions that run through it, and clears the others from their own edges. `clear` has at least as many pixels. If there's no such rectangle, it has as many as the largest free one.
 - `clear` is empty only if every pixel of the box is under something that it pads for.
 
 Nothing overflows.
 
 ## What's checked at run time
-A size that's out of range, or a rectangle or span that ends before it starts, is checked where you make it, and panics.
+A size that's out of range, or a rectangle or span that ends before it starts, is checked where you make it, and panics. So does asking `in_form` for a form that the piece doesn't have.
 
 ## What's only tested
 - Which of its floating forms an overlay ends up in. It's compared with a slow model that lists every way.
 - Which rectangle `clear` is where the rules above leave a choice: when two places tie, when giving back needless padding makes another one the roomiest, and when only some of it can be given back. It's compared with a slow model on pixels.
 - That a piece which a box doesn't overlap has no say in that choice either.
 - That the order of the notches, or of any obstructions, never matters.
-- That a roomy window squeezes no overlay, and no bar that's reached from another edge, as by a rounded corner, unless its length is 0.
+- That a roomy window with small obstructions squeezes no overlay, and no bar that's reached from another edge, as by a rounded corner. However large the window is, a short piece can be squeezed by lying all under a hinge or the keyboard, or by a length of 0.
