@@ -20,3 +20,34 @@ Each of these follows the rules as they're written, but could hurt a user. The w
 6. **An optional bar of length 0 hides all lower optional pieces, in any window.** In 1200 by 800, an empty dock (bottom, 60, length 0) is hidden, and so is a lower banner (top, 30). A required one makes the layout cramped, and takes 60 rows from the content.
 7. **One pixel of overlap can cost a box nearly all its room.** In 1200 by 800 with a snackbar (bottom, 48, length 400), a child at (799, 751, 1200, 800) gets the `clear` (799, 751, 1200, 752). All but its first column is free. The ticket's case 2 asks for padding from that side.
 8. **Two gaps that the owner has already accepted are still there.** In 390 by 844 with a keyboard of 300, a menu at (0, 440, 390, 700) that's nested in a field above the keyboard isn't padded for it. A sheet at (0, 600, 390, 900) gets the `clear` (0, 844, 390, 900), which is off the screen.
+
+## 2027-01-08, a second review, at 67abc85
+**One bug found.** "The folding window" is as above.
+
+### Bug: a camera on one half of a folding screen counts against the other half
+**Input.** The folding window has `corner_radii: Radii(30)`, a camera on its right half (top, 40 deep over 740..780) and the optional bar "tabs" (bottom, 50). The minimum is a height of 520.
+
+**Right answer.** Nothing is hidden, and the content's `clear` is (9, 9, 490, 541), which is 532 tall. That's the answer without the camera, or with one that's 29 deep. NOTES.md says that "a camera on one half of a folding screen doesn't count against the other", and rule 6 says that nothing is hidden while there's room.
+
+**What it did.** "tabs" is hidden. If it's required, the layout is cramped, and the content's `clear` is (0, 30, 490, 541). That's in the left half, which has no camera, but it's only 511 tall, and has fewer pixels.
+
+It can also choose the wrong half. With the hinge over 485..505 and no minimum, the content gets (505, 40, 1000, 541), under the camera, which is 247,995 pixels. The left half by itself gives (9, 9, 485, 541), which is 253,232.
+
+This isn't the first review's case 1, since the place that's missed is also the larger one. NOTES.md's line on giving back padding fixes an order as well as making this promise, and here the two disagree. Of about 100,000 random scenes with a hinge, 1,033 gave the content less room than one half has by itself, and 28 lost over a quarter of it. All but two had rounded corners.
+
+### What I tried
+The first review's model followed the code, so I compared answers with one another and with the written promises, from a separate project.
+- 200,000 random scenes on real devices' sizes. I mirrored each, repeated and reversed its notches, declared its hinge from the opposite edge, redeclared its pieces in the forms that they took, removed its overlays, and asked for exactly the room that it got. I also tried each squeezed overlay's later forms, nested boxes six deep, and compared the content with each half by itself. Only that last check failed.
+- 48 layouts in a JavaScript build, with sizes up to 2^31 - 1. They match the native build's.
+- A round watch, a floating keyboard, and a folding screen that's held like a laptop.
+- Time. Arranging 1,000 short pieces that fit, or ten among 1,000 notches, takes about 1 ms. Nesting 100,000 rows takes 31 ms.
+
+### For the owner to decide
+These follow the rules as they're written, and aren't in the list above. The worst is first.
+
+1. **A keyboard on the lower screen of a folding device loses the reply bar.** A 600 by 1000 window has a hinge (left, 600 deep over 490..510), a keyboard of 490, "reply" (bottom, 48) and a lower "banner" (top, 30). If they're optional, both are hidden, though the upper screen is empty. A required "reply" gets 28 rows, and the layout is cramped. Should a bar that rides on the keyboard also step over a hinge that it lands on?
+2. **A box that's one pixel too tall for a folding screen is drawn off it.** In the folding window, `layout.nest` gives (0, 100, 1000, 600) the `clear` (0, 100, 490, 600), but gives (0, 100, 1000, 601) the `clear` (0, 600, 1000, 601). Any long list would meet this. It's the accepted rule that what's outside the window is free, but with the same hinge declared from the bottom, the box gets (0, 100, 490, 601).
+3. **Scrolling under the title also ignores the hinge.** In the folding window with a title (top, 40), `layout.nest(window.frame(), Ignored { edges: [:top] })` has no padding, so its contents lie under the hinge. With the hinge declared from the bottom, it gets (0, 0, 490, 600). Should ignoring an edge leave hinges out?
+4. **A floating keyboard is cleared as if it were docked.** Pass `Area(…)` a bottom keyboard at (600, 20, 920, 280), as NOTES.md suggests, and a 1000 by 600 box gets the `clear` (0, 0, 1000, 20). The caller has to work out which edge to declare it from.
+5. **A radius that's too large can leave no content.** 400 by 400 with `Radii(9999)`, as CSS writes a circle, has an empty `clear` and is cramped. `Radii(200)` works. Should radii shrink to fit the window?
+6. **A piece can ignore `:bar`, to no effect.** README.md lists that kind under what a piece "may lie under". A left overlay that ignores it still starts below a top bar, as NOTES.md says. Only a nested box can use it.
