@@ -3,7 +3,7 @@
 must only panic explicitly
 
 // Window systems keep their coordinates in 32 bits.
-const max_length = 0x7fff_ffff
+internal const max_length = 0x7fff_ffff
 
 pub type Length = Int where 0 <= it <= max_length
 pub type Coordinate = Int where -max_length <= it <= max_length

@@ -2,7 +2,7 @@
 
 must only panic explicitly
 
-import ./geometry { Coordinate, Edge, Length, Rect }
+import ./geometry { Coordinate, Edge, Length, Rect, max_length }
 
 // A stretch of an edge, measured from the window's left or top.
 pub data Span { start: Coordinate, end: Coordinate } where start <= end
@@ -58,9 +58,14 @@ spec fn Window.is_obstructed(self, kind: Kind, edge: Edge, x: Coordinate, y: Coo
 spec fn Window.is_under_notch(self, notch: Notch, x: Int, y: Int) -> Bool {
   opaque
 
-  along = if notch.edge is :top | :bottom { x } else { y }
+  (along, across) = if notch.edge is :top | :bottom { (x, y) } else { (y, x) }
   if notch.span is some(span) and not (span.start <= along < span.end) { return false }
-  @has_pixel(x, y) and @distance_from(notch.edge, x, y) < notch.depth
+  if notch.depth >= @frame().depth(notch.edge) {
+    // A hinge goes on as far as any rectangle can.
+    0 <= along < @frame().length(notch.edge) and -max_length <= across < max_length
+  } else {
+    @has_pixel(x, y) and @distance_from(notch.edge, x, y) < notch.depth
+  }
 }
 
 // Whether a pixel is under the arm that lies along `edge`, in the corner of `first` and `second`.

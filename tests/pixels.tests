@@ -149,19 +149,27 @@ fn heeds(ignored: Ignored, kind: Kind, edge: Edge) -> Bool {
 }
 
 fn is_under_notch(window: Window, notch: Notch, x: Int, y: Int) -> Bool {
-  (inward, along) = match notch.edge {
-    :top => (y, x)
-    :bottom => (window.height - 1 - y, x)
-    :left => (x, y)
-    :right => (window.width - 1 - x, y)
+  (inward, along, edge_length) = match notch.edge {
+    :top => (y, x, window.width)
+    :bottom => (window.height - 1 - y, x, window.width)
+    :left => (x, y, window.height)
+    :right => (window.width - 1 - x, y, window.height)
   }
 
   if notch.span is some(span) and not (span.start <= along < span.end) { return false }
-  inward < notch.depth
+  0 <= along < edge_length and (is_hinge(notch, window) or inward < notch.depth)
+}
+
+fn is_hinge(notch: Notch, window: Window) -> Bool { notch.depth >= depth_from(notch.edge, window) }
+
+fn is_under_hinge(window: Window, x: Int, y: Int) -> Bool {
+  window.notches.any(notch => is_hinge(notch, window) and is_under_notch(window, notch, x, y))
 }
 
 fn is_obstructed(window: Window, x: Int, y: Int, ignored: Ignored = Ignored {}) -> Bool {
-  // Obstructions are all on the window, and a box is free to scroll off it.
+  if ignored == Ignored {} and is_under_hinge(window, x, y) { return true }
+
+  // The other obstructions are all on the window, and a box is free to scroll off it.
   if not (0 <= x < window.width and 0 <= y < window.height) { return false }
 
   radius = window.corner_radii.top_left
@@ -216,6 +224,15 @@ test "a nested box is clear of all that it or an ancestor heeds" (
   }
 }
 
+test "outside the window, a pixel is obstructed only if it's in line with a hinge" (scene: Scene) {
+  window = scene.window()
+  layout = arrange(window, [])
+  for (x, y) in pixels(Rect(-2, -2, window.width + 2, window.height + 2)) {
+    if window.frame().has_pixel(x, y) { continue }
+    expect layout.nest(Rect(x, y, x + 1, y + 1)).clear.is_empty() == is_under_hinge(window, x, y)
+  }
+}
+
 test "a child that ignores what its parent did has no padding, wherever it is" (
   scene: Scene,
   parent: SmallBox,
@@ -265,7 +282,7 @@ fn the_models_frame(window: Window, room: Rect, piece: Piece) -> (Rect, Rect) {
       .min_by(at => (at - (window_length - at - length)).abs())
     else panic("it fits at the start")
 
-  shallow = window.notches.filter(notch => notch.depth < depth_from(notch.edge, window))
+  shallow = window.notches.filter(notch => not is_hinge(notch, window))
   deepening = Window { ..window, notches: shallow }.obstructions()
     .filter(one => one.edge == edge and heeds(piece.ignores, one.kind, edge))
   var obstructed = 0
@@ -478,7 +495,7 @@ fn rects(layout: Layout) -> List<(Rect, Rect)> {
 
 test "every frame is where it would be with no hinges" (scene: Scene) {
   window = scene.window()
-  shallow = window.notches.filter(notch => notch.depth < depth_from(notch.edge, window))
+  shallow = window.notches.filter(notch => not is_hinge(notch, window))
   layout = arrange(window, all_required(scene.pieces()))
   pieces = (layout.bars + layout.overlays).map(one => one.piece)
   expect rects(layout).map(((frame, _)) => frame)
