@@ -22,7 +22,7 @@
 ## Other rules
 - Hiding is in strict order. A low piece goes before a higher one, even if hiding it doesn't help.
 - One priority settles stacking, corners, falling back and hiding. So a low piece is hidden before a higher one falls back.
-- The part of a box that's outside the window counts as free. So a sheet that's half under the keyboard and half below the window gets a `clear` that's off the screen.
+- The part of a box that's outside the window counts as free, unless it's in line with a hinge. So a sheet that's half under the keyboard and half below the window gets a `clear` that's off the screen.
 - A child that sticks out isn't padded for what an ancestor is clear of, even if that never reached the ancestor. A box that escapes its parent, such as a text field's menu, has to be nested in the layout itself.
 - An overlay never covers a bar or owns a corner, whatever its priority. For a modal drawer over the whole window, arrange it in a layout of its own.
 - An overlay that doesn't fit in any of its later floating forms is squeezed. It never moves a bar or causes hiding.
@@ -34,5 +34,5 @@
 - A box clears an obstruction from the obstruction's own edge, however little that leaves, and takes the roomiest place beside those that run through it. If that leaves nothing, it takes its largest free rectangle. A tie goes to the one that starts farthest left, and then to the upper one.
 - Padding that another side's has made needless is given back: at the left, the right, the top and then the bottom. Places are compared after that, so a camera on one half of a folding screen doesn't count against the other.
 - A rounded corner counts as an L, with an arm on each edge that's as long as the radius and about 0.29 of it thick. Ignoring an edge ignores just that edge's arm.
-- Obstructions end at the window's border, and a box isn't padded for being outside the window. Nest a box that slides in at the frame where it comes to rest.
+- A hinge goes on without end past the two borders that it joins, even in a window that has no depth. Other obstructions end at the window's border, and a box isn't padded for being outside the window. Nest a box that slides in at the frame where it comes to rest.
 - The keyboard is docked, and as wide as the window. For a floating one, pass an `Obstruction` of your own to `Area(…)`.

@@ -39,7 +39,7 @@ fn main() {
 ## How to use it
 Sizes are whole pixels, from 0 to 2^31 - 1. Every `Rect(left, top, right, bottom)` is measured from the window's top left corner.
 
-**Describe the `Window`.** It may have `notches`, a `keyboard_height` and `corner_radii`, such as `Radii(47)` or `Radii { top_left: 10 }`. A `Notch` is anything fixed that reaches in from an edge. It runs along the whole edge unless you give it a `span: Span { start: 115, end: 275 }`. A notch that's at least as deep as the window is a *hinge*. Frames run across it, and contents stay beside it.
+**Describe the `Window`.** It may have `notches`, a `keyboard_height` and `corner_radii`, such as `Radii(47)` or `Radii { top_left: 10 }`. A `Notch` is anything fixed that reaches in from an edge. It runs along the whole edge unless you give it a `span: Span { start: 115, end: 275 }`. A notch that's at least as deep as the window is a *hinge*. Frames run across it, and contents stay beside it. It goes on without end past the two borders that it joins, so a long list stays beside it too. In `window.obstructions()`, its rectangle runs from -(2^31 - 1) to 2^31 - 1, so use `clipped_to(window.frame())` before you paint it.
 
 **Declare each `Piece`.**
 
@@ -98,7 +98,7 @@ After that, highest first, an overlay that's squeezed takes the first of its lat
 | Those 10, and 10 lower optional pieces | 11,264 | 80 ms |
 | Those 10, and 90 lower optional pieces | 93,184 | 2.5 s |
 
-**Draw each `Area`.** Paint its background over `frame`, and keep its contents in `clear`, which is the frame less its `padding()`. `clear` is empty if none of the frame is free. What's outside the window counts as free. `area.nest(frame, ignored)` makes a child, which pads only for what all its ancestors ignored, even if it sticks out of them. For a box that escapes its parent, such as a popover, use `layout.nest(frame, ignored)`, which starts afresh and clears the pieces too. A box that has to search for room among obstructions takes about 40 µs for ten scattered ones, 10 ms for a hundred, and seconds or more for a thousand.
+**Draw each `Area`.** Paint its background over `frame`, and keep its contents in `clear`, which is the frame less its `padding()`. `clear` is empty if none of the frame is free. What's outside the window counts as free, apart from hinges. `area.nest(frame, ignored)` makes a child, which pads only for what all its ancestors ignored, even if it sticks out of them. For a box that escapes its parent, such as a popover, use `layout.nest(frame, ignored)`, which starts afresh and clears the pieces too. A box that has to search for room among obstructions takes about 40 µs for ten scattered ones, 10 ms for a hundred, and seconds or more for a thousand.
 
 ## What's proved
 These hold for every window and list of pieces, and for each piece in the form that it takes. The claims are on the functions and types that they're about, and those that span several calls are in guarantees.stet.

@@ -90,7 +90,7 @@ pub fn arrange(window: Window, pieces: [Piece], minimum: Minimum = Minimum {}) -
   claim if succeeds { result.avoids(window.obstructions()) }
   claim if succeeds { result.clears_each_once(window.obstructions()) }
   claim if succeeds {
-    result.has_exact_depths(window.obstructions().filter(one => not is_hinge(one, window)))
+    result.has_exact_depths(window.obstructions().filter(one => not is_hinge(one)))
   }
 
   claim if succeeds {
@@ -192,7 +192,7 @@ fn lay_out(window: Window, selection: Selection, minimum: Minimum) -> Layout {
   claim result.window == window and result.minimum == minimum and result.hidden == selection.hidden
   claim result.avoids(window.obstructions())
   claim result.clears_each_once(window.obstructions())
-  claim result.has_exact_depths(window.obstructions().filter(one => not is_hinge(one, window)))
+  claim result.has_exact_depths(window.obstructions().filter(one => not is_hinge(one)))
   claim result.bars.map(bar => choice_of(bar))
     == selection.shown.filter(one => one.piece.mode == :reserves)
   claim result.overlays.map(overlay => choice_of(overlay))
@@ -206,7 +206,7 @@ fn lay_out(window: Window, selection: Selection, minimum: Minimum) -> Layout {
   Selection { shown, hidden } = selection
   proof each_reserves_or_floats(shown)
   obstructions = window.obstructions()
-  deepening = obstructions.filter(one => not is_hinge(one, window))
+  deepening = obstructions.filter(one => not is_hinge(one))
   frame = window.frame()
   bars =
     stack(frame, frame, shown.filter(one => one.piece.mode == :reserves), obstructions, deepening)

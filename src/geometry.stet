@@ -60,6 +60,15 @@ internal fn Rect.depth(self, edge: Edge) -> Int {
   }
 }
 
+// The same stretch along `edge`, going on past that edge and the opposite one as far as any
+// rectangle can.
+internal fn Rect.without_end(self, edge: Edge) -> Rect {
+  match edge {
+    :top | :bottom => Rect { ..self, top: -max_length, bottom: max_length }
+    :left | :right => Rect { ..self, left: -max_length, right: max_length }
+  }
+}
+
 // How far `other` reaches into this rectangle, measured from `edge`.
 internal fn Rect.reach_of(self, other: Rect, edge: Edge) -> Size {
   if not @overlaps(other) { return 0 }

@@ -280,7 +280,7 @@ pub spec fn Placed.is_reached_from_another_edge(self, obstructions: [Obstruction
 
 pub spec fn Placed.is_lost_under_a_hinge(self, window: Window) -> Bool {
   @area.clear.is_empty() and any one in window.obstructions() {
-    is_hinge(one, window) and @area.frame.overlaps(one.rect) and not @piece.ignores.has(one)
+    is_hinge(one) and @area.frame.overlaps(one.rect) and not @piece.ignores.has(one)
   }
 }
 

@@ -9,7 +9,7 @@ pub data Span { start: Coordinate, end: Coordinate } where start <= end
 
 // Something fixed that reaches in from an edge, such as a camera, a home indicator or a desktop's
 // window buttons. With no span, it runs along the whole edge. One that's at least as deep as the
-// window is a hinge.
+// window is a hinge, and goes on without end past the two borders that it joins.
 pub data Notch { edge: Edge, depth: Length, span: Span? = none }
 
 pub data Radii {
@@ -116,12 +116,12 @@ pub fn Window.obstructions(self) -> List<Obstruction> {
 
   // The hinges are exactly the notches that were declared at least as deep as the window.
   claim every one in result {
-    is_hinge(one, self) == any notch in @notches {
+    is_hinge(one) == any notch in @notches {
       one == @notch_obstruction(notch) and notch.depth >= @frame().depth(notch.edge)
     }
   }
 
-  claim every one in result { one.starts_at_its_edge(@frame()) }
+  claim every one in result { is_hinge(one) or one.starts_at_its_edge(@frame()) }
 
   var found = @notches.map(notch => @notch_obstruction(notch))
   keyboard = @frame().split(:bottom, @keyboard_height).strip
@@ -134,14 +134,14 @@ pub fn Window.obstructions(self) -> List<Obstruction> {
   found
 }
 
-pub fn is_hinge(obstruction: Obstruction, window: Window) -> Bool {
-  obstruction.kind == :notch
-    and obstruction.rect.depth(obstruction.edge) == window.frame().depth(obstruction.edge)
+// A hinge is known by its rectangle, since another kind or field would break callers' patterns.
+pub fn is_hinge(obstruction: Obstruction) -> Bool {
+  obstruction.kind == :notch and obstruction.rect == obstruction.rect.without_end(obstruction.edge)
 }
 
 fn Window.notch_obstruction(self, notch: Notch) -> Obstruction {
   claim result.kind == :notch and result.edge == notch.edge
-  claim result.starts_at_its_edge(@frame())
+  claim is_hinge(result) or result.starts_at_its_edge(@frame())
   claim every x: Coordinate, y: Coordinate {
     result.rect.has_pixel(x, y) == @is_under_notch(notch, x, y)
   }
@@ -154,7 +154,9 @@ fn Window.notch_obstruction(self, notch: Notch) -> Obstruction {
     }
   }
 
-  Obstruction { kind: :notch, edge: notch.edge, rect: rect.clipped_to(@frame()) }
+  rect = rect.clipped_to(@frame())
+  if notch.depth >= @frame().depth(notch.edge) { rect = rect.without_end(notch.edge) }
+  Obstruction { kind: :notch, edge: notch.edge, rect }
 }
 
 // Covers what a rounded corner cuts off with an L: one arm along each edge, as long as the radius,

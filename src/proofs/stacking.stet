@@ -80,7 +80,7 @@ pub proof fn a_depth_has_a_cause(placed: [Placed], room: Rect, window: Window, a
   spec obstructions = window.obstructions()
 
   require at < placed.size, window.frame().contains(room), are_stacked(placed, room)
-  require are_just_deep_enough(placed, room, obstructions.filter(one => not is_hinge(one, window)))
+  require are_just_deep_enough(placed, room, obstructions.filter(one => not is_hinge(one)))
 
   claim placed[at].grows_only_for_what_it_touches(obstructions)
 
@@ -94,7 +94,7 @@ pub proof fn a_squeeze_has_a_cause(placed: [Placed], window: Window, at: Size) {
 
   require at < placed.size,
     are_stacked(placed, room),
-    are_just_deep_enough(placed, room, obstructions.filter(one => not is_hinge(one, window)))
+    are_just_deep_enough(placed, room, obstructions.filter(one => not is_hinge(one)))
   require placed[at].area.clears(obstructions, placed[at].piece.ignores)
   require not room_left(room, placed).is_empty(), placed[at].piece.length != 0
 
@@ -121,7 +121,7 @@ proof fn a_whole_frame_holds_the_thickness(one: Placed, room: Rect, window: Wind
   spec frame = one.area.frame
   spec edge = one.piece.edge
   spec obstructions = window.obstructions()
-  spec deepening = obstructions.filter(obstruction => not is_hinge(obstruction, window))
+  spec deepening = obstructions.filter(obstruction => not is_hinge(obstruction))
 
   require one.lies_along_its_edge(room), one.is_just_deep_enough(room, deepening)
   require one.area.clears(obstructions, one.piece.ignores)
@@ -142,7 +142,7 @@ proof fn a_whole_frame_holds_the_thickness(one: Placed, room: Rect, window: Wind
     }
 
     // The inner end of the frame is past all that reaches it, apart from hinges.
-    prove every other in avoided { is_hinge(other, window) or not contents.overlaps(other.rect) }
+    prove every other in avoided { is_hinge(other) or not contents.overlaps(other.rect) }
     if one.area.clear.is_empty() {
       prove one.is_lost_under_a_hinge(window) or is_free(contents, frame, avoided)
     } else {
