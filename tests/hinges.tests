@@ -1,6 +1,10 @@
 // Tries folding screens, as a user would.
 
-import edgebars { Edge, Ignored, Insets, Layout, Notch, Piece, Placed, Rect, Span, Window, arrange }
+import edgebars {
+  Edge, Ignored, Insets, Kind, Layout, Length, Minimum, Mode, Notch, Piece, Placed, Radii, Rect,
+  Span, Window, arrange,
+}
+import random
 
 // Every test that uses this runs with the hinge declared from each of the edges that it joins.
 fn folding() -> Window {
@@ -42,4 +46,98 @@ test "a box that ignores notches ignores the hinge" {
 test "a piece that ignores its edge stays beside the hinge" {
   layout = arrange(folding(), [Piece { ..title, ignores: Ignored { edges: [:top] } }])
   expect layout.get("title").area.clear == Rect(0, 0, 490, 40)
+}
+
+// These are drawn from a seed, since a generated scene seldom has room on both sides of a hinge.
+
+const side = 24
+
+fn any_edge(edit rng: random.Rng) -> Edge { Edge.all[rng.below(4)] }
+
+fn any_notch(edit rng: random.Rng, depth: Length, longest: Int) -> Notch {
+  start = rng.below(side)
+  Notch {
+    edge: any_edge(edit rng),
+    depth,
+    span: Span { start, end: start + 1 + rng.below(longest) },
+  }
+}
+
+fn any_folding_window(edit rng: random.Rng) -> Window {
+  var notches = List<Notch>()
+  for _ in 0..=rng.below(3) { notches.push(any_notch(edit rng, side + rng.below(2), 2)) }
+  for _ in 0..rng.below(4) {
+    depth = rng.below(10)
+    notches.push(any_notch(edit rng, depth, 6))
+  }
+
+  Window {
+    width: side,
+    height: side,
+    notches,
+    corner_radii: Radii(rng.below(8)),
+    keyboard_height: max(rng.below(30) - 15, 0),
+  }
+}
+
+fn any_ignored(edit rng: random.Rng) -> Ignored {
+  var ignored = Ignored {}
+  if Kind.all.get(rng.below(15)) is some(kind) { ignored.kinds.push(kind) }
+  if Edge.all.get(rng.below(8)) is some(edge) { ignored.edges.push(edge) }
+  ignored
+}
+
+fn any_pieces(edit rng: random.Rng) -> List<Piece> {
+  var pieces = List<Piece>()
+  for at in 0..rng.below(4) {
+    pieces.push(Piece {
+      name: "{at}",
+      edge: any_edge(edit rng),
+      thickness: rng.below(5),
+      length: Length.of(rng.below(30) - 15),
+      mode: Mode.all[rng.below(2)],
+      is_optional: rng.below(2) == 0,
+      ignores: any_ignored(edit rng),
+    })
+  }
+
+  pieces
+}
+
+fn any_minimum(edit rng: random.Rng) -> Minimum {
+  Minimum { width: rng.below(16), height: rng.below(16) }
+}
+
+// It may stick out of the window on any side.
+fn any_box(edit rng: random.Rng) -> Rect {
+  Rect(rng.below(15) - 3, rng.below(15) - 3, 12 + rng.below(16), 12 + rng.below(16))
+}
+
+table opposite(edge: Edge) -> Edge {
+  :top    => :bottom
+  :bottom => :top
+  :left   => :right
+  :right  => :left
+}
+
+// The clear areas of the pieces, the content, a box and its child, with none for an empty one.
+fn where_to_draw(layout: Layout, box: Rect, ignored: Ignored) -> List<Rect?> {
+  parent = layout.nest(box, ignored)
+  areas = (layout.bars + layout.overlays).map(one => one.area)
+    + [layout.content, parent, parent.nest(box)]
+  areas.map(area => if area.clear.is_empty() { none } else { some(area.clear) })
+}
+
+test "declaring a hinge from the opposite edge never changes where I may draw" (seed: u32) {
+  var rng = random.new(seed)
+  for _ in 0..20 {
+    window = any_folding_window(edit rng)
+    var turned = copy window
+    turned.notches[0].edge = opposite(window.notches[0].edge)
+    (pieces, minimum) = (any_pieces(edit rng), any_minimum(edit rng))
+    (box, ignored) = (any_box(edit rng), any_ignored(edit rng))
+    (first, second) = (arrange(window, pieces, minimum), arrange(turned, pieces, minimum))
+    expect first.hidden == second.hidden and first.is_cramped() == second.is_cramped()
+    expect where_to_draw(first, box, ignored) == where_to_draw(second, box, ignored)
+  }
 }

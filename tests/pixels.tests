@@ -167,7 +167,7 @@ fn is_under_hinge(window: Window, x: Int, y: Int) -> Bool {
 }
 
 fn is_obstructed(window: Window, x: Int, y: Int, ignored: Ignored = Ignored {}) -> Bool {
-  if ignored == Ignored {} and is_under_hinge(window, x, y) { return true }
+  if not ignored.kinds.has(:notch) and is_under_hinge(window, x, y) { return true }
 
   // The other obstructions are all on the window, and a box is free to scroll off it.
   if not (0 <= x < window.width and 0 <= y < window.height) { return false }
@@ -211,7 +211,7 @@ test "a nested box is clear of all that it or an ancestor heeds" (
   window = scene.window()
   layout = scene.layout()
   placed = layout.bars + layout.overlays
-  var area = layout.nest(Rect(-3, -3, 50, 50), Ignored { edges: Edge.all })
+  var area = layout.nest(Rect(-3, -3, 50, 50), Ignored { kinds: Kind.all })
   for depth, box in boxes {
     area = area.nest(box.frame().clipped_to(area.clear), box.ignored())
     for ignored in boxes[..depth + 1].map(ancestor => ancestor.ignored()) {
