@@ -11,13 +11,14 @@
 5. No piece goes missing: each is either placed or named as hidden.
 6. Nothing is hidden while there's room for it beside the forms that higher pieces took, and I'm told if hiding wasn't enough.
 7. If my content has no pixels, the layout is called cramped, and no optional piece is still shown.
-8. A hinge never makes a piece's frame deeper, and nothing that I draw inside padding lies under a hinge that I didn't ignore. For a child, that has the same limit as rule 2.
+8. A hinge never makes a piece's frame deeper, and nothing that I draw inside padding lies under a hinge, unless I ignored notches. For a child, that has the same limit as rule 2.
 9. Pieces are hidden only while the content is too small, or while a bar is squeezed that hiding or a fallback can cure.
 10. If any way fits, my layout isn't cramped. A way gives each piece one of its forms, or hides it as rule 4 allows.
 11. A piece that's declared as a bar leaves that form only if the layout would be cramped with it, whatever the lower pieces did.
 12. All of these rules hold for each piece in the form that it takes.
 13. An obstruction that doesn't touch a piece's frame never makes it deeper.
 14. A box that's beside a short piece, and doesn't overlap it, is never padded for it.
+15. Declaring a hinge from the opposite edge never changes where I may draw.
 
 ## Other rules
 - Hiding is in strict order. A low piece goes before a higher one, even if hiding it doesn't help.

@@ -52,7 +52,7 @@ Sizes are whole pixels, from 0 to 2^31 - 1. Every `Rect(left, top, right, bottom
 | `priority` | A higher one is nearer the edge, wins corners and is hidden later. In a tie, the piece that's declared first is higher. The default is 0. |
 | `mode` | `:reserves`, the default, makes a *bar*, which takes room from the content. `:floats` makes an *overlay*, which stacks above the content, inside the bars. |
 | `is_optional` | Whether it may be hidden. The default is false. |
-| `ignores` | What it may lie under. Tabs that stay behind the keyboard have `Ignored { kinds: [:keyboard] }`. The other kinds are `:notch`, `:rounded_corner`, `:bar` and `:overlay`. |
+| `ignores` | What it may lie under. Tabs that stay behind the keyboard have `Ignored { kinds: [:keyboard] }`. The other kinds are `:notch`, `:rounded_corner`, `:bar` and `:overlay`. It may also name `edges`, but that never ignores a hinge. Only `:notch` does. |
 | `fallbacks` | Its other forms, in order of preference. The default is none. |
 
 **Give a piece a length** to make a snackbar, a dock or a short rail, as in `Piece { name: "dock", edge: :bottom, thickness: 60, length: 500 }`.

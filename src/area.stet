@@ -7,7 +7,7 @@ import ./geometry { Edge, Insets, Rect }
 import ./window { Kind, Obstruction, is_hinge }
 
 // The obstructions that a box runs under, and leaves for its children to clear: those of any of
-// these kinds, and those on any of these edges.
+// these kinds, and those on any of these edges apart from hinges.
 pub data Ignored { kinds: List<Kind> = [], edges: List<Edge> = [] }
 
 pub fn Ignored.has(self, obstruction: Obstruction) -> Bool {
@@ -16,7 +16,7 @@ pub fn Ignored.has(self, obstruction: Obstruction) -> Bool {
 
   claim result == (by_kind or (by_edge and not is_hinge(obstruction)))
 
-  @kinds.has(obstruction.kind) or @edges.has(obstruction.edge)
+  @kinds.has(obstruction.kind) or (@edges.has(obstruction.edge) and not is_hinge(obstruction))
 }
 
 pub type Area {
