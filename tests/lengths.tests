@@ -1,8 +1,8 @@
 // Tries pieces that have a length, as a user would.
 
 import edgebars {
-  Corner, Edge, Fallback, Insets, Layout, Length, Minimum, Mode, Notch, Piece, Placed, Radii, Rect,
-  Span, Window, arrange,
+  Corner, Edge, Fallback, Ignored, Insets, Layout, Length, Minimum, Mode, Notch, Piece, Placed,
+  Radii, Rect, Span, Window, arrange,
 }
 
 const desktop = Window { width: 1200, height: 800 }
@@ -105,11 +105,53 @@ test "a short piece rides on the keyboard" {
   expect area.frame == Rect(16, 496, 374, 844) and area.clear == Rect(16, 496, 374, 544)
 }
 
-test "a short rail doesn't move to avoid the keyboard" {
-  rail = Piece { name: "rail", edge: :left, thickness: 72, length: 200 }
-  (keyboard_height, is_squeezed) = each((521, false), (522, true))
-  placed = arrange(Window { ..typing, keyboard_height }, [rail]).get("rail")
-  expect placed.area.frame == Rect(0, 322, 72, 522) and placed.is_squeezed() == is_squeezed
+const sideways = Window { width: 844, height: 390, keyboard_height: 250 }
+const rail = Piece { name: "rail", edge: :left, thickness: 72, length: 100, is_optional: true }
+const banner = Piece { name: "banner", edge: :top, thickness: 30, is_optional: true }
+
+test "a short rail moves up to clear the keyboard, so nothing is hidden" {
+  layout = arrange(sideways, [rail, banner])
+  expect layout.hidden == [] and not layout.is_cramped()
+  expect layout.frame_of("rail") == Rect(0, 40, 72, 140)
+  expect layout.frame_of("banner") == Rect(72, 0, 844, 30)
+}
+
+test "a short rail keeps its length, and moves no higher than the top of its room" {
+  long = arrange(sideways, [Piece { ..rail, length: 200 }, banner]).get("rail")
+  expect long.area.frame == Rect(0, 0, 72, 200) and long.area.clear == Rect(0, 0, 72, 140)
+
+  title = Piece { name: "title", edge: :top, thickness: 44 }
+  lower = arrange(sideways, [title, rail, banner]).get("rail")
+  expect lower.area.frame == Rect(0, 44, 72, 144) and lower.area.clear == Rect(0, 44, 72, 140)
+  expect not lower.is_squeezed()
+}
+
+test "a short rail is squeezed only once the keyboard has all of its room" {
+  (keyboard_height, is_squeezed) = each((521, false), (522, false), (843, false), (844, true))
+  required = Piece { ..rail, length: 200, is_optional: false }
+  expect arrange(Window { ..typing, keyboard_height }, [required]).get("rail").is_squeezed()
+    == is_squeezed
+}
+
+test "a side overlay moves up just as far as the keyboard makes it, unless it ignores that" {
+  (keyboard_height, top) = each((322, 322), (323, 321), (400, 244))
+  window = Window { ..typing, keyboard_height }
+  tools = Piece { name: "tools", edge: :right, thickness: 56, length: 200, mode: :floats }
+  expect arrange(window, [tools]).frame_of("tools") == Rect(334, top, 390, top + 200)
+
+  ignores = each(Ignored { kinds: [:keyboard] }, Ignored { edges: [:bottom] })
+  expect arrange(window, [Piece { ..tools, ignores }]).frame_of("tools") == Rect(334, 322, 390, 522)
+}
+
+test "a rail that moves up is deepened by what's along the stretch where it ends up" {
+  (start, right) = each((50, 92), (200, 72))
+  notches = [Notch { edge: :left, depth: 20, span: Span { start, end: start + 20 } }]
+  expect arrange(Window { ..sideways, notches }, [rail]).frame_of("rail") == Rect(0, 40, right, 140)
+}
+
+test "a short rail doesn't move for any other obstruction" {
+  window = Window { width: 844, height: 390, notches: [Notch { edge: :bottom, depth: 200 }] }
+  expect arrange(window, [rail]).frame_of("rail") == Rect(0, 145, 72, 245)
 }
 
 const folding = Window {
