@@ -277,10 +277,14 @@ fn the_models_frame(window: Window, room: Rect, piece: Piece) -> (Rect, Rect) {
 
   // Of the places where it fits, it takes the first whose two gaps are the most nearly equal.
   length = min(piece.length else last - first, last - first)
-  start = List
+  var start = List
       .filled_by(last - first - length + 1, at => first + at)
       .min_by(at => (at - (window_length - at - length)).abs())
     else panic("it fits at the start")
+
+  if edge is :left | :right and heeds(piece.ignores, :keyboard, :bottom) {
+    while start + length > window.height - window.keyboard_height and start > first { start -= 1 }
+  }
 
   shallow = window.notches.filter(notch => not is_hinge(notch, window))
   deepening = Window { ..window, notches: shallow }.obstructions()
@@ -308,6 +312,20 @@ test "each frame is where the model puts it" (scene: Scene) {
     expect one.area.frame == frame
     room = rest
     if at + 1 == layout.bars.size { expect layout.content.frame == room }
+  }
+}
+
+test "a side piece is under the keyboard only if it would be wherever it was" (scene: Scene) {
+  window = scene.window()
+  keyboard_top = window.height - window.keyboard_height
+  layout = arrange(window, all_required(scene.pieces()))
+  var room_top = 0
+  for one in layout.bars + layout.overlays {
+    frame = one.area.frame
+    if one.piece.edge == :top { room_top = frame.bottom }
+    if one.piece.edge is :left | :right and heeds(one.piece.ignores, :keyboard, :bottom) {
+      expect frame.bottom <= max(keyboard_top, room_top + frame.height())
+    }
   }
 }
 
