@@ -1,8 +1,5 @@
 # Notes
 
-## Open question
-**Where does a piece with a length go if it can't be both that long and centered?** That happens when the window is too short, or when higher bars (or, for an overlay, any bars or higher overlays) have taken part of its stretch. The ticket doesn't say, but rule 1 comes first, and overlays still cover no bar or other overlay. For now it keeps its length, and moves off center by as little as it can. If less than its length is left of the edge, it takes all that's left, and that alone doesn't make it squeezed. So beside a left bar of 500 in a window 1200 wide, a dock of 400 runs from 500 to 900. Cutting it off at 800 would keep it from moving, but a wider bar would then leave it no pixels while there's room for it.
-
 ## Rules that must always hold
 1. Pieces that reserve room never overlap one another or the content area, and never leave the window.
 2. What I draw inside a box's padding is never under an obstruction, unless I chose to ignore it. For a child, that's promised only of the part that's also inside its ancestors' padding. A box that's nested in the layout itself has the whole promise.
@@ -30,7 +27,7 @@
 - A piece that's declared as an overlay becomes a bar only to help a cramped layout, as by pushing another bar off a hinge.
 - The limit of 1,024 counts every piece's forms, even an overlay's or those of a piece that would be hidden. Being hidden isn't a form.
 - A piece of thickness 0 still covers what obstructs its stretch of the edge, apart from a hinge, so it can be a backdrop for the notch.
-- A piece with a length never moves along its edge to avoid an obstruction. So a short rail that's all under the keyboard is squeezed.
+- A piece with a length moves along its edge for no obstruction but the keyboard. So a short one that's all under a hinge is squeezed, and a rail that moves up beside a notch is deeper for that notch.
 - A piece of length 0 still takes its thickness from the room, and nothing makes it deeper. Such a bar owns no corner, and keeps lower bars from the two on its edge, unless its thickness is 0 too.
 - A box clears an obstruction from the obstruction's own edge, however little that leaves, and takes the roomiest place beside those that run through it. If that leaves nothing, it takes its largest free rectangle. A tie goes to the one that starts farthest left, and then to the upper one.
 - Padding that another side's has made needless is given back: at the left, the right, the top and then the bottom. Places are compared after that, so a camera on one half of a folding screen doesn't count against the other.

@@ -59,6 +59,7 @@ Sizes are whole pixels, from 0 to 2^31 - 1. Every `Rect(left, top, right, bottom
 
 - It's centered on the window, so it doesn't jump when a side bar opens. A spare pixel goes to the right of it, or below it.
 - If other pieces have taken part of that stretch, it moves off center by as little as it can. If less than its length is left of the edge, it takes all that's left, and isn't squeezed for that.
+- On the left or right, if it would end below the keyboard's top, it moves up until it ends there, or until it starts at the top of its room. It keeps its length, and its depth and padding go by where it ends up. It stays put if it ignores the keyboard or the bottom edge.
 - It stacks like any other piece. Lower pieces of its mode start past its whole depth, and so does the content if it's a bar. The room at its ends stays empty, so a bar that stops short of a corner leaves it with no owner.
 - Its padding, whether it's squeezed and what other boxes pad for all go by the shorter frame. A length of 0 gives a frame with no pixels, which is squeezed unless its thickness is 0.
 

@@ -14,7 +14,7 @@ import ./src/ranking {
   Selection, are_named_lowest_first, are_shown_highest_first, have_distinct_names, outranks, select,
 }
 import ./src/stacking {
-  Choice, are_apart, are_centered, are_just_deep_enough, are_outermost_first, are_stacked,
+  Choice, are_apart, are_in_place, are_just_deep_enough, are_outermost_first, are_stacked,
   choice_of, room_left, stack,
 }
 import ./src/ways { Way, differ_only_in_overlays, floats, is_bare, is_better, is_preferred, is_way }
@@ -71,8 +71,8 @@ pub type Layout {
   claim every bar in @bars { bar.piece.mode == :reserves }
   claim every overlay in @overlays { overlay.piece.mode == :floats }
   claim are_stacked(@bars, @window.frame()) and are_stacked(@overlays, @content.frame)
-  claim are_centered(@bars, @window.frame(), @window.frame())
-  claim are_centered(@overlays, @content.frame, @window.frame())
+  claim are_in_place(@bars, @window.frame(), @window)
+  claim are_in_place(@overlays, @content.frame, @window)
   claim @content.frame == room_left(@window.frame(), @bars)
   claim are_outermost_first(@bars) and are_outermost_first(@overlays)
 
@@ -209,10 +209,10 @@ fn lay_out(window: Window, selection: Selection, minimum: Minimum) -> Layout {
   deepening = obstructions.filter(one => not is_hinge(one))
   frame = window.frame()
   bars =
-    stack(frame, frame, shown.filter(one => one.piece.mode == :reserves), obstructions, deepening)
+    stack(frame, window, shown.filter(one => one.piece.mode == :reserves), obstructions, deepening)
   overlays = stack(
     bars.rest,
-    frame,
+    window,
     shown.filter(one => one.piece.mode == :floats),
     obstructions,
     deepening,

@@ -20,7 +20,7 @@ pub data Piece {
   // except a hinge.
   thickness: Length,
   // How long its frame is along its edge, where it's centered on the window as far as the room
-  // allows. With none, it runs along all that's left of the edge.
+  // and the keyboard allow. With none, it runs along all that's left of the edge.
   length: Length? = none,
   // A higher one is nearer the window's edge, wins corners and is hidden later. In a tie, the piece
   // that was declared first is higher.
@@ -160,10 +160,10 @@ pub spec fn are_stacked(placed: [Placed], room: Rect) -> Bool {
   every at, one in placed { one.lies_along_its_edge(room_left(room, placed[..at])) }
 }
 
-pub spec fn are_centered(placed: [Placed], room: Rect, window: Rect) -> Bool {
+pub spec fn are_in_place(placed: [Placed], room: Rect, window: Window) -> Bool {
   opaque
 
-  every at, one in placed { one.is_centered(room_left(room, placed[..at]), window) }
+  every at, one in placed { one.is_in_place(room_left(room, placed[..at]), window) }
 }
 
 pub spec fn are_just_deep_enough(
@@ -219,6 +219,22 @@ pub spec fn Placed.is_centered(self, room: Rect, window: Rect) -> Bool {
   after = window.end(edge) - frame.end(edge)
   (before <= after or frame.start(edge) == room.start(edge))
     and (after <= before + 1 or frame.end(edge) == room.end(edge))
+}
+
+// It's centered, unless it's a side piece that heeds the keyboard and reaches it. That one is at
+// the top of its room, or ends at the keyboard's top and is no lower than the center.
+pub spec fn Placed.is_in_place(self, room: Rect, window: Window) -> Bool {
+  opaque
+
+  frame = @area.frame
+  keyboard_top = window.height - window.keyboard_height
+  heeds_keyboard = not @piece.ignores.kinds.has(:keyboard) and not @piece.ignores.edges.has(:bottom)
+  if @piece.edge is :left | :right and heeds_keyboard and frame.bottom >= keyboard_top {
+    frame.top == room.top
+      or (frame.bottom == keyboard_top and frame.top <= window.height - frame.bottom)
+  } else {
+    @is_centered(room, window.frame())
+  }
 }
 
 // Its frame ends one thickness past the room's side and all that pushes it in, or sooner if the
@@ -285,15 +301,15 @@ pub spec fn Placed.is_lost_under_a_hinge(self, window: Window) -> Bool {
 }
 
 // A piece's contents stay clear of all the obstructions, and its frame grows for the `deepening`
-// ones. A piece with a length is centered on `window`.
+// ones.
 pub fn stack(
   room: Rect,
-  window: Rect,
+  window: Window,
   choices: [Choice],
   obstructions: [Obstruction],
   deepening: [Obstruction],
 ) -> Stack {
-  proved require window.contains(room)
+  proved require window.frame().contains(room)
 
   claim result.placed.map(one => choice_of(one)) == choices
   claim room.contains(result.rest) and are_apart(result.placed)
@@ -304,19 +320,18 @@ pub fn stack(
   claim every one in result.placed { one.avoids(obstructions) }
   claim every one in result.placed { one.area.clears(obstructions, one.piece.ignores) }
   claim are_stacked(result.placed, room) and are_just_deep_enough(result.placed, room, deepening)
-  claim are_outermost_first(result.placed) and are_centered(result.placed, room, window)
+  claim are_outermost_first(result.placed) and are_in_place(result.placed, room, window)
   claim result.rest == room_left(room, result.placed)
 
   var placed = List<Placed>(), rest = room
   for choice in choices {
     invariant are_stacked(placed, room) and are_just_deep_enough(placed, room, deepening)
-    invariant are_centered(placed, room, window)
+    invariant are_in_place(placed, room, window)
     invariant every one in placed { rest.is_past(one.area.frame, one.piece.edge) }
     invariant rest == room_left(room, placed)
 
     Choice { piece, form } = choice
-    stretch =
-      piece.length.map(length => rest.centered_stretch(piece.edge, length, window)) else rest
+    stretch = stretch_for(piece, rest, window)
     depth = obstructed_depth(stretch, piece, deepening) + piece.thickness
     frame = stretch.split(piece.edge, depth).strip
     next = Placed { piece, area: Area(frame, obstructions, piece.ignores), form }
@@ -328,6 +343,17 @@ pub fn stack(
   }
 
   Stack { placed, rest }
+}
+
+// The part of the room that the piece lies along. One with a length is centered on the window, and
+// on a side it then moves up to clear the keyboard, as far as the room allows.
+fn stretch_for(piece: Piece, room: Rect, window: Window) -> Rect {
+  length = piece.length else return room
+  centered = room.centered_stretch(piece.edge, length, window.frame())
+  keyboard = window.keyboard()
+  if piece.edge is :top | :bottom or piece.ignores.has(keyboard) { return centered }
+  rise = (centered.bottom - keyboard.rect.top).clamp(0, centered.top - room.top)
+  Rect { ..centered, top: centered.top - rise, bottom: centered.bottom - rise }
 }
 
 // How far obstructions on the piece's own edge reach into the room. Those on other edges only

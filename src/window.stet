@@ -124,14 +124,21 @@ pub fn Window.obstructions(self) -> List<Obstruction> {
   claim every one in result { is_hinge(one) or one.starts_at_its_edge(@frame()) }
 
   var found = @notches.map(notch => @notch_obstruction(notch))
-  keyboard = @frame().split(:bottom, @keyboard_height).strip
-  found.push(Obstruction { kind: :keyboard, edge: :bottom, rect: keyboard })
+  found.push(@keyboard())
   found.extend(@corner_obstructions(:top, :left, @corner_radii.top_left))
   found.extend(@corner_obstructions(:top, :right, @corner_radii.top_right))
   found.extend(@corner_obstructions(:bottom, :left, @corner_radii.bottom_left))
   found.extend(@corner_obstructions(:bottom, :right, @corner_radii.bottom_right))
   found.retain(obstruction => not obstruction.rect.is_empty())
   found
+}
+
+internal fn Window.keyboard(self) -> Obstruction {
+  Obstruction {
+    kind: :keyboard,
+    edge: :bottom,
+    rect: @frame().split(:bottom, @keyboard_height).strip,
+  }
 }
 
 // A hinge is known by its rectangle, since another kind or field would break callers' patterns.

@@ -6,16 +6,16 @@ proof fn one_more_is_stacked(
   placed: [Placed],
   next: Placed,
   room: Rect,
-  window: Rect,
+  window: Window,
   obstructions: [Obstruction],
 ) {
   spec left = room_left(room, placed)
 
   require are_stacked(placed, room) and are_just_deep_enough(placed, room, obstructions)
   require next.lies_along_its_edge(left), next.is_just_deep_enough(left, obstructions)
-  require are_centered(placed, room, window), next.is_centered(left, window)
+  require are_in_place(placed, room, window), next.is_in_place(left, window)
 
-  claim are_stacked(placed + [next], room) and are_centered(placed + [next], room, window)
+  claim are_stacked(placed + [next], room) and are_in_place(placed + [next], room, window)
   claim are_just_deep_enough(placed + [next], room, obstructions)
 }
 
