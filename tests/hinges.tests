@@ -7,11 +7,11 @@ import edgebars {
 import random
 
 // Every test that uses this runs with the hinge declared from each of the edges that it joins.
-fn folding() -> Window {
+fn folding(start: Length = 490) -> Window {
   hinge = Notch {
     edge: each(Edge.top, Edge.bottom),
     depth: 600,
-    span: Span { start: 490, end: 510 },
+    span: Span { start, end: start + 20 },
   }
 
   Window { width: 1000, height: 600, notches: [hinge] }
@@ -46,6 +46,26 @@ test "a box that ignores notches ignores the hinge" {
 test "a piece that ignores its edge stays beside the hinge" {
   layout = arrange(folding(), [Piece { ..title, ignores: Ignored { edges: [:top] } }])
   expect layout.get("title").area.clear == Rect(0, 0, 490, 40)
+}
+
+fn with_camera(window: Window, depth: Length) -> Window {
+  camera = Notch { edge: :top, depth, span: Span { start: 740, end: 780 } }
+  Window { ..window, notches: window.notches + [camera] }
+}
+
+const tabs = Piece { name: "tabs", edge: :bottom, thickness: 50, is_optional: true }
+
+test "a camera on the right screen takes no room from the left one" {
+  rounded = Window { ..folding(), corner_radii: Radii(30) }
+  layout = arrange(each(rounded, with_camera(rounded, 40)), [tabs], Minimum { height: 520 })
+  expect layout.hidden == [] and not layout.is_cramped()
+  expect layout.get("tabs").area.frame == Rect(0, 541, 1000, 600)
+  expect layout.content.clear == Rect(9, 9, 490, 541)
+}
+
+test "the content takes the narrower screen if that has more pixels by itself" {
+  window = with_camera(Window { ..folding(start: 485), corner_radii: Radii(30) }, 40)
+  expect arrange(window, [tabs]).content.clear == Rect(9, 9, 485, 541)
 }
 
 // These are drawn from a seed, since a generated scene seldom has room on both sides of a hinge.
