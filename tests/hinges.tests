@@ -1,8 +1,8 @@
 // Tries folding screens, as a user would.
 
 import edgebars {
-  Edge, Ignored, Insets, Kind, Layout, Length, Minimum, Mode, Notch, Piece, Placed, Radii, Rect,
-  Span, Window, arrange,
+  Area, Edge, Ignored, Insets, Kind, Layout, Length, Minimum, Mode, Notch, Obstruction, Piece,
+  Placed, Radii, Rect, Span, Window, arrange,
 }
 import random
 
@@ -140,12 +140,16 @@ table opposite(edge: Edge) -> Edge {
   :right  => :left
 }
 
-// The clear areas of the pieces, the content, a box and its child, with none for an empty one.
+fn drawn_in(area: Area) -> Rect? {
+  if area.clear.is_empty() { none } else { area.clear }
+}
+
+// The clear areas of the pieces, the content, a box and its child.
 fn where_to_draw(layout: Layout, box: Rect, ignored: Ignored) -> List<Rect?> {
   parent = layout.nest(box, ignored)
   areas = (layout.bars + layout.overlays).map(one => one.area)
     + [layout.content, parent, parent.nest(box)]
-  areas.map(area => if area.clear.is_empty() { none } else { some(area.clear) })
+  areas.map(area => drawn_in(area))
 }
 
 test "declaring a hinge from the opposite edge never changes where I may draw" (seed: u32) {
@@ -159,5 +163,80 @@ test "declaring a hinge from the opposite edge never changes where I may draw" (
     (first, second) = (arrange(window, pieces, minimum), arrange(turned, pieces, minimum))
     expect first.hidden == second.hidden and first.is_cramped() == second.is_cramped()
     expect where_to_draw(first, box, ignored) == where_to_draw(second, box, ignored)
+  }
+}
+
+// A slow model of dividing. It gives the runs from `first` to `last` that no hinge from one of
+// these edges crosses.
+fn runs(window: Window, edges: [Edge], first: Int, last: Int) -> List<(Int, Int)> {
+  hinges = window.notches.filter(notch => notch.depth >= side and edges.has(notch.edge))
+  var found = List<(Int, Int)>(), start = first
+  for at in first..=last {
+    is_crossed = 0 <= at < side
+      and hinges.any(hinge => hinge.span is some(span) and span.start <= at < span.end)
+    if at < last and not is_crossed { continue }
+    if start < at { found.push((start, at)) }
+    start = at + 1
+  }
+
+  found
+}
+
+fn parts_of(box: Rect, window: Window, ignored: Ignored = Ignored {}) -> List<Rect> {
+  if ignored.kinds.has(:notch) { return [box] }
+  var parts = List<Rect>()
+  for (left, right) in runs(window, [:top, :bottom], box.left, box.right) {
+    for (top, bottom) in runs(window, [:left, :right], box.top, box.bottom) {
+      parts.push(Rect(left, top, right, bottom))
+    }
+  }
+
+  parts
+}
+
+// In a tie, it's the one that starts farthest left, and then the upper one.
+fn roomiest(clears: [Rect]) -> Rect? {
+  clears
+    .filter(clear => not clear.is_empty())
+    .min_by(clear => (-clear.width() * clear.height(), clear.left, clear.top))
+}
+
+test "a box or a piece has the roomiest clear area that one of its parts has by itself" (
+  seed: u32,
+) {
+  var rng = random.new(seed)
+  for _ in 0..20 {
+    window = any_folding_window(edit rng)
+    layout = arrange(window, any_pieces(edit rng), any_minimum(edit rng))
+    (box, ignored) = (any_box(edit rng), any_ignored(edit rng))
+    expect drawn_in(layout.nest(box, ignored))
+      == roomiest(parts_of(box, window, ignored).map(part => layout.nest(part, ignored).clear))
+
+    for one in layout.bars + layout.overlays {
+      parts = parts_of(one.area.frame, window, one.piece.ignores)
+      expect drawn_in(one.area)
+        == roomiest(parts.map(part => Area(part, window.obstructions(), one.piece.ignores).clear))
+    }
+  }
+}
+
+test "what lies wholly on one screen never changes a box's clear area on another" (seed: u32) {
+  var rng = random.new(seed)
+  for _ in 0..20 {
+    window = any_folding_window(edit rng)
+    box = any_box(edit rng).clipped_to(window.frame())
+    before = Area(box, window.obstructions(), Ignored {})
+    for screen in parts_of(window.frame(), window) {
+      added = Obstruction {
+        kind: Kind.all[rng.below(5)],
+        edge: any_edge(edit rng),
+        rect: any_box(edit rng).clipped_to(screen),
+      }
+
+      after = Area(box, window.obstructions() + [added], Ignored {})
+      if not screen.overlaps(before.clear) and not screen.overlaps(after.clear) {
+        expect drawn_in(after) == drawn_in(before)
+      }
+    }
   }
 }
