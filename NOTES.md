@@ -16,6 +16,7 @@
 13. An obstruction that doesn't touch a piece's frame never makes it deeper.
 14. A box that's beside a short piece, and doesn't overlap it, is never padded for it.
 15. Declaring a hinge from the opposite edge never changes where I may draw.
+16. What lies wholly on one screen never changes the clear area that a box would have on another.
 
 ## Other rules
 - Hiding is in strict order. A low piece goes before a higher one, even if hiding it doesn't help.
@@ -29,8 +30,8 @@
 - A piece of thickness 0 still covers what obstructs its stretch of the edge, apart from a hinge, so it can be a backdrop for the notch.
 - A piece with a length moves along its edge for no obstruction but the keyboard. So a short one that's all under a hinge is squeezed, and a rail that moves up beside a notch is deeper for that notch.
 - A piece of length 0 still takes its thickness from the room, and nothing makes it deeper. Such a bar owns no corner, and keeps lower bars from the two on its edge, unless its thickness is 0 too.
-- A box clears an obstruction from the obstruction's own edge, however little that leaves, and takes the roomiest place beside those that run through it. If that leaves nothing, it takes its largest free rectangle. A tie goes to the one that starts farthest left, and then to the upper one.
-- Padding that another side's has made needless is given back: at the left, the right, the top and then the bottom. Places are compared after that, so a camera on one half of a folding screen doesn't count against the other.
+- A box, or each of its parts if hinges divide it, clears an obstruction from the obstruction's own edge, however little that leaves, and takes the roomiest place beside those that run through it. If that leaves nothing, it takes its largest free rectangle. A tie goes to the one that starts farthest left, and then to the upper one.
+- Padding that another side's has made needless is given back: at the left, the right, the top and then the bottom. Places are compared after that.
 - A rounded corner counts as an L, with an arm on each edge that's as long as the radius and about 0.29 of it thick. Ignoring an edge ignores just that edge's arm.
 - A hinge goes on without end past the two borders that it joins, even in a window that has no depth. Other obstructions end at the window's border, and a box isn't padded for being outside the window. Nest a box that slides in at the frame where it comes to rest.
 - The keyboard is docked, and as wide as the window. For a floating one, pass an `Obstruction` of your own to `Area(…)`.

@@ -3,7 +3,7 @@
 must only panic explicitly
 
 import ./geometry { Edge, Rect }
-import ./window { Obstruction }
+import ./window { Obstruction, is_hinge }
 
 pub spec fn is_clear(rect: Rect, obstructions: [Obstruction]) -> Bool {
   every obstruction in obstructions { not rect.overlaps(obstruction.rect) }
@@ -69,9 +69,58 @@ pub spec fn pads_only_own_edges(clear: Rect, box: Rect, obstructions: [Obstructi
   }
 }
 
+// Hinges divide a box into parts. Each is cleared by itself, so that what's on one screen has no
+// say on another, and the box takes the roomiest.
+pub fn clear_part(box: Rect, obstructions: [Obstruction]) -> Rect {
+  claim box.contains(result) and is_clear(result, obstructions)
+  claim if is_clear(box, obstructions) { result == box }
+  claim result.is_empty() or every edge: Edge { is_tight(result, edge, box, obstructions) }
+
+  // It's never left with nothing while any of it is free.
+  claim every room: Rect {
+    if is_free(room, box, obstructions) { not result.is_empty() }
+  }
+
+  if not is_divided(box, obstructions) { return clear_undivided(box, obstructions) }
+  clears = divide(box, obstructions).map(part => clear_undivided(part, obstructions))
+  largest(clears) else pad_from_own_edges(box, obstructions)
+}
+
+fn is_divided(box: Rect, obstructions: [Obstruction]) -> Bool {
+  obstructions.any(one => is_hinge(one) and box.overlaps(one.rect))
+}
+
+// There are no parts if the box is all under hinges.
+fn divide(box: Rect, obstructions: [Obstruction]) -> List<Rect> {
+  var parts: List<Rect> = [box]
+  for one in obstructions {
+    if is_hinge(one) { parts = cut_at(parts, one) }
+  }
+
+  parts
+}
+
+// Unlike in `cut_out`, no part can be within another, since a hinge has only two sides.
+fn cut_at(parts: [Rect], hinge: Obstruction) -> List<Rect> {
+  is_upright = hinge.edge is :top | :bottom
+  var kept = List<Rect>()
+  for part in parts {
+    if part.overlaps(hinge.rect) {
+      before = past(part, hinge, if is_upright { :right } else { :bottom })
+      after = past(part, hinge, if is_upright { :left } else { :top })
+      if not before.is_empty() { kept.push(before) }
+      if not after.is_empty() { kept.push(after) }
+    } else {
+      kept.push(part)
+    }
+  }
+
+  kept
+}
+
 // Each obstruction is cleared from its own edge, as people expect, even if another side would lose
 // less room. Where that would leave nothing, the box looks for room beside them.
-pub fn clear_part(box: Rect, obstructions: [Obstruction]) -> Rect {
+fn clear_undivided(box: Rect, obstructions: [Obstruction]) -> Rect {
   claim box.contains(result) and is_clear(result, obstructions)
   claim if is_clear(box, obstructions) { result == box }
   claim result.is_empty() or every edge: Edge { is_tight(result, edge, box, obstructions) }
