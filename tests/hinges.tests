@@ -68,6 +68,37 @@ test "the content takes the narrower screen if that has more pixels by itself" {
   expect arrange(window, [tabs]).content.clear == Rect(9, 9, 485, 541)
 }
 
+const rail = Piece { name: "rail", edge: :left, thickness: 20 }
+const left_screen = Rect(20, 0, 490, 600)
+const right_screen = Rect(510, 28, 1000, 600)
+
+test "the content takes the screen that gives it its minimum, or else the roomier one" {
+  (width, clear) =
+    each((480, right_screen), (471, right_screen), (470, left_screen), (0, left_screen))
+  layout =
+    arrange(with_camera(folding(), 28), [Piece { ..rail, is_optional: true }], Minimum { width })
+  expect layout.hidden == [] and not layout.is_cramped()
+  expect layout.content.clear == clear
+}
+
+test "a piece is still hidden if neither screen has room beside it" {
+  pieces = [Piece { ..rail, is_optional: true }]
+  layout = arrange(with_camera(folding(), 28), pieces, Minimum { width: 480, height: 580 })
+  expect layout.hidden == ["rail"] and layout.content.clear == Rect(0, 0, 490, 600)
+}
+
+test "cramped content takes the screen that gives it the most of its minimum" {
+  (minimum, clear) =
+    each((Minimum { width: 500 }, right_screen), (Minimum { width: 480, height: 600 }, left_screen))
+  layout = arrange(with_camera(folding(), 28), [rail], minimum)
+  expect layout.is_cramped() and layout.content.clear == clear
+}
+
+test "a nested box takes no notice of the minimum" {
+  window = with_camera(folding(), 28)
+  expect arrange(window, [rail], Minimum { width: 480 }).nest(window.frame()).clear == left_screen
+}
+
 // These are drawn from a seed, since a generated scene seldom has room on both sides of a hinge.
 
 const side = 24
