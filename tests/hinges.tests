@@ -271,3 +271,39 @@ test "what lies wholly on one screen never changes a box's clear area on another
     }
   }
 }
+
+// The clear area that each part of the content's frame has by itself.
+fn Layout.screens(self) -> List<Rect> {
+  parts = parts_of(@content.frame, @window)
+  parts.map(part => Area(part, @window.obstructions(), Ignored {}).clear)
+}
+
+fn pixels_of_minimum(clear: Rect, minimum: Minimum) -> Int {
+  min(clear.width(), max(minimum.width, 1)) * min(clear.height(), max(minimum.height, 1))
+}
+
+test "the content has the roomiest of the screens that give it the most of its minimum" (
+  seed: u32,
+) {
+  var rng = random.new(seed)
+  for _ in 0..20 {
+    minimum = any_minimum(edit rng)
+    layout = arrange(any_folding_window(edit rng), any_pieces(edit rng), minimum)
+    most = layout.screens().map(clear => pixels_of_minimum(clear, minimum)).max()
+    expect drawn_in(layout.content)
+      == roomiest(layout.screens().filter(clear => pixels_of_minimum(clear, minimum) == most))
+  }
+}
+
+test "nothing is hidden or cramped while some screen has room beside all the pieces" (seed: u32) {
+  var rng = random.new(seed)
+  for _ in 0..20 {
+    (window, pieces) = (any_folding_window(edit rng), any_pieces(edit rng))
+    whole = arrange(window, pieces.map(piece => Piece { ..piece, is_optional: false }))
+    if whole.bars.any(bar => bar.is_squeezed()) { continue }
+    for clear in whole.screens().filter(clear => not clear.is_empty()) {
+      layout = arrange(window, pieces, Minimum { width: clear.width(), height: clear.height() })
+      expect layout.hidden == [] and not layout.is_cramped()
+    }
+  }
+}
