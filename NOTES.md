@@ -17,6 +17,7 @@
 14. A box that's beside a short piece, and doesn't overlap it, is never padded for it.
 15. Declaring a hinge from the opposite edge never changes where I may draw.
 16. What lies wholly on one screen never changes the clear area that a box would have on another.
+17. If either screen would give my content its minimum, the content isn't too small.
 
 ## Other rules
 - Hiding is in strict order. A low piece goes before a higher one, even if hiding it doesn't help.

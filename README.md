@@ -99,7 +99,7 @@ After that, highest first, an overlay that's squeezed takes the first of its lat
 | Those 10, and 10 lower optional pieces | 11,264 | 80 ms |
 | Those 10, and 90 lower optional pieces | 93,184 | 2.5 s |
 
-**On a folding screen,** the hinges that a box doesn't ignore divide it into *parts*. Each part has the `clear` that it would have as a box by itself, and the box takes the one with the most pixels. A tie goes to the one that starts farthest left, and then to the upper one.
+**On a folding screen,** the hinges that a box doesn't ignore divide it into *parts*. Each part has the `clear` that it would have as a box by itself, and the box takes the one with the most pixels. A tie goes to the one that starts farthest left, and then to the upper one. The content first keeps to the parts whose `clear` gives it the most of its minimum, counted as in rule 3 above, and every way is judged by that. Pieces and nested boxes take no notice of the minimum.
 
 **Draw each `Area`.** Paint its background over `frame`, and keep its contents in `clear`, which is the frame less its `padding()`. `clear` is empty if none of the frame is free. What's outside the window counts as free, apart from hinges. `area.nest(frame, ignored)` makes a child, which pads only for what all its ancestors ignored, even if it sticks out of them. For a box that escapes its parent, such as a popover, use `layout.nest(frame, ignored)`, which starts afresh and clears the pieces too. A box that has to search for room among obstructions takes about 40 µs for ten scattered ones, 10 ms for a hundred, and seconds or more for a thousand.
 

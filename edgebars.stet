@@ -25,6 +25,7 @@ pub type Coordinate = geometry.Coordinate
 pub type Edge = geometry.Edge
 pub type Insets = geometry.Insets
 pub type Rect = geometry.Rect
+pub type Minimum = geometry.Minimum
 
 pub type Window = windows.Window
 pub type Notch = windows.Notch
@@ -46,9 +47,6 @@ pub type TooManyForms = ways.TooManyForms
 
 pub type Corner = top_left | top_right | bottom_left | bottom_right
 
-// The least room that the content needs inside its padding. It always needs at least one pixel.
-pub data Minimum { width: Length = 0, height: Length = 0 }
-
 pub type Layout {
   pub readonly window: Window,
   pub readonly minimum: Minimum,
@@ -56,8 +54,9 @@ pub type Layout {
   pub readonly bars: List<Placed>,
   // The pieces that float, highest priority first. They stack within the content's frame.
   pub readonly overlays: List<Placed>,
-  // Its frame is what the bars leave, and its padding clears the window's obstructions. It runs
-  // under the overlays, and leaves those for its children to clear.
+  // Its frame is what the bars leave, and its padding clears the window's obstructions, on the
+  // screen that gives it the most of its minimum. It runs under the overlays, and leaves those for
+  // its children to clear.
   pub readonly content: Area,
   // The names of the pieces that were hidden, lowest priority first.
   pub readonly hidden: List<Text>,
@@ -178,7 +177,7 @@ spec fn Layout.avoids(self, obstructions: [Obstruction]) -> Bool {
 // The content pads for all the obstructions, and leaves just the overlays to its children. A piece
 // leaves just what it ignores.
 spec fn Layout.clears_each_once(self, obstructions: [Obstruction]) -> Bool {
-  @content.clear == clear_part(@content.frame, obstructions)
+  @content.clear == clear_part(@content.frame, obstructions, @minimum)
     and @content.uncleared == @overlays.map(overlay => overlay.obstruction())
     and every one in @placed() { one.area.clears(obstructions, one.piece.ignores) }
 }
@@ -217,22 +216,13 @@ fn lay_out(window: Window, selection: Selection, minimum: Minimum) -> Layout {
     obstructions,
     deepening,
   ).placed
-  content = content_area(bars.rest, obstructions, overlays)
+  content = area.for_content(
+    bars.rest,
+    obstructions,
+    minimum,
+    overlays.map(overlay => overlay.obstruction()),
+  )
   Layout { window, minimum, bars: bars.placed, overlays, content, hidden }
-}
-
-fn content_area(frame: Rect, take obstructions: List<Obstruction>, overlays: [Placed]) -> Area {
-  proved require every obstruction in obstructions { obstruction.kind != :overlay }
-  proved require every overlay in overlays { overlay.piece.mode == :floats }
-
-  claim result.frame == frame and result.clear == clear_part(frame, obstructions)
-  claim is_clear(result.clear, obstructions)
-  claim result.uncleared == overlays.map(overlay => overlay.obstruction())
-
-  ignored = Ignored { kinds: [:overlay] }
-  floating = overlays.map(overlay => overlay.obstruction())
-  proof area.ignoring_splits_them(obstructions, floating, ignored)
-  Area(frame, obstructions + floating, ignored)
 }
 
 proof fn each_reserves_or_floats(shown: [Choice]) {

@@ -3,7 +3,7 @@
 must only panic explicitly
 
 import ./clearing { clear_part, is_clear, is_tight, pads_only_for_overlaps }
-import ./geometry { Edge, Insets, Rect }
+import ./geometry { Edge, Insets, Minimum, Rect }
 import ./window { Kind, Obstruction, is_hinge }
 
 // The obstructions that a box runs under, and leaves for its children to clear: those of any of
@@ -55,6 +55,20 @@ pub fn Area.new(frame: Rect, obstructions: [Obstruction], ignored: Ignored) -> A
   }
 }
 
+// The content is the only box that has a minimum. It leaves just the overlays to its children.
+pub fn for_content(
+  frame: Rect,
+  obstructions: [Obstruction],
+  minimum: Minimum,
+  take overlays: List<Obstruction>,
+) -> Area {
+  claim result.frame == frame and result.clear == clear_part(frame, obstructions, minimum)
+  claim is_clear(result.clear, obstructions)
+  claim result.uncleared == old overlays
+
+  Area { frame, clear: clear_part(frame, obstructions, minimum), uncleared: overlays }
+}
+
 pub fn Area.padding(self) -> Insets {
   claim result.left >= 0 and @frame.left + result.left == @clear.left
   claim result.top >= 0 and @frame.top + result.top == @clear.top
@@ -97,15 +111,4 @@ pub proof fn nothing_is_padded_for_twice(
 
   claim child.padding() == Area(child_frame, left_to_child, child_ignores).padding()
   claim if parent_ignores == Ignored {} { child.padding() == Insets {} }
-}
-
-pub proof fn ignoring_splits_them(cleared: [Obstruction], left: [Obstruction], ignored: Ignored) {
-  require every one in cleared { not ignored.has(one) }, every one in left { ignored.has(one) }
-
-  claim (cleared + left).filter(one => not ignored.has(one)) == cleared
-  claim (cleared + left).filter(one => ignored.has(one)) == left
-
-  filter_join(cleared, left, one => not ignored.has(one))
-  filter_none(left, one => not ignored.has(one))
-  filter_join(cleared, left, one => ignored.has(one))
 }

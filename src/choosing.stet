@@ -180,8 +180,7 @@ fn Layout.share_of_minimum(self) -> Int {
   claim 0 <= result <= width * height
   claim (result == width * height) == @content_fits() and (result == 0) == @content.clear.is_empty()
 
-  min(@content.clear.width(), max(@minimum.width, 1))
-    * min(@content.clear.height(), max(@minimum.height, 1))
+  geometry.share_of_minimum(@content.clear, @minimum)
 }
 
 // Gives each squeezed overlay, highest first, the first of its later floating forms that fits.

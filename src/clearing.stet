@@ -2,7 +2,7 @@
 
 must only panic explicitly
 
-import ./geometry { Edge, Rect }
+import ./geometry { Edge, Minimum, Rect, share_of_minimum }
 import ./window { Obstruction, is_hinge }
 
 pub spec fn is_clear(rect: Rect, obstructions: [Obstruction]) -> Bool {
@@ -70,8 +70,8 @@ pub spec fn pads_only_own_edges(clear: Rect, box: Rect, obstructions: [Obstructi
 }
 
 // Hinges divide a box into parts. Each is cleared by itself, so that what's on one screen has no
-// say on another, and the box takes the roomiest.
-pub fn clear_part(box: Rect, obstructions: [Obstruction]) -> Rect {
+// say on another, and the box takes the roomiest of those that give it the most of its minimum.
+pub fn clear_part(box: Rect, obstructions: [Obstruction], minimum: Minimum = Minimum {}) -> Rect {
   claim box.contains(result) and is_clear(result, obstructions)
   claim if is_clear(box, obstructions) { result == box }
   claim result.is_empty() or every edge: Edge { is_tight(result, edge, box, obstructions) }
@@ -83,7 +83,9 @@ pub fn clear_part(box: Rect, obstructions: [Obstruction]) -> Rect {
 
   if not is_divided(box, obstructions) { return clear_undivided(box, obstructions) }
   clears = divide(box, obstructions).map(part => clear_undivided(part, obstructions))
-  largest(clears) else pad_from_own_edges(box, obstructions)
+  most = clears.map(clear => share_of_minimum(clear, minimum)).max()
+  largest(clears.filter(clear => share_of_minimum(clear, minimum) == most))
+    else pad_from_own_edges(box, obstructions)
 }
 
 fn is_divided(box: Rect, obstructions: [Obstruction]) -> Bool {

@@ -52,6 +52,14 @@ pub fn Rect.clipped_to(self, bounds: Rect) -> Rect {
   }
 }
 
+// The least room that the content needs inside its padding. It always needs at least one pixel.
+pub data Minimum { width: Length = 0, height: Length = 0 }
+
+// How many pixels of the minimum fit in the rectangle.
+pub fn share_of_minimum(rect: Rect, minimum: Minimum) -> Int {
+  min(rect.width(), max(minimum.width, 1)) * min(rect.height(), max(minimum.height, 1))
+}
+
 // The distance from `edge` to the opposite side.
 internal fn Rect.depth(self, edge: Edge) -> Int {
   match edge {
