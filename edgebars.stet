@@ -8,7 +8,7 @@ part guarantees, src/choosing, src/proofs/choosing
 must only panic explicitly
 
 import ./src/area
-import ./src/clearing { clear_part, is_clear, pads_only_for_overlaps }
+import ./src/clearing { clear_part, is_clear, is_part, pads_only_for_overlaps }
 import ./src/geometry
 import ./src/ranking {
   Selection, are_named_lowest_first, are_shown_highest_first, have_distinct_names, outranks, select,

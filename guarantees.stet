@@ -41,6 +41,28 @@ pub proof fn a_pieces_child_never_pads_twice(
   prove parent.area.uncleared == left_to_child
 }
 
+// `screen` is any of the parts that hinges divide the content's frame into.
+pub proof fn the_content_fits_if_any_screen_would_do(
+  window: Window,
+  pieces: [Piece],
+  minimum: Minimum,
+  screen: Rect,
+) {
+  spec layout = arrange(window, pieces, minimum)
+  spec alone = clear_part(screen, window.obstructions())
+
+  require can_be_arranged(pieces), is_part(screen, layout.content.frame, window.obstructions())
+
+  claim if alone.has_room_for(max(minimum.width, 1), max(minimum.height, 1)) {
+    layout.content_fits()
+  }
+
+  prove layout.clears_each_once(window.obstructions())
+  prove layout.content.clear == clear_part(layout.content.frame, window.obstructions(), minimum)
+  clearing.a_part_is_undivided(screen, layout.content.frame, window.obstructions())
+  prove clearing.is_as_good(layout.content.clear, alone, minimum)
+}
+
 // A bar loses thickness only if the bars use up the window, something reaches it from another edge,
 // or a hinge or a length of 0 leaves it no pixels.
 pub proof fn no_bar_is_squeezed_for_nothing(

@@ -1,5 +1,7 @@
 // Finds the part of a box that's clear of some obstructions.
 
+part proofs/clearing
+
 must only panic explicitly
 
 import ./geometry { Edge, Minimum, Rect, share_of_minimum }
@@ -69,6 +71,27 @@ pub spec fn pads_only_own_edges(clear: Rect, box: Rect, obstructions: [Obstructi
   }
 }
 
+// Whether it's in the box, has some pixels, and has none under a hinge.
+spec fn is_beside_hinges(room: Rect, box: Rect, obstructions: [Obstruction]) -> Bool {
+  box.contains(room)
+    and not room.is_empty()
+    and every one in obstructions { not (is_hinge(one) and room.overlaps(one.rect)) }
+}
+
+// Whether it's one of the parts that hinges divide the box into. With no hinge, that's the box.
+pub spec fn is_part(part: Rect, box: Rect, obstructions: [Obstruction]) -> Bool {
+  is_beside_hinges(part, box, obstructions) and every edge: Edge {
+    part.side(edge) == box.side(edge)
+      or any one in obstructions { is_hinge(one) and part.is_against(one.rect, edge) }
+  }
+}
+
+// It has more of the minimum, or as much of it and at least as many pixels.
+pub spec fn is_as_good(clear: Rect, other: Rect, minimum: Minimum) -> Bool {
+  (share, other_share) = (share_of_minimum(clear, minimum), share_of_minimum(other, minimum))
+  share > other_share or (share == other_share and clear.pixels() >= other.pixels())
+}
+
 // Hinges divide a box into parts. Each is cleared by itself, so that what's on one screen has no
 // say on another, and the box takes the roomiest of those that give it the most of its minimum.
 pub fn clear_part(box: Rect, obstructions: [Obstruction], minimum: Minimum = Minimum {}) -> Rect {
@@ -81,11 +104,62 @@ pub fn clear_part(box: Rect, obstructions: [Obstruction], minimum: Minimum = Min
     if is_free(room, box, obstructions) { not result.is_empty() }
   }
 
+  claim is_divided(box, obstructions)
+    or (clear_undivided(box, obstructions) returns _
+      and result == clear_undivided(box, obstructions))
+
+  // It's what one of the parts has by itself, and no other part has better.
+  claim result.is_empty() or any part: Rect {
+    is_part(part, box, obstructions) and result == clear_undivided(part, obstructions)
+  }
+
+  claim every part: Rect {
+    if is_part(part, box, obstructions) {
+      is_as_good(result, clear_undivided(part, obstructions), minimum)
+    }
+  }
+
+  // With no minimum, dividing it loses none of the room that's beside what runs through it.
+  claim every room: Rect {
+    if minimum == Minimum {} and is_safe(room, box, obstructions) {
+      result.pixels() >= room.pixels()
+    }
+  }
+
   if not is_divided(box, obstructions) { return clear_undivided(box, obstructions) }
-  clears = divide(box, obstructions).map(part => clear_undivided(part, obstructions))
+  parts = divide(box, obstructions)
+  clears = parts.map(part => clear_undivided(part, obstructions))
+  prove every at, part in parts {
+    clears[at].is_empty() or every edge: Edge { is_tight(clears[at], edge, box, obstructions) }
+  } by {
+    if not clears[at].is_empty() {
+      tight_in_a_part_is_tight(clears[at], part, box, obstructions)
+    }
+  }
+
+  prove every room: Rect {
+    if is_safe(room, box, obstructions) {
+      any clear in clears { clear.pixels() >= room.pixels() }
+    }
+  } by {
+    prove is_beside_hinges(room, box, obstructions)
+    if parts.find_where(part => part.contains(room)) is some(at) {
+      safe_in_a_box_is_safe_in_its_part(room, parts[at], box, obstructions)
+      prove clears[at].pixels() >= room.pixels()
+    }
+  }
+
+  best_for(minimum, clears) else pad_from_own_edges(box, obstructions)
+}
+
+fn best_for(minimum: Minimum, clears: [Rect]) -> Rect? {
+  claim (result is none) == clears.is_empty()
+  claim if result is some(best) {
+    clears.has(best) and every clear in clears { is_as_good(best, clear, minimum) }
+  }
+
   most = clears.map(clear => share_of_minimum(clear, minimum)).max()
   largest(clears.filter(clear => share_of_minimum(clear, minimum) == most))
-    else pad_from_own_edges(box, obstructions)
 }
 
 fn is_divided(box: Rect, obstructions: [Obstruction]) -> Bool {
@@ -94,16 +168,56 @@ fn is_divided(box: Rect, obstructions: [Obstruction]) -> Bool {
 
 // There are no parts if the box is all under hinges.
 fn divide(box: Rect, obstructions: [Obstruction]) -> List<Rect> {
+  proved require not box.is_empty()
+
+  claim every part in result { is_part(part, box, obstructions) }
+  claim every part: Rect {
+    if is_part(part, box, obstructions) { result.has(part) }
+  } by {
+    if result.first_where(outer => outer.contains(part)) is some(outer) {
+      no_part_is_within_another(part, outer, box, obstructions)
+    }
+  }
+
+  claim every room: Rect {
+    if is_beside_hinges(room, box, obstructions) { is_within(room, result) }
+  }
+
   var parts: List<Rect> = [box]
-  for one in obstructions {
+  for at, one in obstructions {
+    invariant every part in parts { is_part(part, box, obstructions[..at]) }
+    invariant every room: Rect {
+      if is_beside_hinges(room, box, obstructions) { is_within(room, parts) }
+    }
+
     if is_hinge(one) { parts = cut_at(parts, one) }
   }
 
   parts
 }
 
+spec fn is_cut_from(part: Rect, whole: Rect, hinge: Obstruction) -> Bool {
+  whole.contains(part) and every edge: Edge {
+    part.side(edge) == whole.side(edge) or part.is_against(hinge.rect, edge)
+  }
+}
+
 // Unlike in `cut_out`, no part can be within another, since a hinge has only two sides.
 fn cut_at(parts: [Rect], hinge: Obstruction) -> List<Rect> {
+  proved require is_hinge(hinge), every part in parts { not part.is_empty() }
+
+  claim every part in result {
+    not part.is_empty()
+      and not part.overlaps(hinge.rect)
+      and any whole in parts { is_cut_from(part, whole, hinge) }
+  }
+
+  claim every room: Rect {
+    if is_within(room, parts) and not room.is_empty() and not room.overlaps(hinge.rect) {
+      is_within(room, result)
+    }
+  }
+
   is_upright = hinge.edge is :top | :bottom
   var kept = List<Rect>()
   for part in parts {

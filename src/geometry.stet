@@ -57,6 +57,13 @@ pub data Minimum { width: Length = 0, height: Length = 0 }
 
 // How many pixels of the minimum fit in the rectangle.
 pub fn share_of_minimum(rect: Rect, minimum: Minimum) -> Int {
+  spec width = max(minimum.width, 1)
+  spec height = max(minimum.height, 1)
+
+  claim 0 <= result <= width * height
+  claim (result == width * height) == rect.has_room_for(width, height)
+  claim (result == 0) == rect.is_empty()
+
   min(rect.width(), max(minimum.width, 1)) * min(rect.height(), max(minimum.height, 1))
 }
 

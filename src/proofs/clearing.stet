@@ -1,0 +1,39 @@
+// Lemmas about the parts that hinges divide a box into.
+
+part of clearing
+
+// A hinge has no end, so it's against whatever reaches that side of the part.
+proof fn tight_in_a_part_is_tight(clear: Rect, part: Rect, box: Rect, obstructions: [Obstruction]) {
+  require is_part(part, box, obstructions), part.contains(clear), not clear.is_empty()
+  require every edge: Edge { is_tight(clear, edge, part, obstructions) }
+
+  claim every edge: Edge { is_tight(clear, edge, box, obstructions) }
+}
+
+proof fn no_part_is_within_another(
+  inner: Rect,
+  outer: Rect,
+  box: Rect,
+  obstructions: [Obstruction],
+) {
+  require is_part(inner, box, obstructions), is_part(outer, box, obstructions)
+
+  claim if outer.contains(inner) { inner == outer }
+}
+
+proof fn safe_in_a_box_is_safe_in_its_part(
+  room: Rect,
+  part: Rect,
+  box: Rect,
+  obstructions: [Obstruction],
+) {
+  require is_safe(room, box, obstructions), box.contains(part), part.contains(room)
+
+  claim is_safe(room, part, obstructions)
+}
+
+pub proof fn a_part_is_undivided(part: Rect, box: Rect, obstructions: [Obstruction]) {
+  require is_part(part, box, obstructions)
+
+  claim not is_divided(part, obstructions)
+}
