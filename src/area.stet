@@ -46,7 +46,10 @@ pub fn Area.new(frame: Rect, obstructions: [Obstruction], ignored: Ignored) -> A
   claim result.frame == frame and result.clear == clear_part(frame, avoided)
   claim result.uncleared == obstructions.filter(obstruction => ignored.has(obstruction))
   claim result.clears(obstructions, ignored)
-  claim pads_only_for_overlaps(result.clear, frame, obstructions)
+  claim pads_only_for_overlaps(result.clear, frame, obstructions) by {
+    // Without this step, the search only sometimes finds the proof.
+    clearing.tight_padding_is_for_overlaps(result.clear, frame, avoided, obstructions)
+  }
 
   Area {
     frame,

@@ -37,3 +37,18 @@ pub proof fn a_part_is_undivided(part: Rect, box: Rect, obstructions: [Obstructi
 
   claim not is_divided(part, obstructions)
 }
+
+pub proof fn tight_padding_is_for_overlaps(
+  clear: Rect,
+  box: Rect,
+  avoided: [Obstruction],
+  obstructions: [Obstruction],
+) {
+  require box.contains(clear), every one in avoided { obstructions.has(one) }
+  require clear.is_empty() or every edge: Edge { is_tight(clear, edge, box, avoided) }
+  require every room: Rect {
+    if is_free(room, box, avoided) { not clear.is_empty() }
+  }
+
+  claim pads_only_for_overlaps(clear, box, obstructions)
+}
