@@ -18,6 +18,10 @@ pub proof fn the_contents_child_never_pads_twice(
   claim child.clears(layout.overlays.map(overlay => overlay.obstruction()), ignored)
   claim child.padding() == Insets {}
     or any overlay in layout.overlays { frame.overlaps(overlay.area.frame) }
+
+  // These keep the search short.
+  prove layout.clears_each_once(window.obstructions())
+  prove layout.content.uncleared == layout.overlays.map(overlay => overlay.obstruction())
 }
 
 // Wherever a piece's child is, it's padded only for what the piece ignores.

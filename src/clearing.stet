@@ -129,6 +129,8 @@ pub fn clear_part(box: Rect, obstructions: [Obstruction], minimum: Minimum = Min
   if not is_divided(box, obstructions) { return clear_undivided(box, obstructions) }
   parts = divide(box, obstructions)
   clears = parts.map(part => clear_undivided(part, obstructions))
+
+  // A side that reaches the end of its part is against a hinge, or at the side of the box.
   prove every at, part in parts {
     clears[at].is_empty() or every edge: Edge { is_tight(clears[at], edge, box, obstructions) }
   } by {
@@ -137,12 +139,12 @@ pub fn clear_part(box: Rect, obstructions: [Obstruction], minimum: Minimum = Min
     }
   }
 
+  // A safe room lies in one part, which has at least that much by itself.
   prove every room: Rect {
     if is_safe(room, box, obstructions) {
       any clear in clears { clear.pixels() >= room.pixels() }
     }
   } by {
-    prove is_beside_hinges(room, box, obstructions)
     if parts.find_where(part => part.contains(room)) is some(at) {
       safe_in_a_box_is_safe_in_its_part(room, parts[at], box, obstructions)
       prove clears[at].pixels() >= room.pixels()
