@@ -1,5 +1,10 @@
 # Notes
 
+## Open question
+**How far does rule 16 go?** For now it's about a box with a given frame, among given obstructions, that's divided by the hinge. Two things on one screen can still be felt on the other:
+- Frames run across a hinge. So a camera on the right screen makes a title deeper on the left one too, and the content there starts lower.
+- A child isn't divided by a hinge that an ancestor has cleared, since rule 3 comes first. So one that sticks out across that hinge is padded as a single box, even for an overlay that's on just one screen.
+
 ## Rules that must always hold
 1. Pieces that reserve room never overlap one another or the content area, and never leave the window.
 2. What I draw inside a box's padding is never under an obstruction, unless I chose to ignore it. For a child, that's promised only of the part that's also inside its ancestors' padding. A box that's nested in the layout itself has the whole promise.

@@ -110,12 +110,13 @@ These hold for every window and list of pieces, and for each piece in the form t
 - `arrange` fails exactly when two pieces share a name, or their numbers of forms multiply to more than 1,024. If they share a name, its failure gives such a name.
 - Bars stay in the window, and never overlap one another or the content. With the content, they fill it, apart from the room at the ends of bars that have a length. Overlays stay in the content's frame, and never overlap one another.
 - A bar's *room* is what the higher bars leave, and an overlay's is what all the bars and the higher overlays leave. Even a short piece takes its depth from a whole side of the room.
-- Each piece lies along its own edge of its room, from end to end, or for just its length if that's less. It's as near the window's center as the room allows, and a spare pixel goes to its right or below it.
+- Each piece lies along its own edge of its room, from end to end, or for just its length if that's less. It's as near the window's center as the room allows, and a spare pixel goes to its right or below it. The exception is a left or right piece that would end below the keyboard's top, and ignores neither the keyboard nor the bottom edge. That one ends there, or starts at the top of its room if it's too long for that.
 - A frame is as deep as its thickness plus what obstructs its stretch of the edge, unless the room ends first. It's never deeper for a hinge, for what it ignores or for what doesn't touch it.
 - Among bars, and among overlays, the higher piece is listed first and is outermost. In a tie, that's the one that was declared first.
 - A corner goes to the highest bar that takes any room from either of its edges. If that bar has a length and stops short of the corner, no bar gets it. `corner_owner` names the bar that covers the corner, and is none only if no bar does. `find` returns the piece with that name whenever it's placed.
 
-**Falling back and hiding.** A way *fits* if it isn't cramped. That's judged by each `clear`, which is chosen without looking at the minimum or a thickness. So on a folding screen, a piece can be hidden, or the layout cramped, though the other half would have met the minimum.
+**Falling back and hiding.** A way *fits* if it isn't cramped. That's judged by each `clear`. The minimum only chooses among the content's parts, and not among the places within one, and a piece's `clear` is chosen without looking at its thickness. So a piece can be hidden, or the layout cramped, though some other free rectangle would have done.
+- If any part of the content's frame has the minimum in its own `clear`, the content isn't too small.
 - A piece is squeezed exactly when its `clear` doesn't hold its thickness. One pixel of length is enough, whatever length it asked for.
 - A layout is cramped exactly when a bar is squeezed, or the content's `clear` is empty, or is narrower or shorter than the minimum.
 - If the content has no pixels, the layout is cramped, and no optional piece is shown.
@@ -127,15 +128,17 @@ These hold for every window and list of pieces, and for each piece in the form t
 - Every way that shows the highest hidden piece is cramped, given the forms that higher pieces took. Either the content is too small, or a bar is squeezed that hiding or a fallback can cure. Hiding may still not help, since a cure counts even if it would leave the content too small.
 
 **What a box pads for**
-- `window.obstructions()` covers exactly the declared notches, the keyboard and an L in each rounded corner, each with its own kind and edge. The L covers every pixel that the arc cuts into. The hinges are exactly the notches that are at least as deep as the window.
+- `window.obstructions()` covers exactly the declared notches, the keyboard and an L in each rounded corner, each with its own kind and edge. The L covers every pixel that the arc cuts into. The hinges are exactly the notches that are at least as deep as the window. They go on without end, and nothing else leaves the window.
+- A box or a piece ignores a hinge exactly when it ignores notches.
 - The content clears all of those, and its children pad only for overlays. A piece clears those that it doesn't ignore, and its children pad only for the rest.
 - A box from `layout.nest` clears those and all the placed pieces, and one from `area.nest` clears what its parent left to it, apart from what each ignores. Each leaves its children just what it ignored, so nothing that was cleared is padded for again.
 
 **How it pads.** An obstruction *runs through* a box if clearing it from its own edge would leave nothing of the box, as a notch does with a status bar that's no taller than it.
 - A box that nothing reaches has no padding. Each padded side ends at something that overlaps the box, unless such things cover all of it, so it's never padded for a piece that it's only beside.
 - Unless `clear` is empty, no side's padding could be a pixel less.
+- Unless `clear` is empty, it's the one that some part of the box has by itself, and no other part's has more pixels. For the content, no other part's has more of the minimum, or as much of it and more pixels.
 - If clearing each obstruction from its own edge leaves any room, `clear` has all of that room. A side is then padded only if something reaches the box from that edge, and by no more than it reaches.
-- Take any rectangle in the box that's beside the obstructions that run through it, and clears the others from their own edges. `clear` has at least as many pixels. If there's no such rectangle, it has as many as the largest free one.
+- Take any rectangle in the box that's beside the obstructions that run through it, and clears the others from their own edges. `clear` has at least as many pixels, unless it's the content's and the minimum chose another part. If there's no such rectangle, and no hinge divides the box, it has as many as the largest free one.
 - `clear` is empty only if every pixel of the box is under something that it pads for.
 
 Nothing overflows.
@@ -146,6 +149,8 @@ A size that's out of range, or a rectangle or span that ends before it starts, i
 ## What's only tested
 - Which of its floating forms an overlay ends up in. It's compared with a slow model that lists every way.
 - Which rectangle `clear` is where the rules above leave a choice: when two places tie, when giving back needless padding makes another one the roomiest, and when only some of it can be given back. It's compared with a slow model on pixels.
-- That a piece which a box doesn't overlap has no say in that choice either.
+- That a piece which a box doesn't overlap has no say in that choice either, and that what lies wholly on one screen has none on another.
+- Which part a box takes when two tie, and how much of the minimum a `clear` counts as having when it has only some. Both are compared with slow models.
+- That declaring a hinge from the opposite edge never changes where you may draw. An empty `clear` may be somewhere else.
 - That the order of the notches, or of any obstructions, never matters.
 - That a roomy window with small obstructions squeezes no overlay, and no bar that's reached from another edge, as by a rounded corner. However large the window is, a short piece can be squeezed by lying all under a hinge or the keyboard, or by a length of 0.
