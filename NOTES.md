@@ -1,28 +1,21 @@
 # Notes
 
-## Open question
-**How far does rule 16 go?** For now it's about a box with a given frame, among given obstructions, that's divided by the hinge. Two things on one screen can still be felt on the other:
-- Frames run across a hinge. So a camera on the right screen makes a title deeper on the left one too, and the content there starts lower.
-- A child isn't divided by a hinge that an ancestor has cleared, since rule 3 comes first. So one that sticks out across that hinge is padded as a single box, even for an overlay that's on just one screen.
-
 ## Rules that must always hold
-1. Pieces that reserve room never overlap one another or the content area, and never leave the window.
-2. What I draw inside a box's padding is never under an obstruction, unless I chose to ignore it. For a child, that's promised only of the part that's also inside its ancestors' padding. A box that's nested in the layout itself has the whole promise.
+They hold for each piece in the form that it takes. README.md explains the terms.
+
+1. Bars never overlap one another or the content, and never leave the window.
+2. What I draw inside a box's padding is never under an obstruction, unless I chose to ignore it, and only ignoring notches ignores a hinge. For a child, that's promised only where it's also inside its ancestors' padding. A box that's nested in the layout itself has the whole promise.
 3. An obstruction that a parent has cleared is never padded for again by its child.
-4. Optional pieces are hidden lowest priority first, and a required piece is never hidden.
-5. No piece goes missing: each is either placed or named as hidden.
-6. Nothing is hidden while there's room for it beside the forms that higher pieces took, and I'm told if hiding wasn't enough.
-7. If my content has no pixels, the layout is called cramped, and no optional piece is still shown.
-8. A hinge never makes a piece's frame deeper, and nothing that I draw inside padding lies under a hinge, unless I ignored notches. For a child, that has the same limit as rule 2.
-9. Pieces are hidden only while the content is too small, or while a bar is squeezed that hiding or a fallback can cure.
-10. If any way fits, my layout isn't cramped. A way gives each piece one of its forms, or hides it as rule 4 allows.
-11. A piece that's declared as a bar leaves that form only if the layout would be cramped with it, whatever the lower pieces did.
-12. All of these rules hold for each piece in the form that it takes.
-13. An obstruction that doesn't touch a piece's frame never makes it deeper.
-14. A box that's beside a short piece, and doesn't overlap it, is never padded for it.
-15. Declaring a hinge from the opposite edge never changes where I may draw.
-16. What lies wholly on one screen never changes the clear area that a box would have on another.
-17. If either screen would give my content its minimum, the content isn't too small.
+4. Each piece is either placed or named as hidden. Optional pieces are hidden lowest priority first, and a required piece is never hidden.
+5. If any way fits, my layout isn't cramped, and if none does, I'm told. A piece is hidden, or leaves the form of a bar that it was declared in, only if every way that keeps it is cramped, given the forms that higher pieces took. To hide it, each of those ways must also leave the content too small, or squeeze a bar that hiding or a fallback can cure. The exception is a piece that's hidden because a higher one is.
+6. If my content has no pixels, the layout is called cramped, and no optional piece is still shown.
+7. A piece's frame is never deeper for a hinge, or for an obstruction that doesn't touch it.
+8. A box that's beside a short piece, and doesn't overlap it, is never padded for it.
+9. Declaring a hinge from the opposite edge never changes where I may draw.
+10. What lies wholly on one screen never changes the clear area that a box would have on another. That has two limits:
+    - It's about a box with a given frame. Frames run across a hinge, so a camera on the right screen makes a title deeper on the left one too, and the content there starts lower.
+    - A child isn't divided by a hinge that an ancestor has cleared, since rule 3 comes first. So one that sticks out across that hinge is padded as a single box, even for an overlay that's on just one screen.
+11. If any screen would give my content its minimum, the content isn't too small.
 
 ## Other rules
 - Hiding is in strict order. A low piece goes before a higher one, even if hiding it doesn't help.
