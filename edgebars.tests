@@ -37,6 +37,14 @@ test "with no pieces, the content has the whole window" {
   expect layout.owners() == "- - - -"
 }
 
+test "a radius isn't shrunk to fit the window" {
+  round = arrange(Window { width: 400, height: 400, corner_radii: Radii(200) }, [])
+  expect round.content.clear == Rect(59, 59, 341, 341) and not round.is_cramped()
+
+  covered = arrange(Window { width: 400, height: 400, corner_radii: Radii(9999) }, [])
+  expect covered.content.clear.is_empty() and covered.is_cramped()
+}
+
 test "the higher priority owns the corner" {
   wide_title = arrange(desktop, [bar("rail", :left, 80, 1), bar("title", :top, 40, 2)])
   expect wide_title.owners() == "title title rail -"
@@ -106,6 +114,13 @@ test "overlays stack above the content, and take no room or corner" {
   expect layout.area_of("undo").frame == Rect(200, 460, 1000, 490)
   expect layout.content.clear == arrange(desktop, [tabs]).content.clear
   expect layout.owners() == "- - tabs tabs"
+}
+
+test "an overlay stays inside the bars, even if it ignores them" {
+  ignores = each(Ignored {}, Ignored { kinds: [:bar] })
+  drawer = Piece { ..overlay("drawer", :left, 200), ignores }
+  area = arrange(desktop, [bar("title", :top, 40), drawer]).area_of("drawer")
+  expect area.frame == Rect(0, 40, 200, 600) and area.clear == area.frame
 }
 
 test "the content leaves an overlay for its children to clear" {

@@ -37,6 +37,17 @@ test "ignoring what an ancestor cleared doesn't bring it back" {
   expect middle.nest(screen).padding() == Insets { top: 50 }
 }
 
+test "a floating keyboard is cleared from the edge that it's declared from" {
+  (edge, clear) = each(
+    (Edge.bottom, Rect(0, 0, 1000, 20)),
+    (Edge.top, Rect(0, 280, 1000, 600)),
+    (Edge.right, Rect(0, 0, 600, 600)),
+  )
+
+  keyboard = Obstruction { kind: :keyboard, edge, rect: Rect(600, 20, 920, 280) }
+  expect Area(Rect(0, 0, 1000, 600), [keyboard], Ignored {}).clear == clear
+}
+
 test "the largest box is padded without overflow" {
   far = 0x7fff_ffff
   box = root(Ignored { edges: [:top] }).nest(Rect(-far, -far, far, far))

@@ -99,6 +99,31 @@ test "a nested box takes no notice of the minimum" {
   expect arrange(window, [rail], Minimum { width: 480 }).nest(window.frame()).clear == left_screen
 }
 
+test "a bar that rides on the keyboard lands on a hinge, unless the keyboard's height counts it" {
+  (keyboard_height, clear, is_squeezed) =
+    each((490, Rect(0, 462, 600, 490), true), (510, Rect(0, 442, 600, 490), false))
+  hinge = Notch { edge: :left, depth: 600, span: Span { start: 490, end: 510 } }
+  window = Window { width: 600, height: 1000, notches: [hinge], keyboard_height }
+  layout = arrange(window, [Piece { name: "reply", edge: :bottom, thickness: 48 }])
+  expect layout.get("reply").area.clear == clear
+  expect layout.get("reply").is_squeezed() == is_squeezed and layout.is_cramped() == is_squeezed
+}
+
+test "a camera on one screen makes a title deeper on both" {
+  layout = arrange(with_camera(folding(), 28), [title])
+  expect layout.get("title").area.frame == Rect(0, 0, 1000, 68)
+  expect layout.get("title").area.clear == Rect(0, 0, 490, 68)
+  expect layout.content.clear == Rect(0, 68, 490, 600)
+}
+
+test "a child isn't divided by a hinge that its parent cleared" {
+  window = folding()
+  tools = Piece { name: "tools", edge: :right, thickness: 100, length: 200, mode: :floats }
+  layout = arrange(window, [tools])
+  expect layout.content.nest(window.frame()).clear == Rect(0, 0, 900, 600)
+  expect layout.nest(window.frame()).clear == Rect(0, 0, 490, 600)
+}
+
 // These are drawn from a seed, since a generated scene seldom has room on both sides of a hinge.
 
 const side = 24

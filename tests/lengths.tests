@@ -180,6 +180,19 @@ test "a length of 0 gives no pixels, which squeezes any thickness but 0" {
   expect layout.get("dock").is_squeezed() == (thickness > 0)
 }
 
+test "an optional bar of length 0 is hidden in any window, and so are the lower pieces" {
+  layout = arrange(desktop, [Piece { ..dock, length: 0, is_optional: true }, banner])
+  expect layout.hidden == ["banner", "dock"] and not layout.is_cramped()
+}
+
+test "a short overlay is moved and cut by a higher one that's nowhere near it" {
+  tools = Piece { name: "tools", edge: :right, thickness: 56, length: 200, mode: :floats }
+  layout = arrange(Window { width: 390, height: 844 }, [tools, Piece { ..snack, length: 358 }])
+  expect layout.frame_of("tools") == Rect(334, 322, 390, 522)
+  expect layout.frame_of("snack") == Rect(0, 796, 334, 844)
+  expect not layout.get("snack").is_squeezed()
+}
+
 test "a short piece moves off center, and then shrinks, only as far as a higher bar forces it" {
   (edge, thickness, left, right) = each(
     (Edge.left, 400, 400, 800),
