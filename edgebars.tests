@@ -1,3 +1,5 @@
+import ./tests/helpers { area_of, bar, frame_of, optional, overlay, owners, squeezed }
+
 const desktop = Window { width: 1000, height: 600 }
 
 const phone = Window {
@@ -14,27 +16,11 @@ const typing = Window { ..phone, keyboard_height: 300 }
 const top_hinge = Notch { edge: :top, depth: 600, span: Span { start: 490, end: 510 } }
 const folding = Window { ..desktop, notches: [top_hinge] }
 
-fn bar(name: Str, edge: Edge, thickness: Length, priority: Int = 0) -> Piece {
-  Piece { name, edge, thickness, priority }
-}
-
-fn overlay(name: Str, edge: Edge, thickness: Length, priority: Int = 0) -> Piece {
-  Piece { name, edge, thickness, priority, mode: :floats }
-}
-
-fn optional(piece: Piece) -> Piece { Piece { ..piece, is_optional: true } }
-
-fn Layout.area_of(self, name: Str) -> Area { (@find(name) else panic("it isn't placed")).area }
-
-fn Layout.owners(self) -> Text {
-  Corner.all.map(corner => "{@corner_owner(corner) else "-"}").join(" ")
-}
-
 test "with no pieces, the content has the whole window" {
   layout = arrange(phone, [])
   expect layout.content.frame == phone.frame()
   expect layout.content.padding() == Insets { top: 50, bottom: 30 }
-  expect layout.owners() == "- - - -"
+  expect owners(layout) == "- - - -"
 }
 
 test "a radius isn't shrunk to fit the window" {
@@ -47,12 +33,12 @@ test "a radius isn't shrunk to fit the window" {
 
 test "the higher priority owns the corner" {
   wide_title = arrange(desktop, [bar("rail", :left, 80, 1), bar("title", :top, 40, 2)])
-  expect wide_title.owners() == "title title rail -"
-  expect wide_title.area_of("rail").frame == Rect(0, 40, 80, 600)
+  expect owners(wide_title) == "title title rail -"
+  expect frame_of(wide_title, "rail") == Rect(0, 40, 80, 600)
 
   tall_rail = arrange(desktop, [bar("rail", :left, 80, 3), bar("title", :top, 40, 2)])
-  expect tall_rail.owners() == "rail title rail -"
-  expect tall_rail.area_of("title").frame == Rect(80, 0, 1000, 40)
+  expect owners(tall_rail) == "rail title rail -"
+  expect frame_of(tall_rail, "title") == Rect(80, 0, 1000, 40)
   expect tall_rail.content.frame == wide_title.content.frame
 }
 
@@ -70,27 +56,27 @@ test "pieces stack inward by priority, and then as they were declared" {
 
 test "only the outermost bar grows to clear the notch" {
   layout = arrange(phone, [bar("title", :top, 44), bar("search", :top, 36)])
-  expect layout.area_of("title").frame == Rect(0, 0, 400, 94)
-  expect layout.area_of("title").padding() == Insets { top: 50 }
-  expect layout.area_of("search").frame == Rect(0, 94, 400, 130)
+  expect frame_of(layout, "title") == Rect(0, 0, 400, 94)
+  expect area_of(layout, "title").padding() == Insets { top: 50 }
+  expect frame_of(layout, "search") == Rect(0, 94, 400, 130)
   expect layout.content.padding() == Insets { bottom: 30 }
 }
 
 test "a bar rides on the keyboard, unless it ignores it" {
   tabs = Piece { ..bar("tabs", :bottom, 50), ignores: Ignored { kinds: [:keyboard] } }
   layout = arrange(typing, [tabs, bar("reply", :bottom, 40)])
-  expect layout.area_of("tabs").clear == Rect(0, 720, 400, 770)
-  expect layout.area_of("reply").clear == Rect(0, 460, 400, 500)
+  expect area_of(layout, "tabs").clear == Rect(0, 720, 400, 770)
+  expect area_of(layout, "reply").clear == Rect(0, 460, 400, 500)
   expect layout.content.padding() == Insets { top: 50 }
 }
 
 test "a rail's contents stop at the keyboard" {
-  expect arrange(typing, [bar("rail", :left, 60)]).area_of("rail").clear == Rect(0, 0, 60, 500)
+  expect area_of(arrange(typing, [bar("rail", :left, 60)]), "rail").clear == Rect(0, 0, 60, 500)
 }
 
 test "when bars don't fit, the lowest priority is squeezed" {
   layout = arrange(desktop, [bar("low", :left, 700, 1), bar("high", :right, 700, 2)])
-  expect layout.area_of("low").frame == Rect(0, 0, 300, 600)
+  expect frame_of(layout, "low") == Rect(0, 0, 300, 600)
   expect layout.bars.map(one => one.is_squeezed()) == [false, true]
   expect layout.content.frame.is_empty()
 }
@@ -109,23 +95,23 @@ test "overlays stack above the content, and take no room or corner" {
     tabs,
   ])
 
-  expect layout.area_of("drawer").frame == Rect(0, 0, 200, 550)
-  expect layout.area_of("player").frame == Rect(200, 490, 1000, 550)
-  expect layout.area_of("undo").frame == Rect(200, 460, 1000, 490)
+  expect frame_of(layout, "drawer") == Rect(0, 0, 200, 550)
+  expect frame_of(layout, "player") == Rect(200, 490, 1000, 550)
+  expect frame_of(layout, "undo") == Rect(200, 460, 1000, 490)
   expect layout.content.clear == arrange(desktop, [tabs]).content.clear
-  expect layout.owners() == "- - tabs tabs"
+  expect owners(layout) == "- - tabs tabs"
 }
 
 test "an overlay stays inside the bars, even if it ignores them" {
   ignores = each(Ignored {}, Ignored { kinds: [:bar] })
   drawer = Piece { ..overlay("drawer", :left, 200), ignores }
-  area = arrange(desktop, [bar("title", :top, 40), drawer]).area_of("drawer")
+  area = area_of(arrange(desktop, [bar("title", :top, 40), drawer]), "drawer")
   expect area.frame == Rect(0, 40, 200, 600) and area.clear == area.frame
 }
 
 test "the content leaves an overlay for its children to clear" {
   layout = arrange(typing, [overlay("undo", :bottom, 40)])
-  expect layout.area_of("undo").clear == Rect(0, 460, 400, 500)
+  expect area_of(layout, "undo").clear == Rect(0, 460, 400, 500)
   expect layout.content.padding() == Insets { top: 50, bottom: 300 }
   list = layout.content.nest(layout.content.clear)
   expect list.padding() == Insets { bottom: 40 }
@@ -140,7 +126,7 @@ test "the content's child isn't padded again, even where it sticks out" {
 test "a piece's child pads only for what the piece ignored" {
   ignores = Ignored { kinds: [:keyboard] }
   panel = Piece { name: "panel", edge: :left, thickness: 300, mode: each(Mode.all), ignores }
-  parent = arrange(typing, [panel]).area_of("panel")
+  parent = area_of(arrange(typing, [panel]), "panel")
   expect parent.padding() == Insets { top: 50, bottom: 30 }
   expect parent.nest(parent.frame).padding() == Insets { bottom: 300 }
 }
@@ -197,7 +183,7 @@ test "a bar is squeezed by a keyboard that reaches its contents, though its fram
 
   window = Window { ..desktop, keyboard_height: 401 }
   layout = arrange(window, [panel])
-  expect layout.area_of("panel").frame == Rect(0, 0, 1000, 200)
+  expect frame_of(layout, "panel") == Rect(0, 0, 1000, 200)
   expect layout.bars[0].is_squeezed() and layout.is_cramped()
   expect arrange(window, [optional(panel)]).hidden == ["panel"]
 }
@@ -209,11 +195,11 @@ test "a bar with no length is squeezed, unless it needs no thickness" {
 
 test "the keyboard can hide a piece, which gives up its corner" {
   pieces = [optional(bar("banner", :top, 100, 1)), bar("rail", :left, 60)]
-  expect arrange(phone, pieces, Minimum { height: 400 }).owners() == "banner banner rail -"
+  expect owners(arrange(phone, pieces, Minimum { height: 400 })) == "banner banner rail -"
 
   layout = arrange(typing, pieces, Minimum { height: 400 })
   expect layout.hidden == ["banner"] and layout.find("banner") is none
-  expect layout.owners() == "rail - rail -"
+  expect owners(layout) == "rail - rail -"
 }
 
 test "an optional bar is hidden before a required one is squeezed" {
@@ -302,33 +288,33 @@ test "a required bar that leaves the content nothing makes the layout cramped" {
 test "a hinge doesn't deepen a title bar, whichever edge it's declared from" {
   hinge = Notch { ..top_hinge, edge: each(Edge.top, Edge.bottom) }
   layout = arrange(Window { ..desktop, notches: [hinge] }, [bar("title", :top, 40)])
-  expect layout.area_of("title").frame == Rect(0, 0, 1000, 40)
-  expect layout.area_of("title").clear == Rect(0, 0, 490, 40)
+  expect frame_of(layout, "title") == Rect(0, 0, 1000, 40)
+  expect area_of(layout, "title").clear == Rect(0, 0, 490, 40)
   expect layout.content.clear == Rect(0, 40, 490, 600) and not layout.is_cramped()
 }
 
 test "a hinge doesn't deepen an overlay" {
   hinge = Notch { edge: :left, depth: 2000, span: Span { start: 290, end: 310 } }
   layout = arrange(Window { ..desktop, notches: [hinge] }, [overlay("drawer", :left, 80)])
-  expect layout.area_of("drawer").frame == Rect(0, 0, 80, 600)
-  expect layout.area_of("drawer").clear == Rect(0, 0, 80, 290)
+  expect frame_of(layout, "drawer") == Rect(0, 0, 80, 600)
+  expect area_of(layout, "drawer").clear == Rect(0, 0, 80, 290)
 }
 
 test "a bar that's all under a hinge from its own edge is squeezed, and no deeper" {
   pieces = [bar("list", :left, 490), bar("page", :right, 490), bar("title", :top, 40)]
   layout = arrange(folding, pieces)
-  expect layout.area_of("title").frame == Rect(490, 0, 510, 40)
+  expect frame_of(layout, "title") == Rect(490, 0, 510, 40)
   expect layout.bars.map(one => one.is_squeezed()) == [false, false, true]
 }
 
 test "a notch that stops a pixel short of the opposite edge still deepens a bar" {
   window = Window { ..desktop, notches: [Notch { ..top_hinge, depth: 599 }] }
   layout = arrange(window, [bar("title", :top, 40)])
-  expect layout.area_of("title").frame == window.frame() and layout.bars[0].is_squeezed()
+  expect frame_of(layout, "title") == window.frame() and layout.bars[0].is_squeezed()
 
   // It's measured against the window, and not the room that other bars leave.
   title = Piece { ..bar("title", :top, 40), mode: each(Mode.all) }
-  expect arrange(window, [bar("tabs", :bottom, 50), title]).area_of("title").frame
+  expect frame_of(arrange(window, [bar("tabs", :bottom, 50), title]), "title")
     == Rect(0, 0, 1000, 550)
 }
 
@@ -338,7 +324,7 @@ test "a keyboard or a rounded corner deepens a bar even if it reaches the opposi
     Window { width: 1000, height: 50, corner_radii: Radii { bottom_left: 200 } },
   )
 
-  expect arrange(window, [bar("reply", :bottom, 10)]).area_of("reply").frame == window.frame()
+  expect frame_of(arrange(window, [bar("reply", :bottom, 10)]), "reply") == window.frame()
 }
 
 // In the folding window, the divider is all under the hinge.
@@ -346,15 +332,11 @@ fn with_divider(others: [Piece]) -> List<Piece> {
   [bar("list", :left, 490), bar("divider", :left, 20)] + others
 }
 
-fn Layout.squeezed(self) -> List<Text> {
-  @bars.filter(one => one.is_squeezed()).map(one => one.piece.name)
-}
-
 test "nothing is hidden for a required bar that can't be helped" {
   pieces = with_divider([optional(bar("status", :top, 20))])
   layout = arrange(folding, pieces)
-  expect layout.hidden == [] and layout.is_cramped() and layout.squeezed() == ["divider"]
-  expect layout.area_of("status").frame == Rect(510, 0, 1000, 20)
+  expect layout.hidden == [] and layout.is_cramped() and squeezed(layout.bars) == ["divider"]
+  expect frame_of(layout, "status") == Rect(510, 0, 1000, 20)
   expect layout.content.clear == Rect(510, 20, 1000, 600)
   expect arrange(folding, pieces, Minimum { height: 601 }).hidden == ["status"]
 }
@@ -377,7 +359,7 @@ test "beside a bar that can't be helped, hiding goes on until no optional bar is
   ]
 
   layout = arrange(folding, pieces)
-  expect layout.hidden == ["tip", "grip"] and layout.squeezed() == ["divider"]
+  expect layout.hidden == ["tip", "grip"] and squeezed(layout.bars) == ["divider"]
 }
 
 test "hiding goes on while it can cure a required bar's squeeze" {
@@ -389,7 +371,7 @@ test "hiding goes on while it can cure a required bar's squeeze" {
 
   layout = arrange(folding, pieces)
   expect layout.hidden == ["status", "rail"] and not layout.is_cramped()
-  expect layout.area_of("list").frame == Rect(0, 0, 450, 600)
+  expect frame_of(layout, "list") == Rect(0, 0, 450, 600)
 }
 
 test "a step that isn't cramped wins, though hiding everything would squeeze the same bar again" {

@@ -4,6 +4,7 @@ import edgebars {
   Corner, DuplicateName, Edge, Fallback, Ignored, Layout, Length, Minimum, Notch, Piece, Placed,
   Rect, Span, TooManyForms, Window, arrange,
 }
+import ./helpers { frame_of, overlay, owners, placed }
 
 const nav = Piece {
   name: "nav",
@@ -20,10 +21,8 @@ const banner = Piece { name: "banner", edge: :top, thickness: 30, priority: 1, i
 const minimum = Minimum { width: 320, height: 200 }
 const desktop = Window { width: 800, height: 600 }
 
-fn Layout.get(self, name: Str) -> Placed { @find(name) else panic("it isn't placed") }
-
-fn Layout.form_and_frame(self, name: Str) -> (Size, Rect) {
-  (@get(name).form, @get(name).area.frame)
+fn form_and_frame(layout: Layout, name: Str) -> (Size, Rect) {
+  (placed(layout, name).form, frame_of(layout, name))
 }
 
 test "what a fallback leaves out is as declared, and not as in the fallback before it" {
@@ -82,16 +81,15 @@ test "a side bar shrinks to a rail, and then becomes tabs, before a banner is lo
   )
 
   layout = arrange(Window { width, height: 800 }, [nav, banner], minimum)
-  expect layout.form_and_frame("nav") == (form, frame)
+  expect form_and_frame(layout, "nav") == (form, frame)
   expect layout.hidden == [] and not layout.is_cramped()
 }
 
 test "a piece has the edge, thickness and corners of the form that it takes" {
   layout = arrange(Window { width: 391, height: 800 }, [nav, banner], minimum)
-  tabs = layout.get("nav").piece
+  tabs = placed(layout, "nav").piece
   expect tabs.edge == :bottom and tabs.thickness == 50 and tabs.mode == :reserves
-  expect Corner.all.map(corner => "{layout.corner_owner(corner) else "-"}")
-    == ["banner", "banner", "nav", "nav"]
+  expect owners(layout) == "banner banner nav nav"
   expect layout.content.clear == Rect(0, 30, 391, 750)
 }
 
@@ -100,8 +98,8 @@ test "a piece ignores what its form does" {
   window = Window { width: 390, height: 844, notches, keyboard_height: 300 }
   reply = Piece { name: "reply", edge: :bottom, thickness: 48, priority: 2 }
   layout = arrange(window, [nav, reply], minimum)
-  expect layout.form_and_frame("nav") == (2, Rect(0, 760, 390, 844))
-  expect layout.get("reply").area.frame == Rect(0, 496, 390, 760)
+  expect form_and_frame(layout, "nav") == (2, Rect(0, 760, 390, 844))
+  expect frame_of(layout, "reply") == Rect(0, 496, 390, 760)
   expect layout.content.clear == Rect(0, 0, 390, 496)
 }
 
@@ -109,16 +107,16 @@ test "lower pieces give way first" {
   window = Window { width: 700, height: 600 }
   details = Piece { name: "details", edge: :right, thickness: 300, priority: 1, is_optional: true }
   hiding = arrange(window, [nav, details], minimum)
-  expect hiding.get("nav").form == 0 and hiding.hidden == ["details"]
+  expect placed(hiding, "nav").form == 0 and hiding.hidden == ["details"]
 
   shrinking =
     arrange(window, [nav, Piece { ..details, fallbacks: [Fallback { thickness: 140 }] }], minimum)
-  expect shrinking.get("nav").form == 0
-  expect shrinking.form_and_frame("details") == (1, Rect(560, 0, 700, 600))
+  expect placed(shrinking, "nav").form == 0
+  expect form_and_frame(shrinking, "details") == (1, Rect(560, 0, 700, 600))
 
   firm = each(Piece { ..details, is_optional: false }, Piece { ..details, priority: 9 })
   layout = arrange(window, [nav, firm], minimum)
-  expect layout.get("nav").form == 1 and layout.content.clear == Rect(72, 0, 400, 600)
+  expect placed(layout, "nav").form == 1 and layout.content.clear == Rect(72, 0, 400, 600)
 }
 
 test "a bar may fall back to an overlay, and is hidden if no form fits" {
@@ -126,7 +124,7 @@ test "a bar may fall back to an overlay, and is hidden if no form fits" {
   list = Piece { name: "list", edge: :left, thickness: 240, priority: 3, is_optional: true }
   layout =
     arrange(window, [Piece { ..list, fallbacks: [Fallback { mode: :floats }] }, banner], minimum)
-  expect layout.form_and_frame("list") == (1, Rect(0, 30, 240, 844)) and layout.hidden == []
+  expect form_and_frame(layout, "list") == (1, Rect(0, 30, 240, 844)) and layout.hidden == []
   expect layout.overlays.map(one => (one.piece.name, one.piece.mode)) == [("list", :floats)]
   expect Corner.all.all(corner => (layout.corner_owner(corner) else "-") != "list")
 
@@ -143,13 +141,13 @@ test "if nothing helps, the content gets the most of its minimum" {
   )
 
   layout = arrange(window, [nav, banner], minimum)
-  expect layout.get("nav").form == form and layout.content.clear == clear
+  expect placed(layout, "nav").form == form and layout.content.clear == clear
   expect layout.is_cramped() and layout.hidden == ["banner"]
 }
 
 test "a minimum of 0 counts as 1, so that the other side still matters" {
-  expect arrange(Window { width: 300, height: 600 }, [nav], Minimum { width: 320 }).get("nav").form
-    == 2
+  layout = arrange(Window { width: 300, height: 600 }, [nav], Minimum { width: 320 })
+  expect placed(layout, "nav").form == 2
 }
 
 const folding = Window {
@@ -176,14 +174,14 @@ fn with_divider(fallbacks: [Fallback]) -> List<Piece> {
 
 test "beside a bar that can't be helped, a piece falls back until the content is large enough" {
   layout = arrange(folding, with_divider([]), Minimum { width: 200 })
-  expect layout.form_and_frame("outline") == (1, Rect(800, 0, 1000, 600))
-  expect layout.get("divider").is_squeezed() and layout.is_cramped()
+  expect form_and_frame(layout, "outline") == (1, Rect(800, 0, 1000, 600))
+  expect placed(layout, "divider").is_squeezed() and layout.is_cramped()
 }
 
 test "a squeeze that a fallback can cure is cured" {
   layout = arrange(folding, with_divider([Fallback { edge: :right }]), Minimum { width: 200 })
-  expect layout.get("divider").form == 1 and not layout.is_cramped()
-  expect layout.get("outline").area.frame == Rect(780, 0, 980, 600)
+  expect placed(layout, "divider").form == 1 and not layout.is_cramped()
+  expect frame_of(layout, "outline") == Rect(780, 0, 980, 600)
 }
 
 test "a squeeze counts as curable even if its cure leaves the content too small" {
@@ -191,7 +189,9 @@ test "a squeeze counts as curable even if its cure leaves the content too small"
     width: 200,
   })
 
-  expect layout.get("divider").form == 0 and layout.is_cramped() and layout.hidden == ["outline"]
+  expect placed(layout, "divider").form == 0
+    and layout.is_cramped()
+    and layout.hidden == ["outline"]
 }
 
 test "an overlay becomes a bar if that's what pushes another off a hinge" {
@@ -217,10 +217,6 @@ test "of ten bars with two forms each, just the lowest three fall back" {
   expect layout.content.clear == Rect(0, 340, 800, 600)
 }
 
-fn overlay(name: Str, edge: Edge, thickness: Length, fallbacks: [Fallback]) -> Piece {
-  Piece { name, edge, thickness, mode: :floats, fallbacks }
-}
-
 test "a squeezed side sheet becomes a bottom sheet if that fits, and hides nothing" {
   (window, form, frame, is_squeezed) = each(
     (Window { width: 460, height: 600 }, 0, Rect(60, 0, 460, 600), false),
@@ -229,38 +225,42 @@ test "a squeezed side sheet becomes a bottom sheet if that fits, and hides nothi
   )
 
   layout = arrange(window, [
-    overlay("sheet", :right, 400, [Fallback { edge: :bottom, thickness: 300 }]),
+    Piece {
+      ..overlay("sheet", :right, 400),
+      fallbacks: [Fallback { edge: :bottom, thickness: 300 }],
+    },
     Piece { name: "tools", edge: :left, thickness: 60, priority: -1, is_optional: true },
   ])
 
-  expect layout.form_and_frame("sheet") == (form, frame)
-  expect layout.get("sheet").is_squeezed() == is_squeezed
+  expect form_and_frame(layout, "sheet") == (form, frame)
+  expect placed(layout, "sheet").is_squeezed() == is_squeezed
   expect layout.hidden == [] and not layout.is_cramped()
 }
 
 test "a squeezed overlay passes over bars, and floating forms that are squeezed too" {
-  sheet = overlay("sheet", :right, 900, [
+  fallbacks = [
     Fallback { thickness: 10, mode: :reserves },
     Fallback { thickness: 801 },
     Fallback { thickness: 800 },
     Fallback { thickness: 10 },
-  ])
+  ]
 
-  expect arrange(desktop, [sheet]).get("sheet").form == 3
+  sheet = Piece { ..overlay("sheet", :right, 900), fallbacks }
+  expect placed(arrange(desktop, [sheet]), "sheet").form == 3
 }
 
 test "a bar that fell back to a squeezed overlay goes on to a later one" {
   fallbacks = [Fallback { mode: :floats }, Fallback { mode: :floats, thickness: 700 }]
   list = Piece { name: "list", edge: :left, thickness: 900, fallbacks }
-  expect arrange(desktop, [list]).form_and_frame("list") == (2, Rect(0, 0, 700, 600))
+  expect form_and_frame(arrange(desktop, [list]), "list") == (2, Rect(0, 0, 700, 600))
 }
 
 test "an overlay is judged in the room that the higher ones leave once they've fallen back" {
   smaller = [Fallback { thickness: 100 }]
   (thickness, form) = each((700, 0), (701, 1))
   layout = arrange(desktop, [
-    overlay("high", :left, 900, smaller),
-    overlay("low", :right, thickness, smaller),
+    Piece { ..overlay("high", :left, 900), fallbacks: smaller },
+    Piece { ..overlay("low", :right, thickness), fallbacks: smaller },
   ])
   expect layout.overlays.map(one => one.form) == [1, form]
 }

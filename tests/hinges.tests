@@ -5,6 +5,7 @@ import edgebars {
   Placed, Radii, Rect, Span, Window, arrange,
 }
 import random
+import ./helpers { area_of, frame_of, placed }
 
 // Every test that uses this runs with the hinge declared from each of the edges that it joins.
 fn folding(start: Length = 490) -> Window {
@@ -16,8 +17,6 @@ fn folding(start: Length = 490) -> Window {
 
   Window { width: 1000, height: 600, notches: [hinge] }
 }
-
-fn Layout.get(self, name: Str) -> Placed { @find(name) else panic("it isn't placed") }
 
 test "a box stays beside the hinge where it sticks out of the window" {
   (top, bottom) = each((100, 601), (100, 3000), (-1, 500), (700, 750), (-0x7fff_ffff, 0x7fff_ffff))
@@ -45,7 +44,7 @@ test "a box that ignores notches ignores the hinge" {
 
 test "a piece that ignores its edge stays beside the hinge" {
   layout = arrange(folding(), [Piece { ..title, ignores: Ignored { edges: [:top] } }])
-  expect layout.get("title").area.clear == Rect(0, 0, 490, 40)
+  expect area_of(layout, "title").clear == Rect(0, 0, 490, 40)
 }
 
 fn with_camera(window: Window, depth: Length) -> Window {
@@ -59,7 +58,7 @@ test "a camera on the right screen takes no room from the left one" {
   rounded = Window { ..folding(), corner_radii: Radii(30) }
   layout = arrange(each(rounded, with_camera(rounded, 40)), [tabs], Minimum { height: 520 })
   expect layout.hidden == [] and not layout.is_cramped()
-  expect layout.get("tabs").area.frame == Rect(0, 541, 1000, 600)
+  expect frame_of(layout, "tabs") == Rect(0, 541, 1000, 600)
   expect layout.content.clear == Rect(9, 9, 490, 541)
 }
 
@@ -105,14 +104,14 @@ test "a bar that rides on the keyboard lands on a hinge, unless the keyboard's h
   hinge = Notch { edge: :left, depth: 600, span: Span { start: 490, end: 510 } }
   window = Window { width: 600, height: 1000, notches: [hinge], keyboard_height }
   layout = arrange(window, [Piece { name: "reply", edge: :bottom, thickness: 48 }])
-  expect layout.get("reply").area.clear == clear
-  expect layout.get("reply").is_squeezed() == is_squeezed and layout.is_cramped() == is_squeezed
+  expect area_of(layout, "reply").clear == clear
+  expect placed(layout, "reply").is_squeezed() == is_squeezed and layout.is_cramped() == is_squeezed
 }
 
 test "a camera on one screen makes a title deeper on both" {
   layout = arrange(with_camera(folding(), 28), [title])
-  expect layout.get("title").area.frame == Rect(0, 0, 1000, 68)
-  expect layout.get("title").area.clear == Rect(0, 0, 490, 68)
+  expect frame_of(layout, "title") == Rect(0, 0, 1000, 68)
+  expect area_of(layout, "title").clear == Rect(0, 0, 490, 68)
   expect layout.content.clear == Rect(0, 68, 490, 600)
 }
 

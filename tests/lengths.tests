@@ -4,30 +4,23 @@ import edgebars {
   Corner, Edge, Fallback, Ignored, Insets, Layout, Length, Minimum, Mode, Notch, Piece, Placed,
   Radii, Rect, Span, Window, arrange,
 }
+import ./helpers { area_of, frame_of, owners, placed }
 
 const desktop = Window { width: 1200, height: 800 }
 const side = Piece { name: "side", edge: :left, thickness: 240 }
 const snack = Piece { name: "snack", edge: :bottom, thickness: 48, length: 400, mode: :floats }
 const dock = Piece { name: "dock", edge: :bottom, thickness: 60, length: 500 }
 
-fn Layout.get(self, name: Str) -> Placed { @find(name) else panic("it isn't placed") }
-
-fn Layout.frame_of(self, name: Str) -> Rect { @get(name).area.frame }
-
-fn Layout.owners(self) -> Text {
-  Corner.all.map(corner => "{@corner_owner(corner) else "-"}").join(" ")
-}
-
 test "a short piece is centered on the window, with or without a side bar" {
   window = Window { ..desktop, width: each(1200, 1201) }
-  expect arrange(window, [side, snack]).frame_of("snack") == Rect(400, 752, 800, 800)
-  expect arrange(window, [snack]).frame_of("snack") == Rect(400, 752, 800, 800)
+  expect frame_of(arrange(window, [side, snack]), "snack") == Rect(400, 752, 800, 800)
+  expect frame_of(arrange(window, [snack]), "snack") == Rect(400, 752, 800, 800)
 }
 
 test "the spare pixel goes to the right of it, or below it" {
   longer = Piece { ..snack, length: 401 }
-  expect arrange(desktop, [side, longer]).frame_of("snack") == Rect(399, 752, 800, 800)
-  expect arrange(desktop, [Piece { ..longer, edge: :right }]).frame_of("snack")
+  expect frame_of(arrange(desktop, [side, longer]), "snack") == Rect(399, 752, 800, 800)
+  expect frame_of(arrange(desktop, [Piece { ..longer, edge: :right }]), "snack")
     == Rect(1152, 199, 1200, 600)
 }
 
@@ -45,19 +38,19 @@ test "a box is padded for a short overlay only if it overlaps it" {
 
 test "a lower overlay starts past a short one" {
   hint = Piece { name: "hint", edge: :bottom, thickness: 30, length: 200, mode: :floats }
-  expect arrange(desktop, [side, snack, hint]).frame_of("hint") == Rect(500, 722, 700, 752)
+  expect frame_of(arrange(desktop, [side, snack, hint]), "hint") == Rect(500, 722, 700, 752)
 }
 
 test "the room at the ends of a short bar stays empty" {
   layout = arrange(desktop, [dock, side])
-  expect layout.frame_of("dock") == Rect(350, 740, 850, 800)
-  expect layout.frame_of("side") == Rect(0, 0, 240, 740)
+  expect frame_of(layout, "dock") == Rect(350, 740, 850, 800)
+  expect frame_of(layout, "side") == Rect(0, 0, 240, 740)
   expect layout.content.frame == Rect(240, 0, 1200, 740)
   expect layout.nest(Rect(850, 700, 1200, 800)).padding() == Insets {}
 }
 
 fn owners_with_a_dock_of(length: Length) -> Text {
-  arrange(desktop, [Piece { ..dock, length }, side]).owners()
+  owners(arrange(desktop, [Piece { ..dock, length }, side]))
 }
 
 test owners_with_a_dock_of {
@@ -80,7 +73,7 @@ test "only a notch along its stretch makes a short bar deeper" {
     (1046, Rect(77, 0, 1123, 66), Insets { top: 28 }),
   )
 
-  area = arrange(notched, [Piece { ..search, length }]).get("search").area
+  area = area_of(arrange(notched, [Piece { ..search, length }]), "search")
   expect area.frame == frame and area.padding() == padding
 }
 
@@ -90,18 +83,18 @@ test "a notch beside a short bar is left for the content, or the next bar, to cl
   expect content.frame == Rect(0, 20, 1200, 800) and content.clear == Rect(0, 28, 1200, 800)
 
   tabs = Piece { name: "tabs", edge: :top, thickness: 30 }
-  expect arrange(notched, [thin, tabs]).frame_of("tabs") == Rect(0, 20, 1200, 58)
+  expect frame_of(arrange(notched, [thin, tabs]), "tabs") == Rect(0, 20, 1200, 58)
 }
 
 test "rounded corners don't deepen a dock that stops short of them" {
-  area = arrange(Window { ..desktop, corner_radii: Radii(47) }, [dock]).get("dock").area
+  area = area_of(arrange(Window { ..desktop, corner_radii: Radii(47) }, [dock]), "dock")
   expect area.frame == Rect(350, 740, 850, 800) and area.padding() == Insets {}
 }
 
 const typing = Window { width: 390, height: 844, keyboard_height: 300 }
 
 test "a short piece rides on the keyboard" {
-  area = arrange(typing, [Piece { ..snack, length: 358 }]).get("snack").area
+  area = area_of(arrange(typing, [Piece { ..snack, length: 358 }]), "snack")
   expect area.frame == Rect(16, 496, 374, 844) and area.clear == Rect(16, 496, 374, 544)
 }
 
@@ -112,16 +105,16 @@ const banner = Piece { name: "banner", edge: :top, thickness: 30, is_optional: t
 test "a short rail moves up to clear the keyboard, so nothing is hidden" {
   layout = arrange(sideways, [rail, banner])
   expect layout.hidden == [] and not layout.is_cramped()
-  expect layout.frame_of("rail") == Rect(0, 40, 72, 140)
-  expect layout.frame_of("banner") == Rect(72, 0, 844, 30)
+  expect frame_of(layout, "rail") == Rect(0, 40, 72, 140)
+  expect frame_of(layout, "banner") == Rect(72, 0, 844, 30)
 }
 
 test "a short rail keeps its length, and moves no higher than the top of its room" {
-  long = arrange(sideways, [Piece { ..rail, length: 200 }, banner]).get("rail")
+  long = placed(arrange(sideways, [Piece { ..rail, length: 200 }, banner]), "rail")
   expect long.area.frame == Rect(0, 0, 72, 200) and long.area.clear == Rect(0, 0, 72, 140)
 
   title = Piece { name: "title", edge: :top, thickness: 44 }
-  lower = arrange(sideways, [title, rail, banner]).get("rail")
+  lower = placed(arrange(sideways, [title, rail, banner]), "rail")
   expect lower.area.frame == Rect(0, 44, 72, 144) and lower.area.clear == Rect(0, 44, 72, 140)
   expect not lower.is_squeezed()
 }
@@ -129,7 +122,7 @@ test "a short rail keeps its length, and moves no higher than the top of its roo
 test "a short rail is squeezed only once the keyboard has all of its room" {
   (keyboard_height, is_squeezed) = each((521, false), (522, false), (843, false), (844, true))
   required = Piece { ..rail, length: 200, is_optional: false }
-  expect arrange(Window { ..typing, keyboard_height }, [required]).get("rail").is_squeezed()
+  expect placed(arrange(Window { ..typing, keyboard_height }, [required]), "rail").is_squeezed()
     == is_squeezed
 }
 
@@ -137,21 +130,23 @@ test "a side overlay moves up just as far as the keyboard makes it, unless it ig
   (keyboard_height, top) = each((322, 322), (323, 321), (400, 244))
   window = Window { ..typing, keyboard_height }
   tools = Piece { name: "tools", edge: :right, thickness: 56, length: 200, mode: :floats }
-  expect arrange(window, [tools]).frame_of("tools") == Rect(334, top, 390, top + 200)
+  expect frame_of(arrange(window, [tools]), "tools") == Rect(334, top, 390, top + 200)
 
   ignores = each(Ignored { kinds: [:keyboard] }, Ignored { edges: [:bottom] })
-  expect arrange(window, [Piece { ..tools, ignores }]).frame_of("tools") == Rect(334, 322, 390, 522)
+  expect frame_of(arrange(window, [Piece { ..tools, ignores }]), "tools")
+    == Rect(334, 322, 390, 522)
 }
 
 test "a rail that moves up is deepened by what's along the stretch where it ends up" {
   (start, right) = each((50, 92), (200, 72))
   notches = [Notch { edge: :left, depth: 20, span: Span { start, end: start + 20 } }]
-  expect arrange(Window { ..sideways, notches }, [rail]).frame_of("rail") == Rect(0, 40, right, 140)
+  expect frame_of(arrange(Window { ..sideways, notches }, [rail]), "rail")
+    == Rect(0, 40, right, 140)
 }
 
 test "a short rail doesn't move for any other obstruction" {
   window = Window { width: 844, height: 390, notches: [Notch { edge: :bottom, depth: 200 }] }
-  expect arrange(window, [rail]).frame_of("rail") == Rect(0, 145, 72, 245)
+  expect frame_of(arrange(window, [rail]), "rail") == Rect(0, 145, 72, 245)
 }
 
 const folding = Window {
@@ -163,21 +158,21 @@ const folding = Window {
 test "a hinge doesn't deepen a short bar, whichever edge it's declared from" {
   hinge = Notch { ..folding.notches[0], edge: each(Edge.top, Edge.bottom) }
   layout = arrange(Window { ..folding, notches: [hinge] }, [Piece { ..dock, length: 400 }])
-  expect layout.frame_of("dock") == Rect(300, 540, 700, 600)
-  expect layout.get("dock").area.clear == Rect(300, 540, 490, 600) and not layout.is_cramped()
+  expect frame_of(layout, "dock") == Rect(300, 540, 700, 600)
+  expect area_of(layout, "dock").clear == Rect(300, 540, 490, 600) and not layout.is_cramped()
 }
 
 test "a short bar that's all under a hinge is squeezed" {
   layout = arrange(folding, [Piece { ..dock, length: each(20, 0) }])
-  expect layout.get("dock").is_squeezed() and layout.is_cramped()
+  expect placed(layout, "dock").is_squeezed() and layout.is_cramped()
 }
 
 test "a length of 0 gives no pixels, which squeezes any thickness but 0" {
   thickness = each(0, 60)
   layout = arrange(typing, [Piece { ..dock, length: 0, thickness }])
-  expect layout.frame_of("dock") == Rect(195, 844 - thickness, 195, 844)
+  expect frame_of(layout, "dock") == Rect(195, 844 - thickness, 195, 844)
   expect layout.content.frame == Rect(0, 0, 390, 844 - thickness)
-  expect layout.get("dock").is_squeezed() == (thickness > 0)
+  expect placed(layout, "dock").is_squeezed() == (thickness > 0)
 }
 
 test "an optional bar of length 0 is hidden in any window, and so are the lower pieces" {
@@ -188,9 +183,9 @@ test "an optional bar of length 0 is hidden in any window, and so are the lower 
 test "a short overlay is moved and cut by a higher one that's nowhere near it" {
   tools = Piece { name: "tools", edge: :right, thickness: 56, length: 200, mode: :floats }
   layout = arrange(Window { width: 390, height: 844 }, [tools, Piece { ..snack, length: 358 }])
-  expect layout.frame_of("tools") == Rect(334, 322, 390, 522)
-  expect layout.frame_of("snack") == Rect(0, 796, 334, 844)
-  expect not layout.get("snack").is_squeezed()
+  expect frame_of(layout, "tools") == Rect(334, 322, 390, 522)
+  expect frame_of(layout, "snack") == Rect(0, 796, 334, 844)
+  expect not placed(layout, "snack").is_squeezed()
 }
 
 test "a short piece moves off center, and then shrinks, only as far as a higher bar forces it" {
@@ -205,20 +200,20 @@ test "a short piece moves off center, and then shrinks, only as far as a higher 
 
   short = Piece { ..snack, mode: each(Mode.all) }
   layout = arrange(desktop, [Piece { ..side, edge, thickness }, short])
-  expect layout.frame_of("snack") == Rect(left, 752, right, 800)
-  expect not layout.get("snack").is_squeezed() and not layout.is_cramped()
+  expect frame_of(layout, "snack") == Rect(left, 752, right, 800)
+  expect not placed(layout, "snack").is_squeezed() and not layout.is_cramped()
 }
 
 test "a piece that's moved off center is deepened by what's along the stretch where it ends up" {
   (start, top) = each((400, 740), (1000, 720))
   notches = [Notch { edge: :bottom, depth: 20, span: Span { start, end: start + 50 } }]
   layout = arrange(Window { ..desktop, notches }, [Piece { ..side, thickness: 600 }, dock])
-  expect layout.frame_of("dock") == Rect(600, top, 1100, 800)
+  expect frame_of(layout, "dock") == Rect(600, top, 1100, 800)
 }
 
 test "a piece that's longer than the window stays in it" {
   long = Piece { ..dock, length: each(1201, 0x7fff_ffff), mode: each(Mode.all) }
-  expect arrange(desktop, [long]).frame_of("dock") == Rect(0, 740, 1200, 800)
+  expect frame_of(arrange(desktop, [long]), "dock") == Rect(0, 740, 1200, 800)
 }
 
 test "a fallback keeps the declared length, takes it away or gives another" {
@@ -232,7 +227,7 @@ test "a fallback keeps the declared length, takes it away or gives another" {
 
   tools = Piece { name: "tools", edge: :left, thickness: 72, length: 300, fallbacks: [fallback] }
   layout = arrange(Window { width, height: 800 }, [tools], Minimum { width: 320 })
-  expect layout.get("tools").form == form and layout.frame_of("tools") == frame
+  expect placed(layout, "tools").form == form and frame_of(layout, "tools") == frame
 }
 
 test "a length that's left out is as declared, and not as in the fallback before it" {
@@ -245,7 +240,7 @@ test "a length that's left out is as declared, and not as in the fallback before
 test "a longer form cures a squeeze, and the result gives its length" {
   fallbacks = [Fallback { length: :pixels(400) }]
   layout = arrange(folding, [Piece { ..dock, length: 20, mode: each(Mode.all), fallbacks }])
-  placed = layout.get("dock")
-  expect placed.form == 1 and placed.piece.length == 400
-  expect not placed.is_squeezed() and not layout.is_cramped()
+  longer = placed(layout, "dock")
+  expect longer.form == 1 and longer.piece.length == 400
+  expect not longer.is_squeezed() and not layout.is_cramped()
 }

@@ -6,6 +6,7 @@ import edgebars {
   Area, Corner, Edge, Fallback, Ignored, Insets, Kind, Layout, Length, Minimum, Mode, NewLength,
   Notch, Piece, Placed, Radii, Rect, Span, TooManyForms, Window, arrange,
 }
+import ./helpers { all_required, squeezed }
 
 type Thin = Int where 0 <= it <= 5
 type Extent = Int where 0 <= it <= 24
@@ -372,10 +373,6 @@ fn ways_best_first(window: Window, ranked: [Piece], minimum: Minimum) -> List<Wa
   ways.sorted().map(forms => way_of(window, ranked, minimum, forms))
 }
 
-fn squeezed(placed: [Placed]) -> List<Text> {
-  placed.filter(one => one.is_squeezed()).map(one => one.piece.name)
-}
-
 fn Way.content_is_large_enough(self) -> Bool {
   clear = @layout.content.clear
   not pixels(clear).is_empty()
@@ -500,10 +497,6 @@ test "pieces take the model's forms where bars lie across hinges" (seed: u32) {
 
 test "short pieces take the model's forms where bars lie across hinges" (seed: u32) {
   expect_the_models_way_across_hinges(seed, most_fallbacks: 5, has_lengths: true)
-}
-
-fn all_required(pieces: [Piece]) -> List<Piece> {
-  pieces.map(piece => Piece { ..piece, is_optional: false })
 }
 
 fn rects(layout: Layout) -> List<(Rect, Rect)> {
