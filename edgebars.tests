@@ -188,7 +188,7 @@ test "a bar is squeezed by a keyboard that reaches its contents, though its fram
   expect arrange(window, [optional(panel)]).hidden == ["panel"]
 }
 
-test "a bar with no length is squeezed, unless it needs no thickness" {
+test "a bar that has none of its edge left is squeezed, unless it needs no thickness" {
   pieces = [bar("wall", :left, 1000), bar("title", :top, 40), bar("backdrop", :top, 0)]
   expect arrange(desktop, pieces).bars.map(one => one.is_squeezed()) == [false, true, false]
 }
@@ -374,7 +374,7 @@ test "hiding goes on while it can cure a required bar's squeeze" {
   expect frame_of(layout, "list") == Rect(0, 0, 450, 600)
 }
 
-test "a step that isn't cramped wins, though hiding everything would squeeze the same bar again" {
+test "a way that isn't cramped wins, though hiding everything would squeeze the same bar again" {
   second_hinge = Notch { ..top_hinge, span: Span { start: 690, end: 710 } }
   window = Window { ..desktop, notches: [top_hinge, second_hinge] }
   pieces = [

@@ -32,3 +32,9 @@ pub fn owners(layout: Layout) -> Text {
 pub fn squeezed(pieces: [Placed]) -> List<Text> {
   pieces.filter(one => one.is_squeezed()).map(one => one.piece.name)
 }
+
+// The frame and the clear area of each piece, and then of the content.
+pub fn rects(layout: Layout) -> List<(Rect, Rect)> {
+  areas = (layout.bars + layout.overlays).map(one => one.area) + [layout.content]
+  areas.map(area => (area.frame, area.clear))
+}
