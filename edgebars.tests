@@ -1,4 +1,4 @@
-import ./tests/helpers { area_of, bar, frame_of, optional, overlay, owners, squeezed }
+import ./tests/helpers { area_of, bar, frame_of, optional, overlay, owners }
 
 const desktop = Window { width: 1000, height: 600 }
 
@@ -12,9 +12,6 @@ const phone = Window {
 }
 
 const typing = Window { ..phone, keyboard_height: 300 }
-
-const top_hinge = Notch { edge: :top, depth: 600, span: Span { start: 490, end: 510 } }
-const folding = Window { ..desktop, notches: [top_hinge] }
 
 test "with no pieces, the content has the whole window" {
   layout = arrange(phone, [])
@@ -241,14 +238,6 @@ test "the order in which notches are declared doesn't decide what's hidden" {
   expect layout.content.padding() == Insets { top: 40 }
 }
 
-test "the content takes the half of a folding screen that has no camera" {
-  (start, free_half) = each((100, Rect(510, 0, 1000, 580)), (850, Rect(0, 0, 490, 580)))
-  camera = Notch { edge: :top, depth: 50, span: Span { start, end: start + 50 } }
-  window = Window { ..desktop, notches: [camera, top_hinge] }
-  layout = arrange(window, [optional(bar("status", :bottom, 20))], Minimum { height: 560 })
-  expect layout.hidden == [] and layout.content.clear == free_half
-}
-
 test "content with no width is too small with no minimum, and one pixel is enough" {
   (thickness, hidden, clear) =
     each((150, "outline", Rect(240, 0, 390, 844)), (149, "", Rect(240, 0, 241, 844)))
@@ -283,109 +272,6 @@ test "a required bar that leaves the content nothing makes the layout cramped" {
   layout = arrange(Window { width: 390, height: 844 }, pieces)
   expect layout.hidden == ["tip"] and layout.is_cramped()
   expect not layout.bars[0].is_squeezed()
-}
-
-test "a hinge doesn't deepen a title bar, whichever edge it's declared from" {
-  hinge = Notch { ..top_hinge, edge: each(Edge.top, Edge.bottom) }
-  layout = arrange(Window { ..desktop, notches: [hinge] }, [bar("title", :top, 40)])
-  expect frame_of(layout, "title") == Rect(0, 0, 1000, 40)
-  expect area_of(layout, "title").clear == Rect(0, 0, 490, 40)
-  expect layout.content.clear == Rect(0, 40, 490, 600) and not layout.is_cramped()
-}
-
-test "a hinge doesn't deepen an overlay" {
-  hinge = Notch { edge: :left, depth: 2000, span: Span { start: 290, end: 310 } }
-  layout = arrange(Window { ..desktop, notches: [hinge] }, [overlay("drawer", :left, 80)])
-  expect frame_of(layout, "drawer") == Rect(0, 0, 80, 600)
-  expect area_of(layout, "drawer").clear == Rect(0, 0, 80, 290)
-}
-
-test "a bar that's all under a hinge from its own edge is squeezed, and no deeper" {
-  pieces = [bar("list", :left, 490), bar("page", :right, 490), bar("title", :top, 40)]
-  layout = arrange(folding, pieces)
-  expect frame_of(layout, "title") == Rect(490, 0, 510, 40)
-  expect layout.bars.map(one => one.is_squeezed()) == [false, false, true]
-}
-
-test "a notch that stops a pixel short of the opposite edge still deepens a bar" {
-  window = Window { ..desktop, notches: [Notch { ..top_hinge, depth: 599 }] }
-  layout = arrange(window, [bar("title", :top, 40)])
-  expect frame_of(layout, "title") == window.frame() and layout.bars[0].is_squeezed()
-
-  // It's measured against the window, and not the room that other bars leave.
-  title = Piece { ..bar("title", :top, 40), mode: each(Mode.all) }
-  expect frame_of(arrange(window, [bar("tabs", :bottom, 50), title]), "title")
-    == Rect(0, 0, 1000, 550)
-}
-
-test "a keyboard or a rounded corner deepens a bar even if it reaches the opposite edge" {
-  window = each(
-    Window { width: 1000, height: 50, keyboard_height: 50 },
-    Window { width: 1000, height: 50, corner_radii: Radii { bottom_left: 200 } },
-  )
-
-  expect frame_of(arrange(window, [bar("reply", :bottom, 10)]), "reply") == window.frame()
-}
-
-// In the folding window, the divider is all under the hinge.
-fn with_divider(others: [Piece]) -> List<Piece> {
-  [bar("list", :left, 490), bar("divider", :left, 20)] + others
-}
-
-test "nothing is hidden for a required bar that can't be helped" {
-  pieces = with_divider([optional(bar("status", :top, 20))])
-  layout = arrange(folding, pieces)
-  expect layout.hidden == [] and layout.is_cramped() and squeezed(layout.bars) == ["divider"]
-  expect frame_of(layout, "status") == Rect(510, 0, 1000, 20)
-  expect layout.content.clear == Rect(510, 20, 1000, 600)
-  expect arrange(folding, pieces, Minimum { height: 601 }).hidden == ["status"]
-}
-
-test "beside a bar that can't be helped, hiding stops once the content is large enough" {
-  pieces =
-    with_divider([optional(bar("outline", :right, 200, -1)), optional(bar("map", :right, 200, -2))])
-  layout = arrange(folding, pieces, Minimum { width: 200 })
-  expect layout.hidden == ["map"] and layout.is_cramped()
-  expect layout.content.clear == Rect(510, 0, 800, 600)
-}
-
-test "beside a bar that can't be helped, hiding goes on until no optional bar is squeezed" {
-  pieces = [
-    optional(bar("status", :top, 20, 3)),
-    bar("list", :left, 490, 2),
-    bar("divider", :left, 10, 2),
-    optional(bar("grip", :left, 10, 1)),
-    optional(overlay("tip", :top, 20)),
-  ]
-
-  layout = arrange(folding, pieces)
-  expect layout.hidden == ["tip", "grip"] and squeezed(layout.bars) == ["divider"]
-}
-
-test "hiding goes on while it can cure a required bar's squeeze" {
-  pieces = [
-    optional(bar("rail", :left, 100, 2)),
-    bar("list", :left, 450, 1),
-    optional(bar("status", :bottom, 20)),
-  ]
-
-  layout = arrange(folding, pieces)
-  expect layout.hidden == ["status", "rail"] and not layout.is_cramped()
-  expect frame_of(layout, "list") == Rect(0, 0, 450, 600)
-}
-
-test "a way that isn't cramped wins, though hiding everything would squeeze the same bar again" {
-  second_hinge = Notch { ..top_hinge, span: Span { start: 690, end: 710 } }
-  window = Window { ..desktop, notches: [top_hinge, second_hinge] }
-  pieces = [
-    bar("list", :left, 490, 3),
-    Piece { ..optional(bar("files", :left, 100, 2)), ignores: Ignored { kinds: [:notch] } },
-    optional(bar("outline", :left, 100, 1)),
-    bar("divider", :left, 20),
-  ]
-
-  layout = arrange(window, pieces)
-  expect layout.hidden == ["outline"] and not layout.is_cramped()
 }
 
 test "a child that escapes its parent isn't padded for what never reached the parent" {

@@ -36,19 +36,6 @@ test "a box that's thinner than an obstruction steps around it" {
   expect on_phone(Rect(100, 0, 400, 50)) == Rect(280, 12, 388, 50)
 }
 
-test "a tie keeps the upper or the left part" {
-  (edge, left_over) = each(
-    (Edge.top, Rect(0, 0, 40, 100)),
-    (Edge.bottom, Rect(0, 0, 40, 100)),
-    (Edge.left, Rect(0, 0, 100, 40)),
-    (Edge.right, Rect(0, 0, 100, 40)),
-  )
-
-  hinge = Notch { edge, depth: 100, span: Span { start: 40, end: 60 } }
-  window = Window { width: 100, height: 100, notches: [hinge] }
-  expect clear_part(window.frame(), window.obstructions()) == left_over
-}
-
 test "a box doesn't step around a notch and under the keyboard" {
   sideways = Window {
     width: 800,

@@ -1,8 +1,8 @@
 // Tries pieces that have fallbacks, as a user would.
 
 import edgebars {
-  Corner, DuplicateName, Edge, Fallback, Ignored, Layout, Length, Minimum, Notch, Piece, Placed,
-  Rect, Span, TooManyForms, Window, arrange,
+  Corner, DuplicateName, Fallback, Ignored, Layout, Minimum, Notch, Piece, Rect, TooManyForms,
+  Window, arrange,
 }
 import ./helpers { frame_of, overlay, owners, placed }
 
@@ -148,67 +148,6 @@ test "if nothing helps, the content gets the most of its minimum" {
 test "a minimum of 0 counts as 1, so that the other side still matters" {
   layout = arrange(Window { width: 300, height: 600 }, [nav], Minimum { width: 320 })
   expect placed(layout, "nav").form == 2
-}
-
-const folding = Window {
-  width: 1000,
-  height: 600,
-  notches: [Notch { edge: :top, depth: 600, span: Span { start: 490, end: 510 } }],
-}
-
-// The divider is all under the hinge.
-fn with_divider(fallbacks: [Fallback]) -> List<Piece> {
-  [
-    Piece { name: "list", edge: :left, thickness: 490 },
-    Piece { name: "divider", edge: :left, thickness: 20, fallbacks },
-    Piece {
-      name: "outline",
-      edge: :right,
-      thickness: 300,
-      priority: -1,
-      is_optional: true,
-      fallbacks: [Fallback { thickness: 200 }],
-    },
-  ]
-}
-
-test "beside a bar that can't be helped, a piece falls back until the content is large enough" {
-  layout = arrange(folding, with_divider([]), Minimum { width: 200 })
-  expect form_and_frame(layout, "outline") == (1, Rect(800, 0, 1000, 600))
-  expect placed(layout, "divider").is_squeezed() and layout.is_cramped()
-}
-
-test "a squeeze that a fallback can cure is cured" {
-  layout = arrange(folding, with_divider([Fallback { edge: :right }]), Minimum { width: 200 })
-  expect placed(layout, "divider").form == 1 and not layout.is_cramped()
-  expect frame_of(layout, "outline") == Rect(780, 0, 980, 600)
-}
-
-test "a squeeze counts as curable even if its cure leaves the content too small" {
-  layout = arrange(folding, with_divider([Fallback { edge: :right, thickness: 400 }]), Minimum {
-    width: 200,
-  })
-
-  expect placed(layout, "divider").form == 0
-    and layout.is_cramped()
-    and layout.hidden == ["outline"]
-}
-
-test "an overlay becomes a bar if that's what pushes another off a hinge" {
-  pieces = [
-    Piece {
-      name: "list",
-      edge: :left,
-      thickness: 510,
-      mode: :floats,
-      fallbacks: [Fallback { mode: :reserves, ignores: Ignored { kinds: [:notch] } }],
-    },
-    Piece { name: "page", edge: :left, thickness: 20 },
-  ]
-
-  hinge = Notch { edge: :top, depth: 600, span: Span { start: 0, end: 20 } }
-  layout = arrange(Window { ..folding, notches: [hinge] }, pieces)
-  expect layout.bars.map(bar => bar.form) == [1, 0] and not layout.is_cramped()
 }
 
 test "of ten bars with two forms each, just the lowest three fall back" {

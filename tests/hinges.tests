@@ -1,22 +1,24 @@
 // Tries folding screens, as a user would.
 
 import edgebars {
-  Area, Edge, Ignored, Insets, Kind, Layout, Length, Minimum, Mode, Notch, Obstruction, Piece,
-  Placed, Radii, Rect, Span, Window, arrange,
+  Area, Edge, Fallback, Ignored, Insets, Kind, Layout, Length, Minimum, Mode, Notch, Obstruction,
+  Piece, Radii, Rect, Span, Window, arrange,
 }
 import random
-import ./helpers { area_of, frame_of, placed }
+import ./helpers { area_of, bar, frame_of, optional, overlay, placed, squeezed }
+
+const desktop = Window { width: 1000, height: 600 }
+
+fn hinge_at(start: Length) -> Notch {
+  Notch { edge: :top, depth: 600, span: Span { start, end: start + 20 } }
+}
 
 // Every test that uses this runs with the hinge declared from each of the edges that it joins.
 fn folding(start: Length = 490) -> Window {
-  hinge = Notch {
-    edge: each(Edge.top, Edge.bottom),
-    depth: 600,
-    span: Span { start, end: start + 20 },
-  }
-
-  Window { width: 1000, height: 600, notches: [hinge] }
+  Window { ..desktop, notches: [Notch { ..hinge_at(start), edge: each(Edge.top, Edge.bottom) }] }
 }
+
+// Where a box's contents go.
 
 test "a box stays beside the hinge where it sticks out of the window" {
   (top, bottom) = each((100, 601), (100, 3000), (-1, 500), (700, 750), (-0x7fff_ffff, 0x7fff_ffff))
@@ -45,6 +47,37 @@ test "a box that ignores notches ignores the hinge" {
 test "a piece that ignores its edge stays beside the hinge" {
   layout = arrange(folding(), [Piece { ..title, ignores: Ignored { edges: [:top] } }])
   expect area_of(layout, "title").clear == Rect(0, 0, 490, 40)
+}
+
+test "a child isn't divided by a hinge that its parent cleared" {
+  window = folding()
+  tools = Piece { name: "tools", edge: :right, thickness: 100, length: 200, mode: :floats }
+  layout = arrange(window, [tools])
+  expect layout.content.nest(window.frame()).clear == Rect(0, 0, 900, 600)
+  expect layout.nest(window.frame()).clear == Rect(0, 0, 490, 600)
+}
+
+test "a tie keeps the upper or the left part" {
+  (edge, left_over) = each(
+    (Edge.top, Rect(0, 0, 40, 100)),
+    (Edge.bottom, Rect(0, 0, 40, 100)),
+    (Edge.left, Rect(0, 0, 100, 40)),
+    (Edge.right, Rect(0, 0, 100, 40)),
+  )
+
+  hinge = Notch { edge, depth: 100, span: Span { start: 40, end: 60 } }
+  window = Window { width: 100, height: 100, notches: [hinge] }
+  expect Area(window.frame(), window.obstructions(), Ignored {}).clear == left_over
+}
+
+// Which screen the content takes.
+
+test "the content takes the half of a folding screen that has no camera" {
+  (start, free_half) = each((100, Rect(510, 0, 1000, 580)), (850, Rect(0, 0, 490, 580)))
+  camera = Notch { edge: :top, depth: 50, span: Span { start, end: start + 50 } }
+  window = Window { ..desktop, notches: [camera, hinge_at(490)] }
+  layout = arrange(window, [optional(bar("status", :bottom, 20))], Minimum { height: 560 })
+  expect layout.hidden == [] and layout.content.clear == free_half
 }
 
 fn with_camera(window: Window, depth: Length) -> Window {
@@ -98,6 +131,70 @@ test "a nested box takes no notice of the minimum" {
   expect arrange(window, [rail], Minimum { width: 480 }).nest(window.frame()).clear == left_screen
 }
 
+// How deep frames are.
+
+test "a hinge doesn't deepen a title bar, whichever edge it's declared from" {
+  layout = arrange(folding(), [title])
+  expect frame_of(layout, "title") == Rect(0, 0, 1000, 40)
+  expect area_of(layout, "title").clear == Rect(0, 0, 490, 40)
+  expect layout.content.clear == Rect(0, 40, 490, 600) and not layout.is_cramped()
+}
+
+test "a hinge doesn't deepen an overlay" {
+  hinge = Notch { edge: :left, depth: 2000, span: Span { start: 290, end: 310 } }
+  layout = arrange(Window { ..desktop, notches: [hinge] }, [overlay("drawer", :left, 80)])
+  expect frame_of(layout, "drawer") == Rect(0, 0, 80, 600)
+  expect area_of(layout, "drawer").clear == Rect(0, 0, 80, 290)
+}
+
+const dock = Piece { name: "dock", edge: :bottom, thickness: 60, length: 400 }
+
+test "a hinge doesn't deepen a short bar, whichever edge it's declared from" {
+  layout = arrange(folding(), [dock])
+  expect frame_of(layout, "dock") == Rect(300, 540, 700, 600)
+  expect area_of(layout, "dock").clear == Rect(300, 540, 490, 600) and not layout.is_cramped()
+}
+
+test "a camera on one screen makes a title deeper on both" {
+  layout = arrange(with_camera(folding(), 28), [title])
+  expect frame_of(layout, "title") == Rect(0, 0, 1000, 68)
+  expect area_of(layout, "title").clear == Rect(0, 0, 490, 68)
+  expect layout.content.clear == Rect(0, 68, 490, 600)
+}
+
+test "a notch that stops a pixel short of the opposite edge still deepens a bar" {
+  window = Window { ..desktop, notches: [Notch { ..hinge_at(490), depth: 599 }] }
+  layout = arrange(window, [bar("title", :top, 40)])
+  expect frame_of(layout, "title") == window.frame() and layout.bars[0].is_squeezed()
+
+  // It's measured against the window, and not the room that other bars leave.
+  pieces = [bar("tabs", :bottom, 50), Piece { ..title, mode: each(Mode.all) }]
+  expect frame_of(arrange(window, pieces), "title") == Rect(0, 0, 1000, 550)
+}
+
+test "a keyboard or a rounded corner deepens a bar even if it reaches the opposite edge" {
+  window = each(
+    Window { width: 1000, height: 50, keyboard_height: 50 },
+    Window { width: 1000, height: 50, corner_radii: Radii { bottom_left: 200 } },
+  )
+
+  expect frame_of(arrange(window, [bar("reply", :bottom, 10)]), "reply") == window.frame()
+}
+
+// Bars that a hinge squeezes.
+
+test "a bar that's all under a hinge is squeezed, and no deeper" {
+  pieces = [bar("list", :left, 490), bar("page", :right, 490), bar("title", :top, 40)]
+  layout = arrange(folding(), pieces)
+  expect frame_of(layout, "title") == Rect(490, 0, 510, 40)
+  expect layout.bars.map(one => one.is_squeezed()) == [false, false, true]
+}
+
+test "a short bar that's all under a hinge is squeezed" {
+  layout = arrange(folding(), [Piece { ..dock, length: each(20, 0) }])
+  expect placed(layout, "dock").is_squeezed() and layout.is_cramped()
+}
+
 test "a bar that rides on the keyboard lands on a hinge, unless the keyboard's height counts it" {
   (keyboard_height, clear, is_squeezed) =
     each((490, Rect(0, 462, 600, 490), true), (510, Rect(0, 442, 600, 490), false))
@@ -108,19 +205,115 @@ test "a bar that rides on the keyboard lands on a hinge, unless the keyboard's h
   expect placed(layout, "reply").is_squeezed() == is_squeezed and layout.is_cramped() == is_squeezed
 }
 
-test "a camera on one screen makes a title deeper on both" {
-  layout = arrange(with_camera(folding(), 28), [title])
-  expect frame_of(layout, "title") == Rect(0, 0, 1000, 68)
-  expect area_of(layout, "title").clear == Rect(0, 0, 490, 68)
-  expect layout.content.clear == Rect(0, 68, 490, 600)
+test "a longer form cures a squeeze, and the result gives its length" {
+  fallbacks = [Fallback { length: :pixels(400) }]
+  layout = arrange(folding(), [Piece { ..dock, length: 20, mode: each(Mode.all), fallbacks }])
+  longer = placed(layout, "dock")
+  expect longer.form == 1 and longer.piece.length == 400
+  expect not longer.is_squeezed() and not layout.is_cramped()
 }
 
-test "a child isn't divided by a hinge that its parent cleared" {
-  window = folding()
-  tools = Piece { name: "tools", edge: :right, thickness: 100, length: 200, mode: :floats }
-  layout = arrange(window, [tools])
-  expect layout.content.nest(window.frame()).clear == Rect(0, 0, 900, 600)
-  expect layout.nest(window.frame()).clear == Rect(0, 0, 490, 600)
+test "an overlay becomes a bar if that's what pushes another off a hinge" {
+  pieces = [
+    Piece {
+      name: "list",
+      edge: :left,
+      thickness: 510,
+      mode: :floats,
+      fallbacks: [Fallback { mode: :reserves, ignores: Ignored { kinds: [:notch] } }],
+    },
+    Piece { name: "page", edge: :left, thickness: 20 },
+  ]
+
+  layout = arrange(folding(start: 0), pieces)
+  expect layout.bars.map(bar => bar.form) == [1, 0] and not layout.is_cramped()
+}
+
+test "hiding goes on while it can cure a required bar's squeeze" {
+  pieces = [
+    optional(bar("rail", :left, 100, 2)),
+    bar("list", :left, 450, 1),
+    optional(bar("status", :bottom, 20)),
+  ]
+
+  layout = arrange(folding(), pieces)
+  expect layout.hidden == ["status", "rail"] and not layout.is_cramped()
+  expect frame_of(layout, "list") == Rect(0, 0, 450, 600)
+}
+
+test "a way that isn't cramped wins, though hiding everything would squeeze the same bar again" {
+  window = Window { ..desktop, notches: [hinge_at(490), hinge_at(690)] }
+  pieces = [
+    bar("list", :left, 490, 3),
+    Piece { ..optional(bar("files", :left, 100, 2)), ignores: Ignored { kinds: [:notch] } },
+    optional(bar("outline", :left, 100, 1)),
+    bar("divider", :left, 20),
+  ]
+
+  layout = arrange(window, pieces)
+  expect layout.hidden == ["outline"] and not layout.is_cramped()
+}
+
+// In the folding window, the divider is all under the hinge.
+fn with_divider(others: [Piece], fallbacks: List<Fallback> = []) -> List<Piece> {
+  [bar("list", :left, 490), Piece { ..bar("divider", :left, 20), fallbacks }] + others
+}
+
+test "nothing is hidden for a required bar that can't be helped" {
+  pieces = with_divider([optional(bar("status", :top, 20))])
+  layout = arrange(folding(), pieces)
+  expect layout.hidden == [] and layout.is_cramped() and squeezed(layout.bars) == ["divider"]
+  expect frame_of(layout, "status") == Rect(510, 0, 1000, 20)
+  expect layout.content.clear == Rect(510, 20, 1000, 600)
+  expect arrange(folding(), pieces, Minimum { height: 601 }).hidden == ["status"]
+}
+
+test "beside a bar that can't be helped, hiding stops once the content is large enough" {
+  pieces =
+    with_divider([optional(bar("outline", :right, 200, -1)), optional(bar("map", :right, 200, -2))])
+  layout = arrange(folding(), pieces, Minimum { width: 200 })
+  expect layout.hidden == ["map"] and layout.is_cramped()
+  expect layout.content.clear == Rect(510, 0, 800, 600)
+}
+
+test "beside a bar that can't be helped, hiding goes on until no optional bar is squeezed" {
+  pieces = [
+    optional(bar("status", :top, 20, 3)),
+    bar("list", :left, 490, 2),
+    bar("divider", :left, 10, 2),
+    optional(bar("grip", :left, 10, 1)),
+    optional(overlay("tip", :top, 20)),
+  ]
+
+  layout = arrange(folding(), pieces)
+  expect layout.hidden == ["tip", "grip"] and squeezed(layout.bars) == ["divider"]
+}
+
+const outline = Piece {
+  ..optional(bar("outline", :right, 300, -1)),
+  fallbacks: [Fallback { thickness: 200 }],
+}
+
+test "beside a bar that can't be helped, a piece falls back until the content is large enough" {
+  layout = arrange(folding(), with_divider([outline]), Minimum { width: 200 })
+  expect placed(layout, "outline").form == 1
+  expect frame_of(layout, "outline") == Rect(800, 0, 1000, 600)
+  expect placed(layout, "divider").is_squeezed() and layout.is_cramped()
+}
+
+test "a squeeze that a fallback can cure is cured" {
+  pieces = with_divider([outline], [Fallback { edge: :right }])
+  layout = arrange(folding(), pieces, Minimum { width: 200 })
+  expect placed(layout, "divider").form == 1 and not layout.is_cramped()
+  expect frame_of(layout, "outline") == Rect(780, 0, 980, 600)
+}
+
+test "a squeeze counts as curable even if its cure leaves the content too small" {
+  pieces = with_divider([outline], [Fallback { edge: :right, thickness: 400 }])
+  layout = arrange(folding(), pieces, Minimum { width: 200 })
+  expect placed(layout, "divider").form == 0
+    and layout.is_cramped()
+    and layout.hidden == ["outline"]
 }
 
 // These are drawn from a seed, since a generated scene seldom has room on both sides of a hinge.

@@ -1,8 +1,8 @@
 // Tries pieces that have a length, as a user would.
 
 import edgebars {
-  Corner, Edge, Fallback, Ignored, Insets, Layout, Length, Minimum, Mode, Notch, Piece, Placed,
-  Radii, Rect, Span, Window, arrange,
+  Edge, Fallback, Ignored, Insets, Length, Minimum, Mode, Notch, Piece, Radii, Rect, Span, Window,
+  arrange,
 }
 import ./helpers { area_of, frame_of, owners, placed }
 
@@ -149,24 +149,6 @@ test "a short rail doesn't move for any other obstruction" {
   expect frame_of(arrange(window, [rail]), "rail") == Rect(0, 145, 72, 245)
 }
 
-const folding = Window {
-  width: 1000,
-  height: 600,
-  notches: [Notch { edge: :top, depth: 600, span: Span { start: 490, end: 510 } }],
-}
-
-test "a hinge doesn't deepen a short bar, whichever edge it's declared from" {
-  hinge = Notch { ..folding.notches[0], edge: each(Edge.top, Edge.bottom) }
-  layout = arrange(Window { ..folding, notches: [hinge] }, [Piece { ..dock, length: 400 }])
-  expect frame_of(layout, "dock") == Rect(300, 540, 700, 600)
-  expect area_of(layout, "dock").clear == Rect(300, 540, 490, 600) and not layout.is_cramped()
-}
-
-test "a short bar that's all under a hinge is squeezed" {
-  layout = arrange(folding, [Piece { ..dock, length: each(20, 0) }])
-  expect placed(layout, "dock").is_squeezed() and layout.is_cramped()
-}
-
 test "a length of 0 gives no pixels, which squeezes any thickness but 0" {
   thickness = each(0, 60)
   layout = arrange(typing, [Piece { ..dock, length: 0, thickness }])
@@ -235,12 +217,4 @@ test "a length that's left out is as declared, and not as in the fallback before
   piece = Piece { ..each(dock, side), fallbacks }
   expect piece.in_form(0).length == piece.length and piece.in_form(3).length == piece.length
   expect piece.in_form(1).length == 0 and piece.in_form(2).length is none
-}
-
-test "a longer form cures a squeeze, and the result gives its length" {
-  fallbacks = [Fallback { length: :pixels(400) }]
-  layout = arrange(folding, [Piece { ..dock, length: 20, mode: each(Mode.all), fallbacks }])
-  longer = placed(layout, "dock")
-  expect longer.form == 1 and longer.piece.length == 400
-  expect not longer.is_squeezed() and not layout.is_cramped()
 }
