@@ -1,10 +1,7 @@
 // Checks which way is chosen, in generated scenes. A slow model lists every way, and lays each out
 // by declaring just the shown pieces, as required ones with no fallbacks.
 
-import edgebars {
-  Edge, Fallback, Layout, Length, Minimum, Mode, NewLength, Notch, Piece, Span, Window, arrange,
-}
-import random
+import edgebars { Layout, Minimum, Piece, Window, arrange }
 import ./helpers { all_required, rects, squeezed }
 import ./scenes { Scene, pixels, with_some_pixels }
 
@@ -98,7 +95,7 @@ fn the_models_way(window: Window, ranked: [Piece], minimum: Minimum) -> Way {
   chosen
 }
 
-fn expect_the_models_way(window: Window, pieces: [Piece], minimum: Minimum) {
+pub fn expect_the_models_way(window: Window, pieces: [Piece], minimum: Minimum) {
   ranked = pieces.sorted_by(piece => -piece.priority)
   chosen = the_models_way(window, ranked, minimum)
   layout = arrange(window, pieces, minimum)
@@ -118,62 +115,6 @@ test "pieces with no fallbacks are hidden as in the model's way" (scene: Scene) 
 
 test "pieces take the forms that the model gives them" (scene: Scene) {
   expect_the_models_way(scene.window(), scene.pieces(), scene.minimum_size())
-}
-
-// These are drawn from a seed, since a generated scene seldom has a squeezed bar and room to spare.
-fn expect_the_models_way_across_hinges(seed: u32, most_fallbacks: Size, has_lengths: Bool = false) {
-  var rng = random.new(seed)
-  for _ in 0..20 {
-    var window = Window { width: 20, height: 8 }, pieces = List<Piece>()
-    for _ in 0..=rng.below(3) {
-      start = rng.below(8)
-      window.notches.push(Notch { edge: :top, depth: 8, span: Span { start, end: start + 1 } })
-    }
-
-    for at in 0..=rng.below(7) {
-      pieces.push(Piece {
-        name: "{at}",
-        edge: if rng.below(2) == 0 { :left } else { Edge.all[rng.below(4)] },
-        thickness: 1 + rng.below(3),
-        priority: rng.below(3),
-        mode: if rng.below(6) == 0 { :floats } else { :reserves },
-        is_optional: rng.below(2) == 0,
-      })
-    }
-
-    for _ in 0..rng.below(most_fallbacks + 1) {
-      at = rng.below(pieces.size)
-      pieces[at].fallbacks.push(Fallback {
-        edge: Edge.all.get(rng.below(8)),
-        thickness: Length.of(rng.below(7) - 2),
-        mode: Mode.all.get(rng.below(5)),
-      })
-    }
-
-    if has_lengths {
-      for edit piece in pieces {
-        piece.length = Length.of(rng.below(12) - 4)
-        for edit fallback in piece.fallbacks {
-          changes: List<NewLength> = [:pixels(rng.below(8)), :whole_edge]
-          fallback.length = changes.get(rng.below(3))
-        }
-      }
-    }
-
-    expect_the_models_way(window, pieces, Minimum { width: rng.below(12), height: rng.below(7) })
-  }
-}
-
-test "pieces are hidden as in the model's way where bars lie across hinges" (seed: u32) {
-  expect_the_models_way_across_hinges(seed, most_fallbacks: 0)
-}
-
-test "pieces take the model's forms where bars lie across hinges" (seed: u32) {
-  expect_the_models_way_across_hinges(seed, most_fallbacks: 5)
-}
-
-test "short pieces take the model's forms where bars lie across hinges" (seed: u32) {
-  expect_the_models_way_across_hinges(seed, most_fallbacks: 5, has_lengths: true)
 }
 
 test "a roomy window hides, squeezes and changes nothing" (scene: Scene) {

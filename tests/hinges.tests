@@ -5,7 +5,16 @@ import edgebars {
   Piece, Radii, Rect, Span, Window, arrange,
 }
 import random
-import ./helpers { area_of, bar, frame_of, optional, overlay, placed, squeezed }
+import ./choosing { expect_the_models_way }
+import ./folding_scenes {
+  any_box, any_edge, any_folding_window, any_ignored, any_minimum, any_pieces,
+  any_pieces_across_hinges, side,
+}
+import ./helpers {
+  all_required, area_of, bar, frame_of, optional, overlay, placed, rects, squeezed,
+}
+import ./padding { is_under_hinge }
+import ./scenes { Scene, pixels, without_hinges }
 
 const desktop = Window { width: 1000, height: 600 }
 
@@ -316,70 +325,7 @@ test "a squeeze counts as curable even if its cure leaves the content too small"
     and layout.hidden == ["outline"]
 }
 
-// These are drawn from a seed, since a generated scene seldom has room on both sides of a hinge.
-
-const side = 24
-
-fn any_edge(edit rng: random.Rng) -> Edge { Edge.all[rng.below(4)] }
-
-fn any_notch(edit rng: random.Rng, depth: Length, longest: Int) -> Notch {
-  start = rng.below(side)
-  Notch {
-    edge: any_edge(edit rng),
-    depth,
-    span: Span { start, end: start + 1 + rng.below(longest) },
-  }
-}
-
-fn any_folding_window(edit rng: random.Rng) -> Window {
-  var notches = List<Notch>()
-  for _ in 0..=rng.below(3) { notches.push(any_notch(edit rng, side + rng.below(2), 2)) }
-  for _ in 0..rng.below(4) {
-    depth = rng.below(10)
-    notches.push(any_notch(edit rng, depth, 6))
-  }
-
-  Window {
-    width: side,
-    height: side,
-    notches,
-    corner_radii: Radii(rng.below(8)),
-    keyboard_height: max(rng.below(30) - 15, 0),
-  }
-}
-
-fn any_ignored(edit rng: random.Rng) -> Ignored {
-  var ignored = Ignored {}
-  if Kind.all.get(rng.below(15)) is some(kind) { ignored.kinds.push(kind) }
-  if Edge.all.get(rng.below(8)) is some(edge) { ignored.edges.push(edge) }
-  ignored
-}
-
-fn any_pieces(edit rng: random.Rng) -> List<Piece> {
-  var pieces = List<Piece>()
-  for at in 0..rng.below(4) {
-    pieces.push(Piece {
-      name: "{at}",
-      edge: any_edge(edit rng),
-      thickness: rng.below(5),
-      length: Length.of(rng.below(30) - 15),
-      mode: Mode.all[rng.below(2)],
-      is_optional: rng.below(2) == 0,
-      ignores: any_ignored(edit rng),
-    })
-  }
-
-  pieces
-}
-
-fn any_minimum(edit rng: random.Rng) -> Minimum {
-  Minimum { width: rng.below(16), height: rng.below(16) }
-}
-
-// It may stick out of the window on any side.
-fn any_box(edit rng: random.Rng) -> Rect {
-  Rect(rng.below(15) - 3, rng.below(15) - 3, 12 + rng.below(16), 12 + rng.below(16))
-}
+// Generated scenes.
 
 table opposite(edge: Edge) -> Edge {
   :top    => :bottom
@@ -411,6 +357,23 @@ test "declaring a hinge from the opposite edge never changes where I may draw" (
     (first, second) = (arrange(window, pieces, minimum), arrange(turned, pieces, minimum))
     expect first.hidden == second.hidden and first.is_cramped() == second.is_cramped()
     expect where_to_draw(first, box, ignored) == where_to_draw(second, box, ignored)
+  }
+}
+
+test "every frame is where it would be with no hinges" (scene: Scene) {
+  window = scene.window()
+  layout = arrange(window, all_required(scene.pieces()))
+  pieces = (layout.bars + layout.overlays).map(one => one.piece)
+  expect rects(layout).map(((frame, _)) => frame)
+    == rects(arrange(without_hinges(window), pieces)).map(((frame, _)) => frame)
+}
+
+test "outside the window, a pixel is obstructed only if it's in line with a hinge" (scene: Scene) {
+  window = scene.window()
+  layout = arrange(window, [])
+  for (x, y) in pixels(Rect(-2, -2, window.width + 2, window.height + 2)) {
+    if window.frame().has_pixel(x, y) { continue }
+    expect layout.nest(Rect(x, y, x + 1, y + 1)).clear.is_empty() == is_under_hinge(window, x, y)
   }
 }
 
@@ -490,7 +453,7 @@ test "what lies wholly on one screen never changes a box's clear area on another
 }
 
 // The clear area that each part of the content's frame has by itself.
-fn Layout.screens(self) -> List<Rect> {
+fn Layout.clears_by_part(self) -> List<Rect> {
   parts = parts_of(@content.frame, @window)
   parts.map(part => Area(part, @window.obstructions(), Ignored {}).clear)
 }
@@ -506,9 +469,10 @@ test "the content has the roomiest of the screens that give it the most of its m
   for _ in 0..20 {
     minimum = any_minimum(edit rng)
     layout = arrange(any_folding_window(edit rng), any_pieces(edit rng), minimum)
-    most = layout.screens().map(clear => pixels_of_minimum(clear, minimum)).max()
-    expect drawn_in(layout.content)
-      == roomiest(layout.screens().filter(clear => pixels_of_minimum(clear, minimum) == most))
+    most = layout.clears_by_part().map(clear => pixels_of_minimum(clear, minimum)).max()
+    expect drawn_in(layout.content) == roomiest(
+      layout.clears_by_part().filter(clear => pixels_of_minimum(clear, minimum) == most)
+    )
   }
 }
 
@@ -516,11 +480,31 @@ test "nothing is hidden or cramped while some screen has room beside all the pie
   var rng = random.new(seed)
   for _ in 0..20 {
     (window, pieces) = (any_folding_window(edit rng), any_pieces(edit rng))
-    whole = arrange(window, pieces.map(piece => Piece { ..piece, is_optional: false }))
+    whole = arrange(window, all_required(pieces))
     if whole.bars.any(bar => bar.is_squeezed()) { continue }
-    for clear in whole.screens().filter(clear => not clear.is_empty()) {
+    for clear in whole.clears_by_part().filter(clear => not clear.is_empty()) {
       layout = arrange(window, pieces, Minimum { width: clear.width(), height: clear.height() })
       expect layout.hidden == [] and not layout.is_cramped()
     }
   }
+}
+
+fn expect_the_models_way_across_hinges(seed: u32, most_fallbacks: Size, has_lengths: Bool = false) {
+  var rng = random.new(seed)
+  for _ in 0..20 {
+    (window, pieces) = any_pieces_across_hinges(edit rng, most_fallbacks, has_lengths)
+    expect_the_models_way(window, pieces, Minimum { width: rng.below(12), height: rng.below(7) })
+  }
+}
+
+test "pieces are hidden as in the model's way where bars lie across hinges" (seed: u32) {
+  expect_the_models_way_across_hinges(seed, most_fallbacks: 0)
+}
+
+test "pieces take the model's forms where bars lie across hinges" (seed: u32) {
+  expect_the_models_way_across_hinges(seed, most_fallbacks: 5)
+}
+
+test "short pieces take the model's forms where bars lie across hinges" (seed: u32) {
+  expect_the_models_way_across_hinges(seed, most_fallbacks: 5, has_lengths: true)
 }

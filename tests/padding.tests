@@ -1,7 +1,7 @@
 // Checks what boxes are padded for, in generated scenes. A slow model works out which pixels are
 // obstructed, from the declarations alone.
 
-import edgebars { Area, Edge, Ignored, Insets, Kind, Notch, Rect, Window, arrange }
+import edgebars { Area, Edge, Ignored, Insets, Kind, Notch, Rect, Window }
 import ./scenes { Scene, SmallBox, heeds, is_hinge, pixels }
 
 fn is_under_notch(window: Window, notch: Notch, x: Int, y: Int) -> Bool {
@@ -16,7 +16,7 @@ fn is_under_notch(window: Window, notch: Notch, x: Int, y: Int) -> Bool {
   0 <= along < edge_length and (is_hinge(notch, window) or inward < notch.depth)
 }
 
-fn is_under_hinge(window: Window, x: Int, y: Int) -> Bool {
+pub fn is_under_hinge(window: Window, x: Int, y: Int) -> Bool {
   window.notches.any(notch => is_hinge(notch, window) and is_under_notch(window, notch, x, y))
 }
 
@@ -69,15 +69,6 @@ test "a nested box is clear of all that it or an ancestor heeds" (
         if heeds(ignored, kind, one.piece.edge) { expect not area.clear.overlaps(one.area.frame) }
       }
     }
-  }
-}
-
-test "outside the window, a pixel is obstructed only if it's in line with a hinge" (scene: Scene) {
-  window = scene.window()
-  layout = arrange(window, [])
-  for (x, y) in pixels(Rect(-2, -2, window.width + 2, window.height + 2)) {
-    if window.frame().has_pixel(x, y) { continue }
-    expect layout.nest(Rect(x, y, x + 1, y + 1)).clear.is_empty() == is_under_hinge(window, x, y)
   }
 }
 

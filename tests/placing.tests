@@ -2,7 +2,7 @@
 // every position.
 
 import edgebars { Corner, Edge, Minimum, Piece, Rect, TooManyForms, Window, arrange }
-import ./helpers { all_required, rects }
+import ./helpers { all_required }
 import ./scenes { Scene, heeds, pixels, with_some_pixels, without_hinges, without_lengths }
 
 // The rectangle that's between `start` and `end` along one side of the room, and between `near`
@@ -82,14 +82,6 @@ test "a side piece is under the keyboard only if it would be wherever it was" (s
       expect frame.bottom <= max(keyboard_top, room_top + frame.height())
     }
   }
-}
-
-test "every frame is where it would be with no hinges" (scene: Scene) {
-  window = scene.window()
-  layout = arrange(window, all_required(scene.pieces()))
-  pieces = (layout.bars + layout.overlays).map(one => one.piece)
-  expect rects(layout).map(((frame, _)) => frame)
-    == rects(arrange(without_hinges(window), pieces)).map(((frame, _)) => frame)
 }
 
 test "a corner goes to the highest bar on either of its edges, unless that stops short of it" (
