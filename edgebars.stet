@@ -158,7 +158,7 @@ spec fn Layout.hides_in_order(self, pieces: [Piece]) -> Bool {
   every piece in pieces {
     every shown in pieces {
       if @hidden.has(piece.name) and shown.is_optional and not @hidden.has(shown.name) {
-        piece.priority <= shown.priority and outranks(shown, piece, pieces)
+        outranks(shown, piece, pieces)
       }
     }
   }

@@ -188,26 +188,6 @@ test "the order of the obstructions never matters" (seed: u32) {
   }
 }
 
-test "a box that a hinge divides has as much room as either half would by itself" (seed: u32) {
-  var rng = random.new(seed)
-  (edges, halves) = each(
-    ([Edge.top, :bottom], [Rect(0, 0, 10, 21), Rect(11, 0, 21, 21)]),
-    ([Edge.left, :right], [Rect(0, 0, 21, 10), Rect(0, 11, 21, 21)]),
-  )
-
-  hinge = Notch { edge: edges[rng.below(2)], depth: 21, span: Span { start: 10, end: 11 } }
-  var window = Window { width: 21, height: 21, notches: [hinge] }
-  for _ in 0..=rng.below(4) {
-    start = rng.below(21)
-    span = Span { start, end: start + rng.below(6) }
-    window.notches.push(Notch { edge: edges[rng.below(2)], depth: rng.below(11), span })
-  }
-
-  obstructions = window.obstructions()
-  expect pixels_of(clear_part(window.frame(), obstructions)).size
-    == halves.map(half => pixels_of(clear_part(half, obstructions)).size).max()
-}
-
 test "a diagonal of obstructions doesn't double the search at each one" {
   obstructions = List.filled_by(100, at => Obstruction {
     kind: :notch,

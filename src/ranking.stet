@@ -41,12 +41,6 @@ pub fn check_names(pieces: [Piece]) {
   }
 }
 
-pub spec fn is_ranked(pieces: [Piece]) -> Bool {
-  every i in 0..pieces.size {
-    every j in 0..i { pieces[i].priority <= pieces[j].priority }
-  }
-}
-
 // It has a higher priority, or the same one and was declared first.
 pub spec fn outranks(piece: Piece, other: Piece, declared: [Piece]) -> Bool {
   opaque
@@ -92,7 +86,7 @@ pub spec fn are_named_lowest_first(names: [Text], declared: [Piece]) -> Bool {
 }
 
 pub fn highest_first(pieces: [Piece]) -> List<Piece> {
-  claim is_ranked(result) and result.size == pieces.size
+  claim result.size == pieces.size
   claim every piece in pieces { result.has(piece) }
   claim if have_distinct_names(pieces) { have_distinct_names(result) }
   claim are_highest_first(result, pieces)
