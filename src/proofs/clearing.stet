@@ -1,4 +1,4 @@
-// Lemmas about the parts that hinges divide a box into.
+// Lemmas about clear areas, and the parts that hinges divide a box into.
 
 part of clearing
 
@@ -51,4 +51,8 @@ pub proof fn tight_padding_is_for_overlaps(
   }
 
   claim pads_only_for_overlaps(clear, box, obstructions)
+}
+
+proof fn a_part_is_no_larger(part: Rect, whole: Rect) {
+  claim if whole.contains(part) { part.pixels() <= whole.pixels() }
 }
