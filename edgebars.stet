@@ -8,7 +8,7 @@ part guarantees, src/choosing, src/proofs/choosing
 must only panic explicitly
 
 import ./src/area
-import ./src/clearing { clear_part, is_clear, is_part, pads_only_for_overlaps }
+import ./src/clearing { clear_area, is_clear, is_part, pads_only_for_overlaps }
 import ./src/geometry
 import ./src/ranking {
   Selection, are_named_lowest_first, are_shown_highest_first, have_distinct_names, outranks, select,
@@ -177,7 +177,7 @@ spec fn Layout.avoids(self, obstructions: [Obstruction]) -> Bool {
 // The content pads for all the obstructions, and leaves just the overlays to its children. A piece
 // leaves just what it ignores.
 spec fn Layout.clears_each_once(self, obstructions: [Obstruction]) -> Bool {
-  @content.clear == clear_part(@content.frame, obstructions, @minimum)
+  @content.clear == clear_area(@content.frame, obstructions, @minimum)
     and @content.uncleared == @overlays.map(overlay => overlay.obstruction())
     and every one in @placed() { one.area.clears(obstructions, one.piece.ignores) }
 }

@@ -53,7 +53,7 @@ pub proof fn the_content_fits_if_any_screen_would_do(
   screen: Rect,
 ) {
   spec layout = arrange(window, pieces, minimum)
-  spec alone = clear_part(screen, window.obstructions())
+  spec alone = clear_area(screen, window.obstructions())
 
   require can_be_arranged(pieces), is_part(screen, layout.content.frame, window.obstructions())
 
@@ -62,7 +62,7 @@ pub proof fn the_content_fits_if_any_screen_would_do(
   }
 
   prove layout.clears_each_once(window.obstructions())
-  prove layout.content.clear == clear_part(layout.content.frame, window.obstructions(), minimum)
+  prove layout.content.clear == clear_area(layout.content.frame, window.obstructions(), minimum)
   clearing.a_part_is_undivided(screen, layout.content.frame, window.obstructions())
   prove clearing.is_as_good(layout.content.clear, alone, minimum)
 }

@@ -2,7 +2,7 @@
 
 must only panic explicitly
 
-import ./clearing { clear_part, is_clear, is_tight, pads_only_for_overlaps }
+import ./clearing { clear_area, is_clear, is_tight, pads_only_for_overlaps }
 import ./geometry { Edge, Insets, Minimum, Rect }
 import ./window { Kind, Obstruction, is_hinge }
 
@@ -34,8 +34,8 @@ pub spec fn Area.clears(self, obstructions: [Obstruction], ignored: Ignored) -> 
   opaque
 
   avoided = obstructions.filter(obstruction => not ignored.has(obstruction))
-  clear_part(@frame, avoided) returns _
-    and @clear == clear_part(@frame, avoided)
+  clear_area(@frame, avoided) returns _
+    and @clear == clear_area(@frame, avoided)
     and @uncleared == obstructions.filter(obstruction => ignored.has(obstruction))
 }
 
@@ -43,7 +43,7 @@ pub spec fn Area.clears(self, obstructions: [Obstruction], ignored: Ignored) -> 
 pub fn Area.new(frame: Rect, obstructions: [Obstruction], ignored: Ignored) -> Area {
   spec avoided = obstructions.filter(obstruction => not ignored.has(obstruction))
 
-  claim result.frame == frame and result.clear == clear_part(frame, avoided)
+  claim result.frame == frame and result.clear == clear_area(frame, avoided)
   claim result.uncleared == obstructions.filter(obstruction => ignored.has(obstruction))
   claim result.clears(obstructions, ignored)
   claim pads_only_for_overlaps(result.clear, frame, obstructions) by {
@@ -53,7 +53,7 @@ pub fn Area.new(frame: Rect, obstructions: [Obstruction], ignored: Ignored) -> A
 
   Area {
     frame,
-    clear: clear_part(frame, obstructions.filter(obstruction => not ignored.has(obstruction))),
+    clear: clear_area(frame, obstructions.filter(obstruction => not ignored.has(obstruction))),
     uncleared: obstructions.filter(obstruction => ignored.has(obstruction)),
   }
 }
@@ -65,11 +65,11 @@ pub fn for_content(
   minimum: Minimum,
   take overlays: List<Obstruction>,
 ) -> Area {
-  claim result.frame == frame and result.clear == clear_part(frame, obstructions, minimum)
+  claim result.frame == frame and result.clear == clear_area(frame, obstructions, minimum)
   claim is_clear(result.clear, obstructions)
   claim result.uncleared == old overlays
 
-  Area { frame, clear: clear_part(frame, obstructions, minimum), uncleared: overlays }
+  Area { frame, clear: clear_area(frame, obstructions, minimum), uncleared: overlays }
 }
 
 pub fn Area.padding(self) -> Insets {

@@ -10,14 +10,14 @@ import ./window { Obstruction, is_hinge }
 
 // Hinges divide a box into parts. Each is cleared by itself, so that what's on one screen has no
 // say on another, and the box takes the roomiest of those that give it the most of its minimum.
-pub fn clear_part(box: Rect, obstructions: [Obstruction], minimum: Minimum = Minimum {}) -> Rect {
+pub fn clear_area(box: Rect, obstructions: [Obstruction], minimum: Minimum = Minimum {}) -> Rect {
   claim box.contains(result) and is_clear(result, obstructions)
   claim if is_clear(box, obstructions) { result == box }
   claim result.is_empty() or every edge: Edge { is_tight(result, edge, box, obstructions) }
 
   // It's never left with nothing while any of it is free.
-  claim every room: Rect {
-    if is_free(room, box, obstructions) { not result.is_empty() }
+  claim every rect: Rect {
+    if is_free(rect, box, obstructions) { not result.is_empty() }
   }
 
   claim is_divided(box, obstructions)
@@ -36,9 +36,9 @@ pub fn clear_part(box: Rect, obstructions: [Obstruction], minimum: Minimum = Min
   }
 
   // With no minimum, dividing it loses none of the room that's beside what runs through it.
-  claim every room: Rect {
-    if minimum == Minimum {} and is_safe(room, box, obstructions) {
-      result.pixels() >= room.pixels()
+  claim every rect: Rect {
+    if minimum == Minimum {} and is_safe(rect, box, obstructions) {
+      result.pixels() >= rect.pixels()
     }
   }
 
@@ -55,19 +55,19 @@ pub fn clear_part(box: Rect, obstructions: [Obstruction], minimum: Minimum = Min
     }
   }
 
-  // A safe room lies in one part, which has at least that much by itself.
-  prove every room: Rect {
-    if is_safe(room, box, obstructions) {
-      any clear in clears { clear.pixels() >= room.pixels() }
+  // A safe rectangle lies in one part, which has at least that much by itself.
+  prove every rect: Rect {
+    if is_safe(rect, box, obstructions) {
+      any clear in clears { clear.pixels() >= rect.pixels() }
     }
   } by {
-    if parts.find_where(part => part.contains(room)) is some(at) {
-      safe_in_a_box_is_safe_in_its_part(room, parts[at], box, obstructions)
-      prove clears[at].pixels() >= room.pixels()
+    if parts.find_where(part => part.contains(rect)) is some(at) {
+      safe_in_a_box_is_safe_in_its_part(rect, parts[at], box, obstructions)
+      prove clears[at].pixels() >= rect.pixels()
     }
   }
 
-  best_for(minimum, clears) else pad_from_own_edges(box, obstructions)
+  best_of_parts(minimum, clears) else pad_from_own_edges(box, obstructions)
 }
 
 // Each obstruction is cleared from its own edge, as people expect, even if another side would lose
@@ -79,35 +79,35 @@ fn clear_undivided(box: Rect, obstructions: [Obstruction]) -> Rect {
 
   // It keeps every pixel that clearing each obstruction from its own edge would leave.
   claim if none_runs_through(obstructions, box) {
-    every room: Rect {
-      if is_safe(room, box, obstructions) {
-        result.contains(room) and pads_only_own_edges(result, box, obstructions)
+    every rect: Rect {
+      if is_safe(rect, box, obstructions) {
+        result.contains(rect) and pads_only_own_edges(result, box, obstructions)
       }
     }
   }
 
   // However many run through it, it finds the most room that there is beside them.
-  claim every room: Rect {
-    if is_safe(room, box, obstructions) { result.pixels() >= room.pixels() }
+  claim every rect: Rect {
+    if is_safe(rect, box, obstructions) { result.pixels() >= rect.pixels() }
   }
 
   // If their own edges leave no room, none of them comes first, and it takes the most that's free.
-  claim (any room: Rect { is_safe(room, box, obstructions) }) or every room: Rect {
-    if is_free(room, box, obstructions) { result.pixels() >= room.pixels() }
+  claim (any rect: Rect { is_safe(rect, box, obstructions) }) or every rect: Rect {
+    if is_free(rect, box, obstructions) { result.pixels() >= rect.pixels() }
   }
 
   // It's never left with nothing while any of it is free.
-  claim every room: Rect {
-    if is_free(room, box, obstructions) { not result.is_empty() }
+  claim every rect: Rect {
+    if is_free(rect, box, obstructions) { not result.is_empty() }
   }
 
   padded = pad_from_own_edges(box, obstructions)
   if not padded.is_empty() { return give_back(padded, box, obstructions) }
-  places = step_around(box, obstructions).map(part => give_back(part, box, obstructions))
-  largest(places) else padded
+  clears = step_around(box, obstructions).map(free => give_back(free, box, obstructions))
+  largest(clears) else padded
 }
 
-fn best_for(minimum: Minimum, clears: [Rect]) -> Rect? {
+fn best_of_parts(minimum: Minimum, clears: [Rect]) -> Rect? {
   claim (result is none) == clears.is_empty()
   claim if result is some(best) {
     clears.has(best) and every clear in clears { is_as_good(best, clear, minimum) }
@@ -118,21 +118,21 @@ fn best_for(minimum: Minimum, clears: [Rect]) -> Rect? {
 }
 
 // In a tie, it's the one that starts farthest left, and then the one that starts or ends highest.
-fn largest(parts: [Rect]) -> Rect? {
-  claim (result is none) == parts.is_empty()
-  claim if result is some(found) { parts.has(found) }
-  claim every room: Rect {
-    if is_within(room, parts) { result is some(found) and found.pixels() >= room.pixels() }
+fn largest(choices: [Rect]) -> Rect? {
+  claim (result is none) == choices.is_empty()
+  claim if result is some(found) { choices.has(found) }
+  claim every rect: Rect {
+    if is_within(rect, choices) { result is some(found) and found.pixels() >= rect.pixels() }
   } by {
-    // The room is no larger than the part that it's in, and no part is larger than the result.
-    prove every part in parts {
-      if part.contains(room) { room.pixels() <= part.pixels() }
+    // It's no larger than the choice that it's in, and no choice is larger than the result.
+    prove every choice in choices {
+      if choice.contains(rect) { rect.pixels() <= choice.pixels() }
     } by {
-      a_part_is_no_larger(room, part)
+      what_is_inside_is_no_larger(rect, choice)
     }
   }
 
-  parts.min_by(part => (-pixel_count(part), part.left, part.top, part.bottom))
+  choices.min_by(choice => (-pixel_count(choice), choice.left, choice.top, choice.bottom))
 }
 
 fn pixel_count(rect: Rect) -> i128 {

@@ -8,7 +8,7 @@ const phone = Window {
   corner_radii: Radii(40),
 }
 
-fn on_phone(box: Rect) -> Rect { clear_part(box, phone.obstructions()) }
+fn on_phone(box: Rect) -> Rect { clear_area(box, phone.obstructions()) }
 
 test "a box is padded only for what it reaches" {
   expect on_phone(Rect(100, 100, 300, 300)) == Rect(100, 100, 300, 300)
@@ -27,7 +27,7 @@ test "an obstruction is cleared from its own edge, even if that leaves one pixel
 
   needle = Notch { edge, depth: 99, span: Span { start: 0, end: 1 } }
   window = Window { width: 100, height: 100, notches: [needle] }
-  expect clear_part(window.frame(), window.obstructions()) == left_over
+  expect clear_area(window.frame(), window.obstructions()) == left_over
 }
 
 test "a box that's thinner than an obstruction steps around it" {
@@ -44,17 +44,17 @@ test "a box doesn't step around a notch and under the keyboard" {
     keyboard_height: 200,
   }
 
-  expect clear_part(Rect(0, 0, 30, 400), sideways.obstructions()) == Rect(0, 0, 30, 100)
+  expect clear_area(Rect(0, 0, 30, 400), sideways.obstructions()) == Rect(0, 0, 30, 100)
 }
 
 test "a box that's wholly covered is used up from the obstruction's edge" {
   typing = Window { width: 400, height: 800, keyboard_height: 300 }
-  expect clear_part(Rect(0, 600, 400, 700), typing.obstructions()) == Rect(0, 600, 400, 600)
+  expect clear_area(Rect(0, 600, 400, 700), typing.obstructions()) == Rect(0, 600, 400, 600)
 }
 
 test "a corner that's behind a banner needs no padding" {
   banner = Obstruction { kind: :overlay, edge: :bottom, rect: Rect(0, 740, 400, 800) }
-  expect clear_part(phone.frame(), phone.obstructions() + [banner]) == Rect(0, 50, 400, 740)
+  expect clear_area(phone.frame(), phone.obstructions() + [banner]) == Rect(0, 50, 400, 740)
 }
 
 test "needless padding is given back at the sides before the top" {
@@ -64,23 +64,23 @@ test "needless padding is given back at the sides before the top" {
     Obstruction { kind: :overlay, edge: :left, rect: Rect(0, 0, 20, 100) },
   ]
 
-  expect clear_part(Rect(0, 0, 100, 100), obstructions) == Rect(20, 10, 100, 100)
+  expect clear_area(Rect(0, 0, 100, 100), obstructions) == Rect(20, 10, 100, 100)
 }
 
 test "a box goes to the other side of a notch if a second one leaves little or none of the first" {
   camera = Obstruction { kind: :notch, edge: :top, rect: Rect(120, 0, 280, 50) }
   buttons = Obstruction { kind: :notch, edge: :top, rect: Rect(0, 0, each(120, 119), 50) }
   obstructions = each([camera, buttons], [buttons, camera])
-  expect clear_part(Rect(0, 0, 400, 50), obstructions) == Rect(280, 0, 400, 50)
+  expect clear_area(Rect(0, 0, 400, 50), obstructions) == Rect(280, 0, 400, 50)
 }
 
 test "a box goes below the window's buttons if a drawer leaves no room beside them" {
   buttons = Obstruction { kind: :notch, edge: :left, rect: Rect(0, 0, 80, 30) }
   drawer = Obstruction { kind: :overlay, edge: :right, rect: Rect(70, 0, 400, 600) }
-  expect clear_part(Rect(0, 0, 400, 600), [buttons, drawer]) == Rect(0, 30, 70, 600)
+  expect clear_area(Rect(0, 0, 400, 600), [buttons, drawer]) == Rect(0, 30, 70, 600)
 }
 
-// A slow model of the rule in NOTES.md, on lists of pixels.
+// A slow model of the clear area of a box that no hinge divides, on lists of pixels.
 
 data Pixel { x: Int, y: Int }
 
@@ -173,7 +173,7 @@ test "several obstructions leave the pixels that the model does" (seed: u32) {
   for _ in 0..20 {
     box = small_box(edit rng)
     obstructions = small_obstructions(edit rng)
-    expect pixels_of(clear_part(box, obstructions)) == clear_pixels(box, obstructions)
+    expect pixels_of(clear_area(box, obstructions)) == clear_pixels(box, obstructions)
   }
 }
 
@@ -182,9 +182,9 @@ test "the order of the obstructions never matters" (seed: u32) {
   for _ in 0..20 {
     box = small_box(edit rng)
     var obstructions = small_obstructions(edit rng)
-    as_drawn = clear_part(box, obstructions)
+    as_drawn = clear_area(box, obstructions)
     rng.shuffle(edit obstructions)
-    expect clear_part(box, obstructions) == as_drawn
+    expect clear_area(box, obstructions) == as_drawn
   }
 }
 
@@ -195,5 +195,5 @@ test "a diagonal of obstructions doesn't double the search at each one" {
     rect: Rect(at, at, at + 1, at + 1),
   })
 
-  expect clear_part(Rect(0, 0, 1000, 1000), obstructions) == Rect(0, 100, 1000, 1000)
+  expect clear_area(Rect(0, 0, 1000, 1000), obstructions) == Rect(0, 100, 1000, 1000)
 }

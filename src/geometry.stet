@@ -39,7 +39,7 @@ pub fn Rect.overlaps(self, other: Rect) -> Bool {
     and max(@top, other.top) < min(@bottom, other.bottom)
 }
 
-// The part that's within `bounds`. If there's none, it's an empty rectangle on their border.
+// What's within `bounds`. If there's none, it's an empty rectangle on their border.
 pub fn Rect.clipped_to(self, bounds: Rect) -> Rect {
   claim bounds.contains(result)
   claim result.is_empty() or @contains(result)

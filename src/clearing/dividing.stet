@@ -19,36 +19,36 @@ fn divide(box: Rect, obstructions: [Obstruction]) -> List<Rect> {
     }
   }
 
-  claim every room: Rect {
-    if is_beside_hinges(room, box, obstructions) { is_within(room, result) }
+  claim every rect: Rect {
+    if is_beside_hinges(rect, box, obstructions) { is_within(rect, result) }
   }
 
   var parts: List<Rect> = [box]
   for at, one in obstructions {
     invariant every part in parts { is_part(part, box, obstructions[..at]) }
-    invariant every room: Rect {
-      if is_beside_hinges(room, box, obstructions) { is_within(room, parts) }
+    invariant every rect: Rect {
+      if is_beside_hinges(rect, box, obstructions) { is_within(rect, parts) }
     }
 
-    if is_hinge(one) { parts = cut_at(parts, one) }
+    if is_hinge(one) { parts = divide_at(parts, one) }
   }
 
   parts
 }
 
-// Unlike in `cut_out`, no part can be within another, since a hinge has only two sides.
-fn cut_at(parts: [Rect], hinge: Obstruction) -> List<Rect> {
+// Replaces each part that the hinge crosses with what's on its two sides.
+fn divide_at(parts: [Rect], hinge: Obstruction) -> List<Rect> {
   proved require is_hinge(hinge), every part in parts { not part.is_empty() }
 
   claim every part in result {
     not part.is_empty()
       and not part.overlaps(hinge.rect)
-      and any whole in parts { is_cut_from(part, whole, hinge) }
+      and any whole in parts { is_divided_from(part, whole, hinge) }
   }
 
-  claim every room: Rect {
-    if is_within(room, parts) and not room.is_empty() and not room.overlaps(hinge.rect) {
-      is_within(room, result)
+  claim every rect: Rect {
+    if is_within(rect, parts) and not rect.is_empty() and not rect.overlaps(hinge.rect) {
+      is_within(rect, result)
     }
   }
 
@@ -68,7 +68,7 @@ fn cut_at(parts: [Rect], hinge: Obstruction) -> List<Rect> {
   kept
 }
 
-spec fn is_cut_from(part: Rect, whole: Rect, hinge: Obstruction) -> Bool {
+spec fn is_divided_from(part: Rect, whole: Rect, hinge: Obstruction) -> Bool {
   whole.contains(part) and every edge: Edge {
     part.side(edge) == whole.side(edge) or part.is_against(hinge.rect, edge)
   }

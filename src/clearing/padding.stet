@@ -7,8 +7,8 @@ fn pad_from_own_edges(box: Rect, obstructions: [Obstruction]) -> Rect {
   claim pads_only_own_edges(result, box, obstructions)
   claim if is_clear(box, obstructions) { result == box }
   claim if none_runs_through(obstructions, box) or not result.is_empty() {
-    every room: Rect {
-      if is_safe(room, box, obstructions) { result.contains(room) }
+    every rect: Rect {
+      if is_safe(rect, box, obstructions) { result.contains(rect) }
     }
   }
 
@@ -46,7 +46,7 @@ fn give_back(padded: Rect, box: Rect, obstructions: [Obstruction]) -> Rect {
   claim is_free(result, box, obstructions) and result.contains(padded)
   claim result.pixels() >= padded.pixels() by {
     // Widening only adds pixels.
-    a_part_is_no_larger(padded, result)
+    what_is_inside_is_no_larger(padded, result)
   }
 
   claim every edge: Edge { is_tight(result, edge, box, obstructions) }

@@ -22,14 +22,14 @@ proof fn no_part_is_within_another(
 }
 
 proof fn safe_in_a_box_is_safe_in_its_part(
-  room: Rect,
+  rect: Rect,
   part: Rect,
   box: Rect,
   obstructions: [Obstruction],
 ) {
-  require is_safe(room, box, obstructions), box.contains(part), part.contains(room)
+  require is_safe(rect, box, obstructions), box.contains(part), part.contains(rect)
 
-  claim is_safe(room, part, obstructions)
+  claim is_safe(rect, part, obstructions)
 }
 
 pub proof fn a_part_is_undivided(part: Rect, box: Rect, obstructions: [Obstruction]) {
@@ -46,13 +46,13 @@ pub proof fn tight_padding_is_for_overlaps(
 ) {
   require box.contains(clear), every one in avoided { obstructions.has(one) }
   require clear.is_empty() or every edge: Edge { is_tight(clear, edge, box, avoided) }
-  require every room: Rect {
-    if is_free(room, box, avoided) { not clear.is_empty() }
+  require every rect: Rect {
+    if is_free(rect, box, avoided) { not clear.is_empty() }
   }
 
   claim pads_only_for_overlaps(clear, box, obstructions)
 }
 
-proof fn a_part_is_no_larger(part: Rect, whole: Rect) {
-  claim if whole.contains(part) { part.pixels() <= whole.pixels() }
+proof fn what_is_inside_is_no_larger(inner: Rect, outer: Rect) {
+  claim if outer.contains(inner) { inner.pixels() <= outer.pixels() }
 }

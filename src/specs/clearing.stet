@@ -6,9 +6,9 @@ pub spec fn is_clear(rect: Rect, obstructions: [Obstruction]) -> Bool {
   every obstruction in obstructions { not rect.overlaps(obstruction.rect) }
 }
 
-// Whether `room` has some of the box's pixels, and none that are obstructed.
-pub spec fn is_free(room: Rect, box: Rect, obstructions: [Obstruction]) -> Bool {
-  box.contains(room) and not room.is_empty() and is_clear(room, obstructions)
+// Whether `rect` has some of the box's pixels, and none that are obstructed.
+pub spec fn is_free(rect: Rect, box: Rect, obstructions: [Obstruction]) -> Bool {
+  box.contains(rect) and not rect.is_empty() and is_clear(rect, obstructions)
 }
 
 // Whether one side of `clear` is as far out as it can go: at the box's side, or against an
@@ -24,7 +24,7 @@ pub spec fn pads_only_for_overlaps(clear: Rect, box: Rect, obstructions: [Obstru
   opaque
 
   if clear.is_empty() {
-    every room: Rect { not is_free(room, box, obstructions) }
+    every rect: Rect { not is_free(rect, box, obstructions) }
   } else {
     every edge: Edge {
       clear.side(edge) == box.side(edge)
@@ -39,14 +39,14 @@ pub spec fn runs_through(obstruction: Obstruction, box: Rect) -> Bool {
     and obstruction.rect.far_side(obstruction.edge) >= box.far_side(obstruction.edge)
 }
 
-// Whether `room` is a part of the box that's below what reaches it from the top, above what reaches
+// Whether `rect` is in the box, is below what reaches the box from the top, is above what reaches
 // it from the bottom, and so on, and is beside whatever runs through it.
-pub spec fn is_safe(room: Rect, box: Rect, obstructions: [Obstruction]) -> Bool {
-  box.contains(room) and not room.is_empty() and every obstruction in obstructions {
+pub spec fn is_safe(rect: Rect, box: Rect, obstructions: [Obstruction]) -> Bool {
+  box.contains(rect) and not rect.is_empty() and every obstruction in obstructions {
     if runs_through(obstruction, box) {
-      not room.overlaps(obstruction.rect)
+      not rect.overlaps(obstruction.rect)
     } else {
-      not box.overlaps(obstruction.rect) or room.is_past(obstruction.rect, obstruction.edge)
+      not box.overlaps(obstruction.rect) or rect.is_past(obstruction.rect, obstruction.edge)
     }
   }
 }
@@ -67,10 +67,10 @@ pub spec fn pads_only_own_edges(clear: Rect, box: Rect, obstructions: [Obstructi
 }
 
 // Whether it's in the box, has some pixels, and has none under a hinge.
-spec fn is_beside_hinges(room: Rect, box: Rect, obstructions: [Obstruction]) -> Bool {
-  box.contains(room)
-    and not room.is_empty()
-    and every one in obstructions { not (is_hinge(one) and room.overlaps(one.rect)) }
+spec fn is_beside_hinges(rect: Rect, box: Rect, obstructions: [Obstruction]) -> Bool {
+  box.contains(rect)
+    and not rect.is_empty()
+    and every one in obstructions { not (is_hinge(one) and rect.overlaps(one.rect)) }
 }
 
 // Whether it's one of the parts that hinges divide the box into. With no hinge, that's the box.
@@ -87,6 +87,6 @@ pub spec fn is_as_good(clear: Rect, other: Rect, minimum: Minimum) -> Bool {
   share > other_share or (share == other_share and clear.pixels() >= other.pixels())
 }
 
-spec fn is_within(room: Rect, parts: [Rect]) -> Bool {
-  any part in parts { part.contains(room) }
+spec fn is_within(rect: Rect, others: [Rect]) -> Bool {
+  any other in others { other.contains(rect) }
 }
