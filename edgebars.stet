@@ -9,13 +9,14 @@ must only panic explicitly
 
 import ./src/area
 import ./src/clearing { clear_area, is_clear, is_part, pads_only_for_overlaps }
+import ./src/declarations { Choice }
 import ./src/geometry
 import ./src/ranking {
   Selection, are_named_lowest_first, are_shown_highest_first, have_distinct_names, outranks, select,
 }
 import ./src/stacking {
-  Choice, are_apart, are_in_place, are_just_deep_enough, are_outermost_first, are_stacked,
-  choice_of, room_left, stack,
+  are_apart, are_in_place, are_just_deep_enough, are_outermost_first, are_stacked, choice_of,
+  room_left, stack,
 }
 import ./src/ways { Way, differ_only_in_overlays, floats, is_bare, is_better, is_preferred, is_way }
 import ./src/window as windows { is_hinge }
@@ -37,10 +38,10 @@ pub type Obstruction = windows.Obstruction
 pub type Area = area.Area
 pub type Ignored = area.Ignored
 
-pub type Piece = stacking.Piece
-pub type Fallback = stacking.Fallback
-pub type NewLength = stacking.NewLength
-pub type Mode = stacking.Mode
+pub type Piece = declarations.Piece
+pub type Fallback = declarations.Fallback
+pub type NewLength = declarations.NewLength
+pub type Mode = declarations.Mode
 pub type Placed = stacking.Placed
 pub type DuplicateName = ranking.DuplicateName
 pub type TooManyForms = ways.TooManyForms

@@ -4,7 +4,7 @@ part proofs/ranking
 
 must only panic explicitly
 
-import ./stacking { Choice, Piece, declared_as }
+import ./declarations { Choice, Piece, declared_as }
 import ./ways { differ_only_in_overlays, is_way }
 
 // Pieces are looked up by name, so two can't share one.

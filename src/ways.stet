@@ -2,7 +2,7 @@
 
 must only panic explicitly
 
-import ./stacking { Piece, declared_as }
+import ./declarations { Piece, declared_as }
 
 const max_combinations = 1024
 

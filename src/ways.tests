@@ -1,4 +1,4 @@
-import ./stacking { Fallback }
+import ./declarations { Fallback }
 
 // Lists every way in order, with a dash for a hidden piece. A piece is given as its number of
 // forms, and whether it's optional.
