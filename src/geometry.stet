@@ -124,23 +124,6 @@ internal fn Rect.split(self, edge: Edge, depth: Size) -> Split {
   }
 }
 
-// The part that has this length along `edge`, and all of the depth. It's as near the middle of
-// `window` as it can be, and is the whole rectangle if that's no longer.
-internal fn Rect.centered_stretch(self, edge: Edge, length: Length, window: Rect) -> Rect {
-  match edge {
-    :top | :bottom => {
-      width = min(length, @width())
-      left = (window.left + (window.width() - width) / 2).clamp(@left, @right - width)
-      Rect { ..self, left, right: left + width }
-    }
-    :left | :right => {
-      height = min(length, @height())
-      top = (window.top + (window.height() - height) / 2).clamp(@top, @bottom - height)
-      Rect { ..self, top, bottom: top + height }
-    }
-  }
-}
-
 // Whether something of this size can be drawn in it.
 pub spec fn Rect.has_room_for(self, width: Int, height: Int) -> Bool {
   @left + width <= @right and @top + height <= @bottom

@@ -8,7 +8,7 @@ must only panic explicitly
 import ./area { Area }
 import ./clearing { is_free, is_tight }
 import ./declarations { Choice, Piece, declared_as }
-import ./geometry { Coordinate, Edge, Rect }
+import ./geometry { Coordinate, Edge, Length, Rect }
 import ./window as windows { Kind, Obstruction, Window, is_hinge }
 
 pub data Stack { placed: List<Placed>, rest: Rect }
@@ -44,7 +44,7 @@ pub fn stack(
     invariant rest == room_left(room, placed)
 
     Choice { piece, form } = choice
-    stretch = stretch_for(piece, rest, window)
+    stretch = place_along_edge(piece, rest, window)
     depth = obstructed_depth(stretch, piece, deepening) + piece.thickness
     frame = stretch.split(piece.edge, depth).strip
     next = Placed { piece, area: Area(frame, obstructions, piece.ignores), form }
@@ -58,15 +58,41 @@ pub fn stack(
   Stack { placed, rest }
 }
 
-// The part of the room that the piece lies along. One with a length is centered on the window, and
-// on a side it then moves up to clear the keyboard, as far as the room allows.
-fn stretch_for(piece: Piece, room: Rect, window: Window) -> Rect {
+// Decides where a piece goes along its edge, and returns that stretch of the room, at its whole
+// depth. One with a length is as near the window's center as it can be within the room, and on a
+// side, above the keyboard.
+fn place_along_edge(piece: Piece, room: Rect, window: Window) -> Rect {
   length = piece.length else return room
-  centered = room.centered_stretch(piece.edge, length, window.frame())
-  keyboard = window.keyboard()
-  if piece.edge is :top | :bottom or piece.ignores.has(keyboard) { return centered }
-  rise = (centered.bottom - keyboard.rect.top).clamp(0, centered.top - room.top)
-  Rect { ..centered, top: centered.top - rise, bottom: centered.bottom - rise }
+  match piece.edge {
+    :top | :bottom => {
+      width = min(length, room.width())
+      left = start_near_center(width, window.width, room.left, room.right)
+      Rect { ..room, left, right: left + width }
+    }
+    :left | :right => {
+      height = min(length, room.height())
+      keyboard = window.keyboard()
+      end = if piece.ignores.has(keyboard) {
+        room.bottom
+      } else {
+        min(room.bottom, keyboard.rect.top)
+      }
+
+      top = start_near_center(height, window.height, room.top, end)
+      Rect { ..room, top, bottom: top + height }
+    }
+  }
+}
+
+// If the length doesn't fit between `start` and `end`, it runs on past `end`.
+fn start_near_center(
+  length: Size,
+  window_length: Length,
+  start: Coordinate,
+  end: Coordinate,
+) -> Int {
+  centered = (window_length - length) / 2
+  max(min(centered, end - length), start)
 }
 
 // How far obstructions on the piece's own edge reach into the room. Those on other edges only

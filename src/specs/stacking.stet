@@ -141,7 +141,7 @@ pub spec fn Placed.is_just_deep_enough(self, room: Rect, obstructions: [Obstruct
   is_needed and (is_enough or @area.frame.far_side(edge) == room.far_side(edge))
 }
 
-// The part of the room that's between the two ends of its frame.
+// Its stretch of the room, which is what's between the two ends of its frame.
 pub spec fn Placed.stretch_of(self, room: Rect) -> Rect {
   match @piece.edge {
     :top | :bottom => Rect { ..room, left: @area.frame.left, right: @area.frame.right }
