@@ -5,7 +5,7 @@ part clearing/dividing, clearing/padding, clearing/searching, specs/clearing, pr
 
 must only panic explicitly
 
-import ./geometry { Edge, Minimum, Rect, share_of_minimum }
+import ./geometry { Distance, Edge, Minimum, Rect, share_of_minimum }
 import ./window { Obstruction, is_hinge }
 
 // Hinges divide a box into parts. Each is cleared by itself, so that what's on one screen has no

@@ -8,6 +8,9 @@ internal const max_length = 0x7fff_ffff
 pub type Length = Int where 0 <= it <= max_length
 pub type Coordinate = Int where -max_length <= it <= max_length
 
+// How far apart two coordinates are.
+pub type Distance = Int where 0 <= it <= 2 * max_length
+
 pub type Edge = top | bottom | left | right
 
 // How far in from each of a box's sides its contents have to stay.
@@ -85,7 +88,7 @@ internal fn Rect.without_end(self, edge: Edge) -> Rect {
 }
 
 // How far `other` reaches into this rectangle, measured from `edge`.
-internal fn Rect.reach_of(self, other: Rect, edge: Edge) -> Size {
+internal fn Rect.reach_of(self, other: Rect, edge: Edge) -> Distance {
   if not @overlaps(other) { return 0 }
   match edge {
     :top => other.bottom - @top

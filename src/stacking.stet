@@ -6,9 +6,9 @@ part specs/stacking, proofs/stacking
 must only panic explicitly
 
 import ./area { Area }
-import ./clearing { is_free, is_tight }
+import ./clearing { deepest_reach, is_free, is_tight }
 import ./declarations { Choice, Piece, declared_as }
-import ./geometry { Coordinate, Edge, Length, Rect }
+import ./geometry { Coordinate, Distance, Edge, Length, Rect }
 import ./window as windows { Kind, Obstruction, Window, is_hinge }
 
 pub data Stack { placed: List<Placed>, rest: Rect }
@@ -97,7 +97,7 @@ fn start_near_center(
 
 // How far obstructions on the piece's own edge reach into the room. Those on other edges only
 // shorten its contents.
-fn obstructed_depth(room: Rect, piece: Piece, obstructions: [Obstruction]) -> u32 {
+fn obstructed_depth(room: Rect, piece: Piece, obstructions: [Obstruction]) -> Distance {
   spec start = room.side(piece.edge) + result
 
   claim every one in obstructions {
@@ -108,14 +108,7 @@ fn obstructed_depth(room: Rect, piece: Piece, obstructions: [Obstruction]) -> u3
     piece.is_pushed_in_by(one, room) and start == one.rect.far_side(piece.edge)
   }
 
-  var deepest: u32 = 0
-  for obstruction in obstructions {
-    if obstruction.edge == piece.edge and not piece.ignores.has(obstruction) {
-      deepest = max(deepest, u32(room.reach_of(obstruction.rect, piece.edge)))
-    }
-  }
-
-  deepest
+  deepest_reach(room, piece.edge, obstructions, one => not piece.ignores.has(one))
 }
 
 // Its `piece` is as if it had been declared in the form that it takes.

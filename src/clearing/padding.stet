@@ -16,24 +16,30 @@ fn pad_from_own_edges(box: Rect, obstructions: [Obstruction]) -> Rect {
     if box.overlaps(one.rect) { result.is_past(one.rect, one.edge) }
   }
 
-  var clear = box.split(:top, deepest_reach(box, :top, obstructions)).rest
-  clear = clear.split(:bottom, deepest_reach(box, :bottom, obstructions)).rest
-  clear = clear.split(:left, deepest_reach(box, :left, obstructions)).rest
-  clear.split(:right, deepest_reach(box, :right, obstructions)).rest
+  var clear = box.split(:top, deepest_reach(box, :top, obstructions, _ => true)).rest
+  clear = clear.split(:bottom, deepest_reach(box, :bottom, obstructions, _ => true)).rest
+  clear = clear.split(:left, deepest_reach(box, :left, obstructions, _ => true)).rest
+  clear.split(:right, deepest_reach(box, :right, obstructions, _ => true)).rest
 }
 
-// How far the obstructions from one edge reach into the box.
-fn deepest_reach(box: Rect, edge: Edge, obstructions: [Obstruction]) -> Size {
+// How far the obstructions from one edge reach into the box, among those that count.
+pub fn deepest_reach(
+  box: Rect,
+  edge: Edge,
+  obstructions: [Obstruction],
+  counts: pure fn(Obstruction) -> Bool,
+) -> Distance {
   claim every one in obstructions {
-    if one.edge == edge { result >= box.reach_of(one.rect, edge) }
+    if one.edge == edge and counts(one) { result >= box.reach_of(one.rect, edge) }
   }
 
-  claim result == 0
-    or any one in obstructions { one.edge == edge and result == box.reach_of(one.rect, edge) }
+  claim result == 0 or any one in obstructions {
+    one.edge == edge and counts(one) and result == box.reach_of(one.rect, edge)
+  }
 
-  var deepest: Size = 0
+  var deepest: Distance = 0
   for one in obstructions {
-    if one.edge == edge { deepest = max(deepest, box.reach_of(one.rect, edge)) }
+    if one.edge == edge and counts(one) { deepest = max(deepest, box.reach_of(one.rect, edge)) }
   }
 
   deepest
