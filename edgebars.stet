@@ -18,8 +18,9 @@ import ./src/stacking {
   are_apart, are_in_place, are_just_deep_enough, are_outermost_first, are_stacked, choice_of,
   room_left, stack,
 }
+import ./src/surroundings { Surroundings, deepening }
 import ./src/ways { Way, differ_only_in_overlays, floats, is_bare, is_better, is_preferred, is_way }
-import ./src/window as windows { is_hinge }
+import ./src/window as windows
 
 pub type Length = geometry.Length
 pub type Coordinate = geometry.Coordinate
@@ -89,9 +90,7 @@ pub fn arrange(window: Window, pieces: [Piece], minimum: Minimum = Minimum {}) -
   claim if succeeds { result.window == window and result.minimum == minimum }
   claim if succeeds { result.avoids(window.obstructions()) }
   claim if succeeds { result.clears_each_once(window.obstructions()) }
-  claim if succeeds {
-    result.has_exact_depths(window.obstructions().filter(one => not is_hinge(one)))
-  }
+  claim if succeeds { result.has_exact_depths(deepening(window.obstructions())) }
 
   claim if succeeds {
     result.accounts_for(pieces) and result.hides_in_order(pieces)
@@ -192,7 +191,7 @@ fn lay_out(window: Window, selection: Selection, minimum: Minimum) -> Layout {
   claim result.window == window and result.minimum == minimum and result.hidden == selection.hidden
   claim result.avoids(window.obstructions())
   claim result.clears_each_once(window.obstructions())
-  claim result.has_exact_depths(window.obstructions().filter(one => not is_hinge(one)))
+  claim result.has_exact_depths(deepening(window.obstructions()))
   claim result.bars.map(bar => choice_of(bar))
     == selection.shown.filter(one => one.piece.mode == :reserves)
   claim result.overlays.map(overlay => choice_of(overlay))
@@ -205,21 +204,12 @@ fn lay_out(window: Window, selection: Selection, minimum: Minimum) -> Layout {
 
   Selection { shown, hidden } = selection
   proof each_reserves_or_floats(shown)
-  obstructions = window.obstructions()
-  deepening = obstructions.filter(one => not is_hinge(one))
-  frame = window.frame()
-  bars =
-    stack(frame, window, shown.filter(one => one.piece.mode == :reserves), obstructions, deepening)
-  overlays = stack(
-    bars.rest,
-    window,
-    shown.filter(one => one.piece.mode == :floats),
-    obstructions,
-    deepening,
-  ).placed
+  around = Surroundings(window)
+  bars = stack(window.frame(), shown.filter(one => one.piece.mode == :reserves), around)
+  overlays = stack(bars.rest, shown.filter(one => one.piece.mode == :floats), around).placed
   content = area.for_content(
     bars.rest,
-    obstructions,
+    around.obstructions,
     minimum,
     overlays.map(overlay => overlay.obstruction()),
   )

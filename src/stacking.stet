@@ -9,20 +9,13 @@ import ./area { Area }
 import ./clearing { deepest_reach, is_free, is_tight }
 import ./declarations { Choice, Piece, declared_as }
 import ./geometry { Coordinate, Distance, Edge, Length, Rect }
+import ./surroundings { Surroundings, deepening }
 import ./window as windows { Kind, Obstruction, Window, is_hinge }
 
 pub data Stack { placed: List<Placed>, rest: Rect }
 
-// A piece's contents stay clear of all the obstructions, and its frame grows for the `deepening`
-// ones.
-pub fn stack(
-  room: Rect,
-  window: Window,
-  choices: [Choice],
-  obstructions: [Obstruction],
-  deepening: [Obstruction],
-) -> Stack {
-  proved require window.frame().contains(room)
+pub fn stack(room: Rect, choices: [Choice], around: Surroundings) -> Stack {
+  proved require around.window.frame().contains(room)
 
   claim result.placed.map(one => choice_of(one)) == choices
   claim room.contains(result.rest) and are_apart(result.placed)
@@ -30,25 +23,26 @@ pub fn stack(
     room.contains(one.area.frame) and not one.area.frame.overlaps(result.rest)
   }
 
-  claim every one in result.placed { one.avoids(obstructions) }
-  claim every one in result.placed { one.area.clears(obstructions, one.piece.ignores) }
-  claim are_stacked(result.placed, room) and are_just_deep_enough(result.placed, room, deepening)
-  claim are_outermost_first(result.placed) and are_in_place(result.placed, room, window)
+  claim every one in result.placed { one.avoids(around.obstructions) }
+  claim every one in result.placed { one.area.clears(around.obstructions, one.piece.ignores) }
+  claim are_stacked(result.placed, room)
+    and are_just_deep_enough(result.placed, room, around.deepening)
+  claim are_outermost_first(result.placed) and are_in_place(result.placed, room, around.window)
   claim result.rest == room_left(room, result.placed)
 
   var placed = List<Placed>(), rest = room
   for choice in choices {
-    invariant are_stacked(placed, room) and are_just_deep_enough(placed, room, deepening)
-    invariant are_in_place(placed, room, window)
+    invariant are_stacked(placed, room) and are_just_deep_enough(placed, room, around.deepening)
+    invariant are_in_place(placed, room, around.window)
     invariant every one in placed { rest.is_past(one.area.frame, one.piece.edge) }
     invariant rest == room_left(room, placed)
 
     Choice { piece, form } = choice
-    stretch = place_along_edge(piece, rest, window)
-    depth = obstructed_depth(stretch, piece, deepening) + piece.thickness
+    stretch = place_along_edge(piece, rest, around.window)
+    depth = obstructed_depth(stretch, piece, around.deepening) + piece.thickness
     frame = stretch.split(piece.edge, depth).strip
-    next = Placed { piece, area: Area(frame, obstructions, piece.ignores), form }
-    proof one_more_is_stacked(placed, next, room, window, deepening)
+    next = Placed { piece, area: Area(frame, around.obstructions, piece.ignores), form }
+    proof one_more_is_stacked(placed, next, room, around.window, around.deepening)
     placed.push(next)
 
     // A short piece takes its depth from the whole edge, so the room at its ends stays empty.
@@ -62,6 +56,8 @@ pub fn stack(
 // depth. One with a length is as near the window's center as it can be within the room, and on a
 // side, above the keyboard.
 fn place_along_edge(piece: Piece, room: Rect, window: Window) -> Rect {
+  proved require window.frame().contains(room)
+
   length = piece.length else return room
   match piece.edge {
     :top | :bottom => {
@@ -91,24 +87,31 @@ fn start_near_center(
   start: Coordinate,
   end: Coordinate,
 ) -> Int {
+  proved require length <= window_length
+
+  // It's off center only if it's against the end that keeps it from moving back.
+  claim result == start
+    or (result > start and result + length <= end and 2 * result + length <= window_length)
+  claim result + length >= end or 2 * result + length + 1 >= window_length
+
   centered = (window_length - length) / 2
   max(min(centered, end - length), start)
 }
 
-// How far obstructions on the piece's own edge reach into the room. Those on other edges only
+// How much deeper than its thickness the piece has to be. Obstructions from other edges only
 // shorten its contents.
-fn obstructed_depth(room: Rect, piece: Piece, obstructions: [Obstruction]) -> Distance {
-  spec start = room.side(piece.edge) + result
+fn obstructed_depth(stretch: Rect, piece: Piece, obstructions: [Obstruction]) -> Distance {
+  spec start = stretch.side(piece.edge) + result
 
   claim every one in obstructions {
-    if piece.is_pushed_in_by(one, room) { start >= one.rect.far_side(piece.edge) }
+    if piece.is_pushed_in_by(one, stretch) { start >= one.rect.far_side(piece.edge) }
   }
 
   claim result == 0 or any one in obstructions {
-    piece.is_pushed_in_by(one, room) and start == one.rect.far_side(piece.edge)
+    piece.is_pushed_in_by(one, stretch) and start == one.rect.far_side(piece.edge)
   }
 
-  deepest_reach(room, piece.edge, obstructions, one => not piece.ignores.has(one))
+  deepest_reach(stretch, piece.edge, obstructions, one => not piece.ignores.has(one))
 }
 
 // Its `piece` is as if it had been declared in the form that it takes.

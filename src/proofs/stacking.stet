@@ -80,7 +80,7 @@ pub proof fn a_depth_has_a_cause(placed: [Placed], room: Rect, window: Window, a
   spec obstructions = window.obstructions()
 
   require at < placed.size, window.frame().contains(room), are_stacked(placed, room)
-  require are_just_deep_enough(placed, room, obstructions.filter(one => not is_hinge(one)))
+  require are_just_deep_enough(placed, room, deepening(obstructions))
 
   claim placed[at].grows_only_for_what_it_touches(obstructions)
 
@@ -94,7 +94,7 @@ pub proof fn a_squeeze_has_a_cause(placed: [Placed], window: Window, at: Size) {
 
   require at < placed.size,
     are_stacked(placed, room),
-    are_just_deep_enough(placed, room, obstructions.filter(one => not is_hinge(one)))
+    are_just_deep_enough(placed, room, deepening(obstructions))
   require placed[at].area.clears(obstructions, placed[at].piece.ignores)
   require not room_left(room, placed).is_empty(), placed[at].piece.length != 0
 
@@ -121,9 +121,8 @@ proof fn a_whole_frame_holds_the_thickness(one: Placed, room: Rect, window: Wind
   spec frame = one.area.frame
   spec edge = one.piece.edge
   spec obstructions = window.obstructions()
-  spec deepening = obstructions.filter(obstruction => not is_hinge(obstruction))
 
-  require one.lies_along_its_edge(room), one.is_just_deep_enough(room, deepening)
+  require one.lies_along_its_edge(room), one.is_just_deep_enough(room, deepening(obstructions))
   require one.area.clears(obstructions, one.piece.ignores)
   require window.frame().contains(room)
   require not room.is_empty(), one.piece.length != 0, frame.far_side(edge) < room.far_side(edge)
@@ -142,22 +141,48 @@ proof fn a_whole_frame_holds_the_thickness(one: Placed, room: Rect, window: Wind
     }
 
     // The inner end of the frame is past all that reaches it, apart from hinges.
+    prove every other in avoided { is_hinge(other) or deepening(obstructions).has(other) }
     prove every other in avoided { is_hinge(other) or not contents.overlaps(other.rect) }
     if one.area.clear.is_empty() {
       prove one.is_lost_under_a_hinge(window) or is_free(contents, frame, avoided)
     } else {
       // Padding only ends at an obstruction, and a hinge has no end inside the window.
-      spec opposite: Edge = match edge {
-        :top => :bottom
-        :bottom => :top
-        :left => :right
-        :right => :left
-      }
-
       prove is_tight(one.area.clear, edge, frame, avoided)
       prove one.area.clear.side(edge) <= contents.side(edge)
-      prove is_tight(one.area.clear, opposite, frame, avoided)
-      prove one.area.clear.far_side(edge) == frame.far_side(edge)
+      obstructions_start_outside(frame, window)
+      the_inner_side_is_not_padded(one.area.clear, frame, edge, avoided)
     }
   }
+}
+
+proof fn obstructions_start_outside(frame: Rect, window: Window) {
+  require window.frame().contains(frame)
+
+  claim every one in window.obstructions() { one.rect.side(one.edge) <= frame.side(one.edge) }
+}
+
+// What comes in from beyond one side of a frame can't be against the opposite side of `clear`.
+proof fn the_inner_side_is_not_padded(
+  clear: Rect,
+  frame: Rect,
+  edge: Edge,
+  avoided: [Obstruction],
+) {
+  require frame.contains(clear), every side: Edge { is_tight(clear, side, frame, avoided) }
+  require every one in avoided {
+    if frame.overlaps(one.rect) { one.rect.side(edge) <= frame.side(edge) }
+  }
+
+  require not clear.is_empty()
+
+  claim clear.far_side(edge) == frame.far_side(edge)
+
+  spec opposite: Edge = match edge {
+    :top => :bottom
+    :bottom => :top
+    :left => :right
+    :right => :left
+  }
+
+  prove is_tight(clear, opposite, frame, avoided)
 }
