@@ -35,9 +35,9 @@ pub type Span = windows.Span
 pub type Radii = windows.Radii
 pub type Kind = windows.Kind
 pub type Obstruction = windows.Obstruction
+pub type Ignored = windows.Ignored
 
 pub type Area = area.Area
-pub type Ignored = area.Ignored
 
 pub type Piece = declarations.Piece
 pub type Fallback = declarations.Fallback

@@ -4,20 +4,7 @@ must only panic explicitly
 
 import ./clearing { clear_area, is_clear, is_tight, pads_only_for_overlaps }
 import ./geometry { Edge, Insets, Minimum, Rect }
-import ./window { Kind, Obstruction, is_hinge }
-
-// The obstructions that a box runs under, and leaves for its children to clear: those of any of
-// these kinds, and those on any of these edges apart from hinges.
-pub data Ignored { kinds: List<Kind> = [], edges: List<Edge> = [] }
-
-pub fn Ignored.has(self, obstruction: Obstruction) -> Bool {
-  spec by_kind = any kind in @kinds { kind == obstruction.kind }
-  spec by_edge = any edge in @edges { edge == obstruction.edge }
-
-  claim result == (by_kind or (by_edge and not is_hinge(obstruction)))
-
-  @kinds.has(obstruction.kind) or (@edges.has(obstruction.edge) and not is_hinge(obstruction))
-}
+import ./window { Ignored, Obstruction }
 
 pub type Area {
   // The whole box, for its background.

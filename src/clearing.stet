@@ -6,7 +6,7 @@ part clearing/dividing, clearing/padding, clearing/searching, specs/clearing, pr
 must only panic explicitly
 
 import ./geometry { Distance, Edge, Minimum, Rect, share_of_minimum }
-import ./window { Obstruction, is_hinge }
+import ./window { Ignored, Obstruction, is_hinge }
 
 // Hinges divide a box into parts. Each is cleared by itself, so that what's on one screen has no
 // say on another, and the box takes the roomiest of those that give it the most of its minimum.

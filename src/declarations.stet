@@ -2,9 +2,8 @@
 
 must only panic explicitly
 
-import ./area { Ignored }
 import ./geometry { Edge, Length, Rect }
-import ./window { Obstruction }
+import ./window { Ignored, Obstruction }
 
 // A piece either takes room away from the content, or floats above it.
 pub type Mode = reserves | floats

@@ -8,7 +8,7 @@ must only panic explicitly
 import ./area { Area }
 import ./clearing { deepest_reach, is_free, is_tight }
 import ./declarations { Choice, Piece, declared_as }
-import ./geometry { Coordinate, Distance, Edge, Length, Rect }
+import ./geometry { Coordinate, Edge, Length, Rect }
 import ./surroundings { Surroundings, deepening }
 import ./window as windows { Kind, Obstruction, Window, is_hinge }
 
@@ -39,7 +39,9 @@ pub fn stack(room: Rect, choices: [Choice], around: Surroundings) -> Stack {
 
     Choice { piece, form } = choice
     stretch = place_along_edge(piece, rest, around.window)
-    depth = obstructed_depth(stretch, piece, around.deepening) + piece.thickness
+
+    // Obstructions from other edges only shorten its contents.
+    depth = deepest_reach(stretch, piece.edge, around.deepening, piece.ignores) + piece.thickness
     frame = stretch.split(piece.edge, depth).strip
     next = Placed { piece, area: Area(frame, around.obstructions, piece.ignores), form }
     proof one_more_is_stacked(placed, next, room, around.window, around.deepening)
@@ -96,22 +98,6 @@ fn start_near_center(
 
   centered = (window_length - length) / 2
   max(min(centered, end - length), start)
-}
-
-// How much deeper than its thickness the piece has to be. Obstructions from other edges only
-// shorten its contents.
-fn obstructed_depth(stretch: Rect, piece: Piece, obstructions: [Obstruction]) -> Distance {
-  spec start = stretch.side(piece.edge) + result
-
-  claim every one in obstructions {
-    if piece.is_pushed_in_by(one, stretch) { start >= one.rect.far_side(piece.edge) }
-  }
-
-  claim result == 0 or any one in obstructions {
-    piece.is_pushed_in_by(one, stretch) and start == one.rect.far_side(piece.edge)
-  }
-
-  deepest_reach(stretch, piece.edge, obstructions, one => not piece.ignores.has(one))
 }
 
 // Its `piece` is as if it had been declared in the form that it takes.

@@ -36,6 +36,19 @@ pub type Kind = notch | rounded_corner | keyboard | bar | overlay
 
 pub data Obstruction { kind: Kind, edge: Edge, rect: Rect }
 
+// The obstructions that a box runs under, and leaves for its children to clear: those of any of
+// these kinds, and those on any of these edges apart from hinges.
+pub data Ignored { kinds: List<Kind> = [], edges: List<Edge> = [] }
+
+pub fn Ignored.has(self, obstruction: Obstruction) -> Bool {
+  spec by_kind = any kind in @kinds { kind == obstruction.kind }
+  spec by_edge = any edge in @edges { edge == obstruction.edge }
+
+  claim result == (by_kind or (by_edge and not is_hinge(obstruction)))
+
+  @kinds.has(obstruction.kind) or (@edges.has(obstruction.edge) and not is_hinge(obstruction))
+}
+
 pub fn Window.frame(self) -> Rect {
   claim result.left == 0 and result.top == 0 and result.right == @width and result.bottom == @height
 

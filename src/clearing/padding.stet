@@ -16,30 +16,34 @@ fn pad_from_own_edges(box: Rect, obstructions: [Obstruction]) -> Rect {
     if box.overlaps(one.rect) { result.is_past(one.rect, one.edge) }
   }
 
-  var clear = box.split(:top, deepest_reach(box, :top, obstructions, _ => true)).rest
-  clear = clear.split(:bottom, deepest_reach(box, :bottom, obstructions, _ => true)).rest
-  clear = clear.split(:left, deepest_reach(box, :left, obstructions, _ => true)).rest
-  clear.split(:right, deepest_reach(box, :right, obstructions, _ => true)).rest
+  var clear = box.split(:top, deepest_reach(box, :top, obstructions)).rest
+  clear = clear.split(:bottom, deepest_reach(box, :bottom, obstructions)).rest
+  clear = clear.split(:left, deepest_reach(box, :left, obstructions)).rest
+  clear.split(:right, deepest_reach(box, :right, obstructions)).rest
 }
 
-// How far the obstructions from one edge reach into the box, among those that count.
-pub fn deepest_reach(
+// How far the obstructions from one edge reach into the box, apart from those that it ignores.
+// It's inline so that callers who ignore nothing don't pay for the test, which is a tenth of a
+// layout's time.
+pub inline fn deepest_reach(
   box: Rect,
   edge: Edge,
   obstructions: [Obstruction],
-  counts: pure fn(Obstruction) -> Bool,
+  ignored: Ignored = Ignored {},
 ) -> Distance {
   claim every one in obstructions {
-    if one.edge == edge and counts(one) { result >= box.reach_of(one.rect, edge) }
+    if one.edge == edge and not ignored.has(one) { result >= box.reach_of(one.rect, edge) }
   }
 
   claim result == 0 or any one in obstructions {
-    one.edge == edge and counts(one) and result == box.reach_of(one.rect, edge)
+    one.edge == edge and not ignored.has(one) and result == box.reach_of(one.rect, edge)
   }
 
   var deepest: Distance = 0
   for one in obstructions {
-    if one.edge == edge and counts(one) { deepest = max(deepest, box.reach_of(one.rect, edge)) }
+    if one.edge == edge and not ignored.has(one) {
+      deepest = max(deepest, box.reach_of(one.rect, edge))
+    }
   }
 
   deepest
