@@ -3,7 +3,7 @@
 
 pub module
 
-part guarantees, src/choosing, src/proofs/choosing
+part guarantees, src/laying_out, src/choosing, src/proofs/choosing
 
 must only panic explicitly
 
@@ -82,7 +82,7 @@ pub type Layout {
 // way fits.
 pub fn arrange(window: Window, pieces: [Piece], minimum: Minimum = Minimum {}) -> Layout
     fails DuplicateName | TooManyForms {
-  spec ranks = ranking.highest_first(pieces)
+  spec asked = Request(window, pieces, minimum)
 
   claim fails == not can_be_arranged(pieces)
   claim if fails TooManyForms(_) { have_distinct_names(pieces) }
@@ -104,7 +104,7 @@ pub fn arrange(window: Window, pieces: [Piece], minimum: Minimum = Minimum {}) -
 
   // Apart from its overlays' forms, it's the way that `choose_way` claims to be the answer.
   claim if succeeds {
-    chosen = choose_way(window, ranks, minimum).layout
+    chosen = choose_way(asked).layout
     result.bars == chosen.bars
       and result.hidden == chosen.hidden
       and result.content.clear == chosen.content.clear
@@ -113,12 +113,12 @@ pub fn arrange(window: Window, pieces: [Piece], minimum: Minimum = Minimum {}) -
   // It's cramped only if every way is.
   claim if succeeds and result.is_cramped() {
     every way: Way {
-      if is_way(way, ranks) { lay_out(window, select(ranks, way), minimum).is_cramped() }
+      if is_way(way, asked.ranked) { asked.lay_out(way).is_cramped() }
     }
   }
 
   claim if succeeds and result.is_cramped() {
-    result.is_beyond_help(ranks) or every one in result.placed() { not one.piece.is_optional }
+    result.is_beyond_help(asked) or every one in result.placed() { not one.piece.is_optional }
   }
 
   // The content never vanishes unannounced, or for the sake of an optional piece.
@@ -128,11 +128,11 @@ pub fn arrange(window: Window, pieces: [Piece], minimum: Minimum = Minimum {}) -
 
   ranking.check_names(pieces)
   ways.check_forms(pieces)
-  ranked = ranking.highest_first(pieces)
-  chosen = choose_way(window, ranked, minimum)
+  request = Request(window, pieces, minimum)
+  chosen = choose_way(request)
   spec chosen_way = chosen.way
-  settled = settle_overlays(window, ranked, minimum, chosen)
-  proof overlays_move_no_bar(window, ranked, minimum, chosen_way, settled.way)
+  settled = settle_overlays(request, chosen)
+  proof overlays_move_no_bar(request, chosen_way, settled.way)
   proof a_way_keeps_the_order(window, pieces, minimum, settled.way)
   settled.layout
 }
@@ -185,41 +185,6 @@ spec fn Layout.clears_each_once(self, obstructions: [Obstruction]) -> Bool {
 spec fn Layout.has_exact_depths(self, obstructions: [Obstruction]) -> Bool {
   are_just_deep_enough(@bars, @window.frame(), obstructions)
     and are_just_deep_enough(@overlays, @content.frame, obstructions)
-}
-
-fn lay_out(window: Window, selection: Selection, minimum: Minimum) -> Layout {
-  claim result.window == window and result.minimum == minimum and result.hidden == selection.hidden
-  claim result.avoids(window.obstructions())
-  claim result.clears_each_once(window.obstructions())
-  claim result.has_exact_depths(deepening(window.obstructions()))
-  claim result.bars.map(bar => choice_of(bar))
-    == selection.shown.filter(one => one.piece.mode == :reserves)
-  claim result.overlays.map(overlay => choice_of(overlay))
-    == selection.shown.filter(one => one.piece.mode == :floats)
-  claim result.placed().size == selection.shown.size
-  claim every one in result.placed() { selection.shown.has(choice_of(one)) }
-  claim every choice in selection.shown {
-    any one in result.placed() { choice_of(one) == choice }
-  }
-
-  Selection { shown, hidden } = selection
-  proof each_reserves_or_floats(shown)
-  around = Surroundings(window)
-  bars = stack(window.frame(), shown.filter(one => one.piece.mode == :reserves), around)
-  overlays = stack(bars.rest, shown.filter(one => one.piece.mode == :floats), around).placed
-  content = area.for_content(
-    bars.rest,
-    around.obstructions,
-    minimum,
-    overlays.map(overlay => overlay.obstruction()),
-  )
-  Layout { window, minimum, bars: bars.placed, overlays, content, hidden }
-}
-
-proof fn each_reserves_or_floats(shown: [Choice]) {
-  claim shown.size
-    == shown.filter(one => one.piece.mode == :reserves).size
-      + shown.filter(one => one.piece.mode == :floats).size
 }
 
 // Whether the content has no pixels or less than its minimum, or a bar has less than its thickness.

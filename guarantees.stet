@@ -113,12 +113,11 @@ pub proof fn only_what_touches_a_frame_deepens_it(
 
 // Its content is too small, or it squeezes a bar that can be cured: one that's optional, or isn't
 // squeezed in some way of arranging the required pieces.
-spec fn Layout.is_worth_giving_way_for(self, ranked: [Piece]) -> Bool {
+spec fn Layout.is_worth_giving_way_for(self, request: Request) -> Bool {
   opaque
 
   not @content_fits() or any bar in @bars {
-    bar.is_squeezed()
-      and (bar.piece.is_optional or not is_incurable(bar.piece.name, @window, ranked, @minimum))
+    bar.is_squeezed() and (bar.piece.is_optional or not is_incurable(bar.piece.name, request))
   }
 }
 
@@ -140,20 +139,20 @@ pub proof fn nothing_is_hidden_in_vain(
   other: Way,
 ) {
   spec layout = arrange(window, pieces, minimum)
-  spec ranked = ranking.highest_first(pieces)
-  spec instead = lay_out(window, select(ranked, other), minimum)
+  spec request = Request(window, pieces, minimum)
+  spec instead = request.lay_out(other)
 
-  require can_be_arranged(pieces), at < ranked.size, is_way(other, ranked)
-  require every higher in 0..at { layout.gives(ranked[higher], other[higher]) }
-  require layout.hidden.has(ranked[at].name), other[at] is not none
+  require can_be_arranged(pieces), at < request.ranked.size, is_way(other, request.ranked)
+  require every higher in 0..at { layout.gives(request.ranked[higher], other[higher]) }
+  require layout.hidden.has(request.ranked[at].name), other[at] is not none
 
   claim instead.is_cramped()
 
   // A layout that isn't cramped has cured every squeeze already.
-  claim if layout.is_cramped() { instead.is_worth_giving_way_for(ranked) }
+  claim if layout.is_cramped() { instead.is_worth_giving_way_for(request) }
 
   the_layout_passed_it_over(window, pieces, minimum, at, other)
-  what_can_be_helped(instead, ranked)
+  what_can_be_helped(instead, request)
 }
 
 // `other` is any way that treats the higher pieces as the layout does, and leaves this one as
@@ -166,12 +165,14 @@ pub proof fn a_bar_keeps_its_form_while_it_can(
   other: Way,
 ) {
   spec layout = arrange(window, pieces, minimum)
-  spec ranked = ranking.highest_first(pieces)
-  spec instead = lay_out(window, select(ranked, other), minimum)
+  spec request = Request(window, pieces, minimum)
+  spec instead = request.lay_out(other)
 
-  require can_be_arranged(pieces), at < ranked.size, is_way(other, ranked)
-  require every higher in 0..at { layout.gives(ranked[higher], other[higher]) }
-  require ranked[at].mode == :reserves, other[at] == some(0), not layout.gives(ranked[at], some(0))
+  require can_be_arranged(pieces), at < request.ranked.size, is_way(other, request.ranked)
+  require every higher in 0..at { layout.gives(request.ranked[higher], other[higher]) }
+  require request.ranked[at].mode == :reserves,
+    other[at] == some(0),
+    not layout.gives(request.ranked[at], some(0))
 
   claim instead.is_cramped()
 

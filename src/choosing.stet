@@ -2,41 +2,34 @@
 
 part of edgebars
 
-data Attempt { way: Way, layout: Layout }
-
-spec fn Attempt.is_laid_out(self, window: Window, ranked: [Piece], minimum: Minimum) -> Bool {
-  is_way(@way, ranked)
-    and lay_out(window, select(ranked, @way), minimum) returns _
-    and identical(@layout, lay_out(window, select(ranked, @way), minimum))
-}
-
 // It tries each way in turn, best first. It can't bisect or skip any, since a later form needn't be
 // smaller, and hiding one piece can move another onto an obstruction.
-fn choose_way(window: Window, ranked: [Piece], minimum: Minimum) -> Attempt {
-  claim result.is_laid_out(window, ranked, minimum)
+fn choose_way(request: Request) -> Attempt {
+  claim result.is_laid_out(request)
 
   // It's the best way that isn't cramped, if there is one.
   claim every other: Way {
-    if is_way(other, ranked) and (result.layout.is_cramped() or is_better(other, result.way)) {
-      tried = lay_out(window, select(ranked, other), minimum)
-      lay_out(window, select(ranked, other), minimum) returns _ and tried.is_cramped()
+    if is_way(other, request.ranked)
+        and (result.layout.is_cramped() or is_better(other, result.way)) {
+      tried = request.lay_out(other)
+      request.lay_out(other) returns _ and tried.is_cramped()
     }
   }
 
   // If not, it's the best one that's beyond help, if there is one.
   claim every other: Way {
-    if is_way(other, ranked)
+    if is_way(other, request.ranked)
         and result.layout.is_cramped()
-        and (not result.layout.is_beyond_help(ranked) or is_better(other, result.way)) {
-      not lay_out(window, select(ranked, other), minimum).is_beyond_help(ranked)
+        and (not result.layout.is_beyond_help(request) or is_better(other, result.way)) {
+      not request.lay_out(other).is_beyond_help(request)
     }
   }
 
   // If not, it's the best of those with no optional piece that give the content the most.
-  claim if result.layout.is_cramped() and not result.layout.is_beyond_help(ranked) {
-    is_bare(result.way, ranked) and every other: Way {
-      if is_way(other, ranked) and is_bare(other, ranked) {
-        share = lay_out(window, select(ranked, other), minimum).share_of_minimum()
+  claim if result.layout.is_cramped() and not result.layout.is_beyond_help(request) {
+    is_bare(result.way, request.ranked) and every other: Way {
+      if is_way(other, request.ranked) and is_bare(other, request.ranked) {
+        share = request.lay_out(other).share_of_minimum()
         share <= result.layout.share_of_minimum()
           and (share < result.layout.share_of_minimum() or not is_better(other, result.way))
       }
@@ -47,48 +40,47 @@ fn choose_way(window: Window, ranked: [Piece], minimum: Minimum) -> Attempt {
   var beyond_help: Attempt? = none, roomiest: Attempt? = none, incurable: Set<Text>? = none
 
   // With only one way, there's nothing to find out about it.
-  has_one_way = ranked.all(piece => not piece.is_optional and piece.fallbacks.is_empty())
-  var way = ways.best_way(ranked)
+  has_one_way = request.ranked.all(piece => not piece.is_optional and piece.fallbacks.is_empty())
+  var way = ways.best_way(request.ranked)
   loop {
-    invariant if incurable is some(names) { are_the_incurable(names, window, ranked, minimum) }
+    invariant if incurable is some(names) { are_the_incurable(names, request) }
     invariant every other: Way {
-      if is_way(other, ranked) and is_better(other, way) {
-        tried = lay_out(window, select(ranked, other), minimum)
-        lay_out(window, select(ranked, other), minimum) returns _
+      if is_way(other, request.ranked) and is_better(other, way) {
+        tried = request.lay_out(other)
+        request.lay_out(other) returns _
           and tried.is_cramped()
-          and (beyond_help is not none or not tried.is_beyond_help(ranked))
-          and (not is_bare(other, ranked) or tried.share_of_minimum() <= share_of(roomiest))
+          and (beyond_help is not none or not tried.is_beyond_help(request))
+          and (not is_bare(other, request.ranked) or tried.share_of_minimum() <= share_of(roomiest))
       }
     }
 
     invariant if beyond_help is some(found) {
-      found.is_laid_out(window, ranked, minimum)
+      found.is_laid_out(request)
         and found.layout.is_cramped()
-        and found.is_first_beyond_help(window, ranked, minimum)
+        and found.is_first_beyond_help(request)
     }
 
     invariant if roomiest is some(found) {
-      found.is_laid_out(window, ranked, minimum)
-        and found.layout.is_cramped()
-        and found.is_roomiest_so_far(window, ranked, minimum)
+      found.is_laid_out(request) and found.layout.is_cramped() and found.is_roomiest_so_far(request)
     }
 
-    layout = lay_out(window, select(ranked, way), minimum)
+    layout = request.lay_out(way)
     if has_one_way or not layout.is_cramped() { return Attempt { way, layout } }
 
     if beyond_help is none and layout.content_fits() {
-      if incurable is none { incurable = find_incurable(window, ranked, minimum) }
+      if incurable is none { incurable = find_incurable(request) }
       if incurable is some(names) {
-        proof what_is_beyond_help(layout, ranked, names)
+        proof what_is_beyond_help(layout, request, names)
         if layout.fits_apart_from(names) { beyond_help = Attempt { way, layout } }
       }
     }
 
-    if ways.hides_all_optional(way, ranked) and layout.share_of_minimum() > share_of(roomiest) {
+    if ways.hides_all_optional(way, request.ranked)
+        and layout.share_of_minimum() > share_of(roomiest) {
       roomiest = Attempt { way, layout }
     }
 
-    way = ways.next_way(way, ranked) else break
+    way = ways.next_way(way, request.ranked) else break
   }
 
   // This shows that the panic is never reached.
@@ -97,53 +89,61 @@ fn choose_way(window: Window, ranked: [Piece], minimum: Minimum) -> Attempt {
 }
 
 // Its content fits, and each squeezed bar is a required one that nothing can cure.
-spec fn Layout.is_beyond_help(self, ranked: [Piece]) -> Bool {
+spec fn Layout.is_beyond_help(self, request: Request) -> Bool {
   opaque
 
   @content_fits() and every bar in @bars {
     if bar.is_squeezed() {
-      not bar.piece.is_optional and is_incurable(bar.piece.name, @window, ranked, @minimum)
+      not bar.piece.is_optional and is_incurable(bar.piece.name, request)
     }
   }
 }
 
 // It's a squeezed bar in every way of arranging just the required pieces.
-spec fn is_incurable(name: Str, window: Window, ranked: [Piece], minimum: Minimum) -> Bool {
+spec fn is_incurable(name: Str, request: Request) -> Bool {
   opaque
 
-  required = ranked.filter(piece => not piece.is_optional)
+  required = request.required_only()
   every way: Way {
-    if is_way(way, required) and lay_out(window, select(required, way), minimum) returns layout {
+    if is_way(way, required.ranked) and required.lay_out(way) returns layout {
       layout.squeezes(name)
     }
   }
 }
 
-fn find_incurable(window: Window, ranked: [Piece], minimum: Minimum) -> Set<Text> {
-  claim are_the_incurable(result, window, ranked, minimum)
+spec fn Request.required_only(self) -> Request {
+  Request {
+    window: @window,
+    ranked: @ranked.filter(piece => not piece.is_optional),
+    minimum: @minimum,
+  }
+}
 
-  required = ranked.filter(piece => not piece.is_optional)
-  var way = ways.best_way(required)
-  var names = lay_out(window, select(required, way), minimum).squeezed_names()
-  proof the_incurable_are_squeezed(window, ranked, minimum, way)
+fn find_incurable(request: Request) -> Set<Text> {
+  claim are_the_incurable(result, request)
+
+  required = Request { ..request, ranked: request.ranked.filter(piece => not piece.is_optional) }
+  var way = ways.best_way(required.ranked)
+  var names = required.lay_out(way).squeezed_names()
+  proof the_incurable_are_squeezed(request, way)
   while not names.is_empty() {
-    invariant is_way(way, required)
+    invariant is_way(way, required.ranked)
     invariant every name in names {
       every other: Way {
-        if is_way(other, required) and (other == way or is_better(other, way)) {
-          tried = lay_out(window, select(required, other), minimum)
-          lay_out(window, select(required, other), minimum) returns _ and tried.squeezes(name)
+        if is_way(other, required.ranked) and (other == way or is_better(other, way)) {
+          tried = required.lay_out(other)
+          required.lay_out(other) returns _ and tried.squeezes(name)
         }
       }
     }
 
     invariant every name: Text {
-      if is_incurable(name, window, ranked, minimum) { names.has(name) }
+      if is_incurable(name, request) { names.has(name) }
     }
 
-    way = ways.next_way(way, required) else break
-    names = names.intersection(lay_out(window, select(required, way), minimum).squeezed_names())
-    proof the_incurable_are_squeezed(window, ranked, minimum, way)
+    way = ways.next_way(way, required.ranked) else break
+    names = names.intersection(required.lay_out(way).squeezed_names())
+    proof the_incurable_are_squeezed(request, way)
   }
 
   names
@@ -184,57 +184,46 @@ fn Layout.share_of_minimum(self) -> Int {
 }
 
 // Gives each squeezed overlay, highest first, the first of its later floating forms that fits.
-fn settle_overlays(
-  window: Window,
-  ranked: [Piece],
-  minimum: Minimum,
-  take chosen: Attempt,
-) -> Attempt {
-  proved require have_distinct_names(ranked) and chosen.is_laid_out(window, ranked, minimum)
+fn settle_overlays(request: Request, take chosen: Attempt) -> Attempt {
+  proved require have_distinct_names(request.ranked) and chosen.is_laid_out(request)
 
-  claim result.is_laid_out(window, ranked, minimum)
-  claim differ_only_in_overlays((old chosen).way, result.way, ranked)
+  claim result.is_laid_out(request)
+  claim differ_only_in_overlays((old chosen).way, result.way, request.ranked)
 
   var settled = chosen
-  for at, piece in ranked {
-    invariant settled.is_laid_out(window, ranked, minimum)
+  for at, piece in request.ranked {
+    invariant settled.is_laid_out(request)
 
     // Each turn swaps one floating form for another.
-    invariant differ_only_in_overlays((old chosen).way, settled.way, ranked)
+    invariant differ_only_in_overlays((old chosen).way, settled.way, request.ranked)
 
     if not piece.fallbacks.is_empty() and settled.layout.squeezes_overlay(piece.name) {
-      proof an_overlay_floats(window, ranked, minimum, settled.way, at)
-      if unsqueeze(window, ranked, minimum, settled.way, at) is some(better) { settled = better }
+      proof an_overlay_floats(request, settled.way, at)
+      if unsqueeze(request, settled.way, at) is some(better) { settled = better }
     }
   }
 
   settled
 }
 
-fn unsqueeze(
-  window: Window,
-  ranked: [Piece],
-  minimum: Minimum,
-  way: [Size?],
-  at: Size,
-) -> Attempt? {
-  proved require at < ranked.size and is_way(way, ranked)
+fn unsqueeze(request: Request, way: [Size?], at: Size) -> Attempt? {
+  proved require at < request.ranked.size and is_way(way, request.ranked)
 
   claim if result is some(better) {
-    better.is_laid_out(window, ranked, minimum)
+    better.is_laid_out(request)
       and better.way == way.with_item_at(at, better.way[at])
-      and floats(ranked[at], better.way[at])
+      and floats(request.ranked[at], better.way[at])
       and is_preferred(way[at], better.way[at])
-      and not better.layout.squeezes_overlay(ranked[at].name)
+      and not better.layout.squeezes_overlay(request.ranked[at].name)
   }
 
-  piece = ranked[at]
+  piece = request.ranked[at]
   form = try way[at]
   for later in form + 1..piece.fallbacks.size + 1 {
     if piece.in_form(later).mode == :reserves { continue }
     var other = copy way
     other[at] = later
-    layout = lay_out(window, select(ranked, other), minimum)
+    layout = request.lay_out(other)
     if not layout.squeezes_overlay(piece.name) { return Attempt { way: other, layout } }
   }
 

@@ -2,102 +2,81 @@
 
 part of edgebars
 
-spec fn are_the_incurable(
-  names: Set<Text>,
-  window: Window,
-  ranked: [Piece],
-  minimum: Minimum,
-) -> Bool {
+spec fn are_the_incurable(names: Set<Text>, request: Request) -> Bool {
   opaque
 
-  every name: Text {
-    names.has(name) == is_incurable(name, window, ranked, minimum)
-  }
+  every name: Text { names.has(name) == is_incurable(name, request) }
 }
 
-spec fn Attempt.is_first_beyond_help(
-  self,
-  window: Window,
-  ranked: [Piece],
-  minimum: Minimum,
-) -> Bool {
+spec fn Attempt.is_first_beyond_help(self, request: Request) -> Bool {
   opaque
 
-  @layout.is_beyond_help(ranked) and every other: Way {
-    if is_way(other, ranked) and is_better(other, @way) {
-      tried = lay_out(window, select(ranked, other), minimum)
-      lay_out(window, select(ranked, other), minimum) returns _ and not tried.is_beyond_help(ranked)
+  @layout.is_beyond_help(request) and every other: Way {
+    if is_way(other, request.ranked) and is_better(other, @way) {
+      tried = request.lay_out(other)
+      request.lay_out(other) returns _ and not tried.is_beyond_help(request)
     }
   }
 }
 
-spec fn Attempt.is_roomiest_so_far(
-  self,
-  window: Window,
-  ranked: [Piece],
-  minimum: Minimum,
-) -> Bool {
+spec fn Attempt.is_roomiest_so_far(self, request: Request) -> Bool {
   opaque
 
-  is_bare(@way, ranked) and every other: Way {
-    if is_way(other, ranked) and is_bare(other, ranked) and is_better(other, @way) {
-      tried = lay_out(window, select(ranked, other), minimum)
-      lay_out(window, select(ranked, other), minimum) returns _
-        and tried.share_of_minimum() < @layout.share_of_minimum()
+  is_bare(@way, request.ranked) and every other: Way {
+    if is_way(other, request.ranked) and is_bare(other, request.ranked) and is_better(other, @way) {
+      tried = request.lay_out(other)
+      request.lay_out(other) returns _ and tried.share_of_minimum() < @layout.share_of_minimum()
     }
   }
 }
 
-proof fn what_is_beyond_help(layout: Layout, ranked: [Piece], names: Set<Text>) {
-  require are_the_incurable(names, layout.window, ranked, layout.minimum)
+proof fn what_is_beyond_help(layout: Layout, request: Request, names: Set<Text>) {
+  require are_the_incurable(names, request)
 
-  claim layout.fits_apart_from(names) == layout.is_beyond_help(ranked)
+  claim layout.fits_apart_from(names) == layout.is_beyond_help(request)
 }
 
-proof fn the_incurable_are_squeezed(window: Window, ranked: [Piece], minimum: Minimum, way: Way) {
-  spec required = ranked.filter(piece => not piece.is_optional)
-  spec layout = lay_out(window, select(required, way), minimum)
+proof fn the_incurable_are_squeezed(request: Request, way: Way) {
+  spec required = request.required_only()
+  spec layout = required.lay_out(way)
 
-  require is_way(way, required), lay_out(window, select(required, way), minimum) returns _
+  require is_way(way, required.ranked), required.lay_out(way) returns _
 
   claim every name: Text {
-    if is_incurable(name, window, ranked, minimum) { layout.squeezes(name) }
+    if is_incurable(name, request) { layout.squeezes(name) }
   }
 }
 
-proof fn an_overlay_floats(window: Window, ranked: [Piece], minimum: Minimum, way: Way, at: Size) {
-  spec layout = lay_out(window, select(ranked, way), minimum)
+proof fn an_overlay_floats(request: Request, way: Way, at: Size) {
+  spec layout = request.lay_out(way)
 
-  require have_distinct_names(ranked), is_way(way, ranked), at < ranked.size
-  require layout.squeezes_overlay(ranked[at].name)
+  require have_distinct_names(request.ranked), is_way(way, request.ranked), at < request.ranked.size
+  require layout.squeezes_overlay(request.ranked[at].name)
 
-  claim floats(ranked[at], way[at])
+  claim floats(request.ranked[at], way[at])
 
-  a_layout_shows_its_way(window, ranked, minimum, way)
-  if layout.overlays.first_where(one => one.piece.name == ranked[at].name) is some(overlay) {
-    prove way[at] == some(overlay.form) and overlay.is_form_of(ranked[at])
+  a_layout_shows_its_way(request, way)
+  if layout.overlays.first_where(one => one.piece.name == request.ranked[at].name)
+      is some(overlay) {
+    prove way[at] == some(overlay.form) and overlay.is_form_of(request.ranked[at])
   }
 }
 
-proof fn overlays_move_no_bar(
-  window: Window,
-  ranked: [Piece],
-  minimum: Minimum,
-  way: Way,
-  other: Way,
-) {
-  spec first = lay_out(window, select(ranked, way), minimum)
-  spec second = lay_out(window, select(ranked, other), minimum)
+proof fn overlays_move_no_bar(request: Request, way: Way, other: Way) {
+  spec first = request.lay_out(way)
+  spec second = request.lay_out(other)
 
-  require is_way(way, ranked), is_way(other, ranked), differ_only_in_overlays(way, other, ranked)
+  require is_way(way, request.ranked),
+    is_way(other, request.ranked),
+    differ_only_in_overlays(way, other, request.ranked)
 
   claim first.bars == second.bars
     and first.content.clear == second.content.clear
     and first.hidden == second.hidden
   claim first.is_cramped() == second.is_cramped()
-  claim first.is_beyond_help(ranked) == second.is_beyond_help(ranked)
+  claim first.is_beyond_help(request) == second.is_beyond_help(request)
 
-  ranking.overlays_select_the_same_bars(ranked, way, other)
+  ranking.overlays_select_the_same_bars(request.ranked, way, other)
 }
 
 spec fn Layout.shows(self, way: [Size?], ranked: [Piece]) -> Bool {
@@ -114,23 +93,23 @@ spec fn Layout.shows(self, way: [Size?], ranked: [Piece]) -> Bool {
     }
 }
 
-proof fn a_layout_shows_its_way(window: Window, ranked: [Piece], minimum: Minimum, way: Way) {
-  spec layout = lay_out(window, select(ranked, way), minimum)
+proof fn a_layout_shows_its_way(request: Request, way: Way) {
+  spec layout = request.lay_out(way)
 
-  require have_distinct_names(ranked), is_way(way, ranked)
+  require have_distinct_names(request.ranked), is_way(way, request.ranked)
 
-  claim layout.shows(way, ranked)
-  claim if is_bare(way, ranked) {
+  claim layout.shows(way, request.ranked)
+  claim if is_bare(way, request.ranked) {
     every one in layout.placed() { not one.piece.is_optional }
   }
 
-  ranking.what_a_way_selects(ranked, way)
-  prove every at, piece in ranked { layout.hidden.has(piece.name) == (way[at] is none) }
-  prove every at, piece in ranked {
+  ranking.what_a_way_selects(request.ranked, way)
+  prove every at, piece in request.ranked { layout.hidden.has(piece.name) == (way[at] is none) }
+  prove every at, piece in request.ranked {
     way[at] is none or any one in layout.placed() { one.is_form_of(piece) }
   }
 
-  prove every at, piece in ranked {
+  prove every at, piece in request.ranked {
     every one in layout.placed() {
       if one.piece.name == piece.name { way[at] == some(one.form) and one.is_form_of(piece) }
     }
@@ -138,22 +117,22 @@ proof fn a_layout_shows_its_way(window: Window, ranked: [Piece], minimum: Minimu
 }
 
 proof fn a_way_keeps_the_order(window: Window, pieces: [Piece], minimum: Minimum, way: Way) {
-  spec ranked = ranking.highest_first(pieces)
-  spec layout = lay_out(window, select(ranked, way), minimum)
+  spec request = Request(window, pieces, minimum)
+  spec layout = request.lay_out(way)
 
-  require have_distinct_names(pieces), is_way(way, ranked)
+  require have_distinct_names(pieces), is_way(way, request.ranked)
 
   claim layout.accounts_for(pieces) and layout.hides_in_order(pieces)
   claim are_shown_highest_first(layout.bars.map(bar => choice_of(bar)), pieces)
   claim are_shown_highest_first(layout.overlays.map(overlay => choice_of(overlay)), pieces)
   claim are_named_lowest_first(layout.hidden, pieces)
-  claim if is_bare(way, ranked) {
+  claim if is_bare(way, request.ranked) {
     every one in layout.placed() { not one.piece.is_optional }
   }
 
-  a_layout_shows_its_way(window, ranked, minimum, way)
-  ranking.selecting_keeps_the_order(ranked, way, pieces)
-  a_shown_way_accounts_for_all(layout, ranked, way, pieces)
+  a_layout_shows_its_way(request, way)
+  ranking.selecting_keeps_the_order(request.ranked, way, pieces)
+  a_shown_way_accounts_for_all(layout, request.ranked, way, pieces)
 }
 
 proof fn a_shown_way_accounts_for_all(layout: Layout, ranked: [Piece], way: Way, pieces: [Piece]) {
@@ -174,28 +153,21 @@ proof fn a_layout_gives_one_form(layout: Layout, ranked: [Piece], way: Way, othe
 }
 
 // Had its higher overlays kept the forms that were first chosen, `other` would be a better way.
-proof fn a_better_way_was_passed_over(
-  window: Window,
-  ranked: [Piece],
-  minimum: Minimum,
-  settled: Way,
-  other: Way,
-  at: Size,
-) {
-  spec chosen = choose_way(window, ranked, minimum)
-  spec instead = lay_out(window, select(ranked, other), minimum)
+proof fn a_better_way_was_passed_over(request: Request, settled: Way, other: Way, at: Size) {
+  spec chosen = choose_way(request)
+  spec instead = request.lay_out(other)
 
-  require is_way(other, ranked), at < ranked.size
-  require differ_only_in_overlays(chosen.way, settled, ranked)
+  require is_way(other, request.ranked), at < request.ranked.size
+  require differ_only_in_overlays(chosen.way, settled, request.ranked)
   require every higher in 0..at { settled[higher] == other[higher] }
   require is_preferred(other[at], chosen.way[at])
 
   claim instead.is_cramped()
-  claim if chosen.layout.is_cramped() { not instead.is_beyond_help(ranked) }
+  claim if chosen.layout.is_cramped() { not instead.is_beyond_help(request) }
 
   spec better = chosen.way[..at] + other[at..]
-  ways.splicing_makes_a_better_way(chosen.way, settled, other, at, ranked)
-  overlays_move_no_bar(window, ranked, minimum, better, other)
+  ways.splicing_makes_a_better_way(chosen.way, settled, other, at, request.ranked)
+  overlays_move_no_bar(request, better, other)
 }
 
 proof fn the_layout_passed_it_over(
@@ -206,27 +178,33 @@ proof fn the_layout_passed_it_over(
   other: Way,
 ) {
   spec layout = arrange(window, pieces, minimum)
-  spec ranked = ranking.highest_first(pieces)
-  spec instead = lay_out(window, select(ranked, other), minimum)
+  spec request = Request(window, pieces, minimum)
+  spec instead = request.lay_out(other)
 
-  require can_be_arranged(pieces), at < ranked.size, is_way(other, ranked)
-  require every higher in 0..at { layout.gives(ranked[higher], other[higher]) }
-  require (layout.hidden.has(ranked[at].name) and other[at] is not none)
-    or (ranked[at].mode == :reserves
+  require can_be_arranged(pieces), at < request.ranked.size, is_way(other, request.ranked)
+  require every higher in 0..at { layout.gives(request.ranked[higher], other[higher]) }
+  require (layout.hidden.has(request.ranked[at].name) and other[at] is not none)
+    or (request.ranked[at].mode == :reserves
       and other[at] == some(0)
-      and not layout.gives(ranked[at], some(0)))
+      and not layout.gives(request.ranked[at], some(0)))
 
   claim instead.is_cramped()
-  claim if layout.is_cramped() { not instead.is_beyond_help(ranked) }
+  claim if layout.is_cramped() { not instead.is_beyond_help(request) }
 
-  spec chosen = choose_way(window, ranked, minimum)
-  spec settled = settle_overlays(window, ranked, minimum, chosen)
-  a_layout_shows_its_way(window, ranked, minimum, settled.way)
-  a_layout_gives_one_form(layout, ranked, settled.way, other, at)
-  overlays_move_no_bar(window, ranked, minimum, chosen.way, settled.way)
-  a_better_way_was_passed_over(window, ranked, minimum, settled.way, other, at)
+  spec chosen = choose_way(request)
+  spec settled = settle_overlays(request, chosen)
+  a_layout_shows_its_way(request, settled.way)
+  a_layout_gives_one_form(layout, request.ranked, settled.way, other, at)
+  overlays_move_no_bar(request, chosen.way, settled.way)
+  a_better_way_was_passed_over(request, settled.way, other, at)
 }
 
-proof fn what_can_be_helped(layout: Layout, ranked: [Piece]) {
-  claim layout.is_beyond_help(ranked) or layout.is_worth_giving_way_for(ranked)
+proof fn what_can_be_helped(layout: Layout, request: Request) {
+  claim layout.is_beyond_help(request) or layout.is_worth_giving_way_for(request)
+}
+
+proof fn each_reserves_or_floats(shown: [Choice]) {
+  claim shown.size
+    == shown.filter(one => one.piece.mode == :reserves).size
+      + shown.filter(one => one.piece.mode == :floats).size
 }
