@@ -3,7 +3,7 @@
 
 pub module
 
-part guarantees, src/laying_out, src/choosing, src/proofs/choosing
+part guarantees, src/laying_out, src/choosing, src/curing, src/settling, src/proofs/choosing
 
 must only panic explicitly
 
@@ -162,10 +162,6 @@ spec fn Layout.hides_in_order(self, pieces: [Piece]) -> Bool {
       }
     }
   }
-}
-
-spec fn Layout.squeezes(self, name: Str) -> Bool {
-  any bar in @bars { bar.piece.name == name and bar.is_squeezed() }
 }
 
 spec fn Layout.placed(self) -> [Placed] { @bars + @overlays }

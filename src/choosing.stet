@@ -88,88 +88,6 @@ fn choose_way(request: Request) -> Attempt {
   beyond_help else roomiest else panic("the worst way hides every optional piece")
 }
 
-// Its content fits, and each squeezed bar is a required one that nothing can cure.
-spec fn Layout.is_beyond_help(self, request: Request) -> Bool {
-  opaque
-
-  @content_fits() and every bar in @bars {
-    if bar.is_squeezed() {
-      not bar.piece.is_optional and is_incurable(bar.piece.name, request)
-    }
-  }
-}
-
-// It's a squeezed bar in every way of arranging just the required pieces.
-spec fn is_incurable(name: Str, request: Request) -> Bool {
-  opaque
-
-  required = request.required_only()
-  every way: Way {
-    if is_way(way, required.ranked) and required.lay_out(way) returns layout {
-      layout.squeezes(name)
-    }
-  }
-}
-
-spec fn Request.required_only(self) -> Request {
-  Request {
-    window: @window,
-    ranked: @ranked.filter(piece => not piece.is_optional),
-    minimum: @minimum,
-  }
-}
-
-fn find_incurable(request: Request) -> Set<Text> {
-  claim are_the_incurable(result, request)
-
-  required = Request { ..request, ranked: request.ranked.filter(piece => not piece.is_optional) }
-  var way = ways.best_way(required.ranked)
-  var names = required.lay_out(way).squeezed_names()
-  proof the_incurable_are_squeezed(request, way)
-  while not names.is_empty() {
-    invariant is_way(way, required.ranked)
-    invariant every name in names {
-      every other: Way {
-        if is_way(other, required.ranked) and (other == way or is_better(other, way)) {
-          tried = required.lay_out(other)
-          required.lay_out(other) returns _ and tried.squeezes(name)
-        }
-      }
-    }
-
-    invariant every name: Text {
-      if is_incurable(name, request) { names.has(name) }
-    }
-
-    way = ways.next_way(way, required.ranked) else break
-    names = names.intersection(required.lay_out(way).squeezed_names())
-    proof the_incurable_are_squeezed(request, way)
-  }
-
-  names
-}
-
-fn Layout.squeezed_names(self) -> Set<Text> {
-  claim every name in result { @squeezes(name) }
-  claim every bar in @bars {
-    if bar.is_squeezed() { result.has(bar.piece.name) }
-  }
-
-  var names = Set<Text>()
-  for bar in @bars {
-    if bar.is_squeezed() { names.add(bar.piece.name) }
-  }
-
-  names
-}
-
-fn Layout.fits_apart_from(self, names: Set<Text>) -> Bool {
-  @content_fits()
-    and @bars.all(
-      bar => not bar.is_squeezed() or (not bar.piece.is_optional and names.has(bar.piece.name))
-    )
-}
-
 fn share_of(attempt: Attempt?) -> Int { attempt?.layout.share_of_minimum() else -1 }
 
 // How many pixels of its minimum the content has.
@@ -181,55 +99,4 @@ fn Layout.share_of_minimum(self) -> Int {
   claim (result == width * height) == @content_fits() and (result == 0) == @content.clear.is_empty()
 
   geometry.share_of_minimum(@content.clear, @minimum)
-}
-
-// Gives each squeezed overlay, highest first, the first of its later floating forms that fits.
-fn settle_overlays(request: Request, take chosen: Attempt) -> Attempt {
-  proved require have_distinct_names(request.ranked) and chosen.is_laid_out(request)
-
-  claim result.is_laid_out(request)
-  claim differ_only_in_overlays((old chosen).way, result.way, request.ranked)
-
-  var settled = chosen
-  for at, piece in request.ranked {
-    invariant settled.is_laid_out(request)
-
-    // Each turn swaps one floating form for another.
-    invariant differ_only_in_overlays((old chosen).way, settled.way, request.ranked)
-
-    if not piece.fallbacks.is_empty() and settled.layout.squeezes_overlay(piece.name) {
-      proof an_overlay_floats(request, settled.way, at)
-      if unsqueeze(request, settled.way, at) is some(better) { settled = better }
-    }
-  }
-
-  settled
-}
-
-fn unsqueeze(request: Request, way: [Size?], at: Size) -> Attempt? {
-  proved require at < request.ranked.size and is_way(way, request.ranked)
-
-  claim if result is some(better) {
-    better.is_laid_out(request)
-      and better.way == way.with_item_at(at, better.way[at])
-      and floats(request.ranked[at], better.way[at])
-      and is_preferred(way[at], better.way[at])
-      and not better.layout.squeezes_overlay(request.ranked[at].name)
-  }
-
-  piece = request.ranked[at]
-  form = try way[at]
-  for later in form + 1..piece.fallbacks.size + 1 {
-    if piece.in_form(later).mode == :reserves { continue }
-    var other = copy way
-    other[at] = later
-    layout = request.lay_out(other)
-    if not layout.squeezes_overlay(piece.name) { return Attempt { way: other, layout } }
-  }
-
-  none
-}
-
-fn Layout.squeezes_overlay(self, name: Str) -> Bool {
-  @overlays.any(overlay => overlay.piece.name == name and overlay.is_squeezed())
 }
