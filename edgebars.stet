@@ -10,7 +10,7 @@ must only panic explicitly
 import ./src/area
 import ./src/clearing { clear_area, is_clear, is_part, pads_only_for_overlaps }
 import ./src/declarations { Choice }
-import ./src/geometry
+import ./src/geometry { share_of_minimum }
 import ./src/ranking {
   Selection, are_named_lowest_first, are_shown_highest_first, have_distinct_names, outranks, select,
 }

@@ -2,12 +2,13 @@
 
 part of edgebars
 
-// It tries each way in turn, best first. It can't bisect or skip any, since a later form needn't be
-// smaller, and hiding one piece can move another onto an obstruction.
+// Follows README.md's three rules. It tries each way in turn, best first, and keeps the answers to
+// rules 2 and 3 as it goes, so that it lays out no way twice. It can't bisect or skip any, since a
+// later form needn't be smaller, and hiding one piece can move another onto an obstruction.
 fn choose_way(request: Request) -> Attempt {
   claim result.is_laid_out(request)
 
-  // It's the best way that isn't cramped, if there is one.
+  // Rule 1: it's the best way that isn't cramped, if there is one.
   claim every other: Way {
     if is_way(other, request.ranked)
         and (result.layout.is_cramped() or is_better(other, result.way)) {
@@ -16,7 +17,7 @@ fn choose_way(request: Request) -> Attempt {
     }
   }
 
-  // If not, it's the best one that's beyond help, if there is one.
+  // Rule 2: if not, it's the best one that's beyond help, if there is one.
   claim every other: Way {
     if is_way(other, request.ranked)
         and result.layout.is_cramped()
@@ -25,62 +26,43 @@ fn choose_way(request: Request) -> Attempt {
     }
   }
 
-  // If not, it's the best of those with no optional piece that give the content the most.
+  // Rule 3: if not, it's the best of those with no optional piece that give the content the most.
   claim if result.layout.is_cramped() and not result.layout.is_beyond_help(request) {
     is_bare(result.way, request.ranked) and every other: Way {
       if is_way(other, request.ranked) and is_bare(other, request.ranked) {
-        share = request.lay_out(other).share_of_minimum()
-        share <= result.layout.share_of_minimum()
-          and (share < result.layout.share_of_minimum() or not is_better(other, result.way))
+        share = share_of_minimum(request.lay_out(other).content.clear, request.minimum)
+        most = share_of_minimum(result.layout.content.clear, request.minimum)
+        share <= most and (share < most or not is_better(other, result.way))
       }
     }
   }
 
-  // These are for when no way fits. Finding the incurable bars is slow, and is seldom needed.
-  var beyond_help: Attempt? = none, roomiest: Attempt? = none, incurable: Set<Text>? = none
-
-  // With only one way, there's nothing to find out about it.
-  has_one_way = request.ranked.all(piece => not piece.is_optional and piece.fallbacks.is_empty())
   var way = ways.best_way(request.ranked)
+
+  // Every rule would choose the only way, so there's no need to find out which applies.
+  if ways.has_one_way(request.ranked) { return Attempt { layout: request.lay_out(way), way } }
+
+  var beyond_help: Attempt? = none, roomiest: Attempt? = none, cures = Cures {}
   loop {
-    invariant if incurable is some(names) { are_the_incurable(names, request) }
-    invariant every other: Way {
-      if is_way(other, request.ranked) and is_better(other, way) {
-        tried = request.lay_out(other)
-        request.lay_out(other) returns _
-          and tried.is_cramped()
-          and (beyond_help is not none or not tried.is_beyond_help(request))
-          and (not is_bare(other, request.ranked) or tried.share_of_minimum() <= share_of(roomiest))
-      }
+    invariant cures.are_right_for(request)
+    invariant all_are_cramped_before(way, request)
+    invariant is_first_beyond_help_before(way, beyond_help, request)
+    invariant is_roomiest_before(way, roomiest, request)
+
+    attempt = Attempt { layout: request.lay_out(way), way }
+
+    // Rule 1.
+    if not attempt.layout.is_cramped() { return attempt }
+
+    // Rule 2.
+    if beyond_help is none and cures.cannot_help(attempt.layout, request) { beyond_help = attempt }
+
+    // Rule 3.
+    if ways.hides_all_optional(attempt.way, request.ranked) and attempt.is_roomier_than(roomiest) {
+      roomiest = attempt
     }
 
-    invariant if beyond_help is some(found) {
-      found.is_laid_out(request)
-        and found.layout.is_cramped()
-        and found.is_first_beyond_help(request)
-    }
-
-    invariant if roomiest is some(found) {
-      found.is_laid_out(request) and found.layout.is_cramped() and found.is_roomiest_so_far(request)
-    }
-
-    layout = request.lay_out(way)
-    if has_one_way or not layout.is_cramped() { return Attempt { way, layout } }
-
-    if beyond_help is none and layout.content_fits() {
-      if incurable is none { incurable = find_incurable(request) }
-      if incurable is some(names) {
-        proof what_is_beyond_help(layout, request, names)
-        if layout.fits_apart_from(names) { beyond_help = Attempt { way, layout } }
-      }
-    }
-
-    if ways.hides_all_optional(way, request.ranked)
-        and layout.share_of_minimum() > share_of(roomiest) {
-      roomiest = Attempt { way, layout }
-    }
-
-    way = ways.next_way(way, request.ranked) else break
+    way = ways.next_way(attempt.way, request.ranked) else break
   }
 
   // This shows that the panic is never reached.
@@ -88,15 +70,9 @@ fn choose_way(request: Request) -> Attempt {
   beyond_help else roomiest else panic("the worst way hides every optional piece")
 }
 
-fn share_of(attempt: Attempt?) -> Int { attempt?.layout.share_of_minimum() else -1 }
-
-// How many pixels of its minimum the content has.
-fn Layout.share_of_minimum(self) -> Int {
-  spec width = max(@minimum.width, 1)
-  spec height = max(@minimum.height, 1)
-
-  claim 0 <= result <= width * height
-  claim (result == width * height) == @content_fits() and (result == 0) == @content.clear.is_empty()
-
-  geometry.share_of_minimum(@content.clear, @minimum)
+// Whether it gives the content more of its minimum than the best so far, if there is one.
+fn Attempt.is_roomier_than(self, best: Attempt?) -> Bool {
+  other = best else return true
+  share_of_minimum(@layout.content.clear, @layout.minimum)
+    > share_of_minimum(other.layout.content.clear, other.layout.minimum)
 }

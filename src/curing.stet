@@ -2,9 +2,19 @@
 
 part of edgebars
 
-fn Layout.fits_apart_from(self, names: Set<Text>) -> Bool {
-  @content_fits()
-    and @bars.all(
+// Finding the incurable bars is slow, and is seldom needed. So it's put off until then, and done
+// once.
+type Cures { incurable: Set<Text>? = none }
+
+fn Cures.cannot_help(edit self, layout: Layout, request: Request) -> Bool {
+  proved require @are_right_for(request)
+
+  claim @are_right_for(request) and result == layout.is_beyond_help(request)
+
+  if not layout.content_fits() { return false }
+  if @incurable is none { @incurable = find_incurable(request) }
+  @incurable is some(names)
+    and layout.bars.all(
       bar => not bar.is_squeezed() or (not bar.piece.is_optional and names.has(bar.piece.name))
     )
 }

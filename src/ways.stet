@@ -104,6 +104,10 @@ pub fn best_way(ranked: [Piece]) -> Way {
   List.filled(ranked.size, some(0))
 }
 
+pub fn has_one_way(ranked: [Piece]) -> Bool {
+  ranked.all(piece => not piece.is_optional and piece.fallbacks.is_empty())
+}
+
 // Counts like an odometer: the lowest piece that can still give way does, and those below it start
 // again. Returns none after the worst way.
 pub fn next_way(way: [Size?], ranked: [Piece]) -> Way? {

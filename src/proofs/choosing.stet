@@ -8,6 +8,53 @@ spec fn are_the_incurable(names: Set<Text>, request: Request) -> Bool {
   every name: Text { names.has(name) == is_incurable(name, request) }
 }
 
+spec fn Cures.are_right_for(self, request: Request) -> Bool {
+  if @incurable is some(names) { are_the_incurable(names, request) } else { true }
+}
+
+// These three say what `choose_way` knows for each of its rules, of the ways that are better than
+// `next`.
+spec fn all_are_cramped_before(next: Way, request: Request) -> Bool {
+  every other: Way {
+    if is_way(other, request.ranked) and is_better(other, next) {
+      request.lay_out(other) returns _ and request.lay_out(other).is_cramped()
+    }
+  }
+}
+
+spec fn is_first_beyond_help_before(next: Way, first: Attempt?, request: Request) -> Bool {
+  if first is some(found) {
+    found.is_laid_out(request) and found.layout.is_cramped() and found.is_first_beyond_help(request)
+  } else {
+    every other: Way {
+      if is_way(other, request.ranked) and is_better(other, next) {
+        request.lay_out(other) returns _ and not request.lay_out(other).is_beyond_help(request)
+      }
+    }
+  }
+}
+
+spec fn is_roomiest_before(next: Way, roomiest: Attempt?, request: Request) -> Bool {
+  found = roomiest else return every other: Way {
+    not (is_way(other, request.ranked)
+      and is_bare(other, request.ranked)
+      and is_better(other, next))
+  }
+
+  most = share_of_minimum(found.layout.content.clear, request.minimum)
+  found.is_laid_out(request)
+    and found.layout.is_cramped()
+    and found.is_roomiest_so_far(request)
+    and every other: Way {
+      if is_way(other, request.ranked)
+          and is_bare(other, request.ranked)
+          and is_better(other, next) {
+        request.lay_out(other) returns _
+          and share_of_minimum(request.lay_out(other).content.clear, request.minimum) <= most
+      }
+    }
+}
+
 spec fn Attempt.is_first_beyond_help(self, request: Request) -> Bool {
   opaque
 
@@ -25,15 +72,11 @@ spec fn Attempt.is_roomiest_so_far(self, request: Request) -> Bool {
   is_bare(@way, request.ranked) and every other: Way {
     if is_way(other, request.ranked) and is_bare(other, request.ranked) and is_better(other, @way) {
       tried = request.lay_out(other)
-      request.lay_out(other) returns _ and tried.share_of_minimum() < @layout.share_of_minimum()
+      request.lay_out(other) returns _
+        and share_of_minimum(tried.content.clear, request.minimum)
+          < share_of_minimum(@layout.content.clear, request.minimum)
     }
   }
-}
-
-proof fn what_is_beyond_help(layout: Layout, request: Request, names: Set<Text>) {
-  require are_the_incurable(names, request)
-
-  claim layout.fits_apart_from(names) == layout.is_beyond_help(request)
 }
 
 proof fn the_incurable_are_squeezed(request: Request, way: Way) {
