@@ -18,19 +18,10 @@ They hold for each piece in the form that it takes. README.md explains the terms
 11. If any screen would give my content its minimum, the content isn't too small.
 
 ## Other rules
-- Hiding is in strict order. A low piece goes before a higher one, even if hiding it doesn't help.
-- One priority settles stacking, corners, falling back and hiding. So a low piece is hidden before a higher one falls back.
-- The part of a box that's outside the window counts as free, unless it's in line with a hinge. So a sheet that's half under the keyboard and half below the window gets a `clear` that's off the screen.
-- A child that sticks out isn't padded for what an ancestor is clear of, even if that never reached the ancestor. A box that escapes its parent, such as a text field's menu, has to be nested in the layout itself.
-- An overlay never covers a bar or owns a corner, whatever its priority. For a modal drawer over the whole window, arrange it in a layout of its own.
-- An overlay that doesn't fit in any of its later floating forms is squeezed. It never moves a bar or causes hiding.
 - A piece that's declared as an overlay becomes a bar only to help a cramped layout, as by pushing another bar off a hinge.
-- The limit of 1,024 counts every piece's forms, even an overlay's or those of a piece that would be hidden. Being hidden isn't a form.
-- A piece of thickness 0 still covers what obstructs its stretch of the edge, apart from a hinge, so it can be a backdrop for the notch.
-- A piece with a length moves along its edge for no obstruction but the keyboard. So a short one that's all under a hinge is squeezed, and a rail that moves up beside a notch is deeper for that notch.
-- A piece of length 0 still takes its thickness from the room, and nothing makes it deeper. Such a bar owns no corner, and keeps lower bars from the two on its edge, unless its thickness is 0 too.
-- A box, or each of its parts if hinges divide it, clears an obstruction from the obstruction's own edge, however little that leaves, and takes the roomiest place beside those that run through it. If that leaves nothing, it takes its largest free rectangle. A tie goes to the one that starts farthest left, and then to the upper one.
-- Padding that another side's has made needless is given back: at the left, the right, the top and then the bottom. Places are compared after that.
+- A piece of thickness 0 is as deep as what obstructs its stretch of the edge, apart from a hinge, so it can be a backdrop for the notch.
+- A short piece's stretch is the one where it ends up. So a rail that moves up beside a notch is deeper for that notch.
+- A piece of length 0 takes its thickness from the room, and nothing makes it deeper. Such a bar owns no corner, and keeps lower bars from the two on its edge, unless its thickness is 0 too.
+- Needless padding is given back at the left, the right, the top and then the bottom. The places within a part are compared after that, and a tie goes to the one that starts farthest left, and then to the upper one.
 - A rounded corner counts as an L, with an arm on each edge that's as long as the radius and about 0.29 of it thick. Ignoring an edge ignores just that edge's arm.
-- A hinge goes on without end past the two borders that it joins, even in a window that has no depth. Other obstructions end at the window's border, and a box isn't padded for being outside the window. Nest a box that slides in at the frame where it comes to rest.
-- The keyboard is docked, and as wide as the window. For a floating one, pass an `Obstruction` of your own to `Area(…)`.
+- A hinge goes on without end even in a window that has no depth.

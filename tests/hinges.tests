@@ -325,6 +325,13 @@ test "a squeeze counts as curable even if its cure leaves the content too small"
     and layout.hidden == ["outline"]
 }
 
+test "a divider that ignores notches isn't squeezed, so nothing is hidden for it" {
+  var pieces = with_divider([outline], [Fallback { edge: :right, thickness: 400 }])
+  pieces[1].ignores = Ignored { kinds: [:notch] }
+  layout = arrange(folding(), pieces, Minimum { width: 200 })
+  expect layout.hidden == [] and not layout.is_cramped()
+}
+
 // Generated scenes.
 
 table opposite(edge: Edge) -> Edge {
