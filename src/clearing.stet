@@ -42,6 +42,11 @@ pub fn clear_area(box: Rect, obstructions: [Obstruction], minimum: Minimum = Min
     }
   }
 
+  // A box that no hinge divides is its own only part.
+  prove is_divided(box, obstructions) or every part: Rect {
+    if is_part(part, box, obstructions) { part == box }
+  }
+
   if not is_divided(box, obstructions) { return clear_undivided(box, obstructions) }
   parts = divide(box, obstructions)
   clears = parts.map(part => clear_undivided(part, obstructions))
@@ -128,6 +133,7 @@ fn largest(choices: [Rect]) -> Rect? {
     prove every choice in choices {
       if choice.contains(rect) { rect.pixels() <= choice.pixels() }
     } by {
+      // Comparing areas takes multiplication, which a lemma keeps out of this search.
       what_is_inside_is_no_larger(rect, choice)
     }
   }

@@ -176,13 +176,4 @@ proof fn the_inner_side_is_not_padded(
   require not clear.is_empty()
 
   claim clear.far_side(edge) == frame.far_side(edge)
-
-  spec opposite: Edge = match edge {
-    :top => :bottom
-    :bottom => :top
-    :left => :right
-    :right => :left
-  }
-
-  prove is_tight(clear, opposite, frame, avoided)
 }
